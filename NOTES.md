@@ -1,0 +1,12 @@
+# Notes
+
+## Open questions
+- The spec has one memory budget, and also tracks previews separately. Here the budget is given in two parts, one for each quality, and neither borrows from the other. If they shared it, large full-quality results could push out the previews that keep a slider smooth. Should one number do instead?
+
+## Rules that must always hold
+1. My final result is what running the enabled steps in order on my original would give, however I got here.
+2. My original never changes.
+3. The retained results never take more than my budget.
+4. Work resumes from the latest retained result that is still valid, and an edit never costs me a result that came before it.
+5. I never get a preview, or anything made from one, when I ask for full quality.
+6. When there isn't room for everything, the results that save me the most work stay: expensive ones, just before the steps that I edit often.
