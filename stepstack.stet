@@ -1,14 +1,29 @@
-// An editable list of processing steps over an original that never changes.
+// An editable list of processing steps over an original that never changes. It retains some of the
+// intermediate results, within a memory budget, so that an edit seldom means starting over.
 
 pub module
 
 must only panic explicitly
 
-pub data Entry<Step: Owned> { step: Step, is_enabled: Bool }
+import ./cache { Cache, Checkpoint }
+import ./recipe { depth_at, position_at, reorders_enabled_steps }
+
+pub type Entry<Step: Owned> = recipe.Entry<Step>
+
+// What a step made. Its size is in the same unit as the budget.
+pub data Output<Value: Owned> { value: Value, size: Size }
+
+// Describes the retained result of the step at a position.
+pub data Retained { position: Size, size: Size }
+
+// Where work resumes: the steps from `position` on still have to be run on `input`. If there are
+// none, the position is the number of entries, and the input is the final result.
+pub data ResumePoint<Value: Owned> { position: Size, input: Frozen<Value> }
 
 pub type Stack<Step: Owned, Value: Owned> {
   pub readonly original: Frozen<Value>,
   pub readonly entries: List<Entry<Step>>,
+  cache: Cache<Value>,
 }
 
 // There's no step at a position, or no place for one. Positions count from 0.
@@ -21,24 +36,46 @@ BadPosition is Shown {
 }
 
 // Starts a stack with all of its steps enabled.
-pub fn Stack.new(take original: Value, take steps: List<Step>) -> Stack<Step, Value> {
+pub fn Stack.new(take original: Value, take steps: List<Step>, budget: Size) -> Stack<Step, Value> {
   var entries = List<Entry<Step>>()
   for step in take steps { entries.push(Entry { step, is_enabled: true }) }
-  Stack { original: Frozen.of(original), entries }
+  Stack { original: Frozen.of(original), entries, cache: Cache.new(budget) }
 }
 
-// Returns the result of running the enabled steps in order on the original. If run fails, the
-// failure is passed on.
+// Returns the result of running the enabled steps in order on the original. It calls run only for
+// the steps after the resume point, so run has to give the same value whenever it's given the same
+// arguments. If run fails, the failure is passed on, and what was retained by then stays.
 pub fn Stack.render<Step: Owned, Value: Owned, E>(
-  self,
-  run: fn(Step, Value) -> Value fails E,
+  edit self,
+  run: fn(Step, Value) -> Output<Value> fails E,
 ) -> Frozen<Value> fails E {
-  var value = @original
-  for entry in @entries {
-    if entry.is_enabled { value = Frozen.of(run(entry.step, value.value)) }
+  ResumePoint { position: start, input } = @resume_point()
+  var value = input, depth = depth_at(@entries, start)
+  for position in start..@entries.size {
+    if not @entries[position].is_enabled { continue }
+    output = run(@entries[position].step, value.value)
+    value = Frozen.of(take output.value)
+    depth += 1
+    @cache.offer(Checkpoint { depth, size: output.size, value })
   }
 
   value
+}
+
+// Says where the next render would start, without running anything.
+pub fn Stack.resume_point(self) -> ResumePoint<Value> {
+  latest = @cache.checkpoints.last()
+    else return ResumePoint { position: position_at(@entries, 0), input: @original }
+
+  ResumePoint { position: position_at(@entries, latest.depth), input: latest.value }
+}
+
+// Lists the results that are being retained, in order of position.
+pub fn Stack.retained(self) -> List<Retained> {
+  @cache.checkpoints.map(checkpoint => Retained {
+    position: position_at(@entries, checkpoint.depth - 1),
+    size: checkpoint.size,
+  })
 }
 
 // Adds an enabled step at the end.
@@ -47,18 +84,22 @@ pub fn Stack.push(edit self, take step: Step) { @entries.push(Entry { step, is_e
 // Adds an enabled step in front of the one at a position, or at the end.
 pub fn Stack.insert(edit self, position: Int, take step: Step) fails BadPosition {
   if position != @entries.size { @check_position(position) }
+  @forget_from(position)
   @entries.insert(position, Entry { step, is_enabled: true })
 }
 
 // Replaces a step. A disabled step stays disabled.
 pub fn Stack.change(edit self, position: Int, take step: Step) fails BadPosition {
   @check_position(position)
+  if @entries[position].is_enabled { @forget_from(position) }
   @entries[position].step = step
 }
 
 // Turns a step on or off. A disabled step keeps its position, and is skipped.
 pub fn Stack.set_enabled(edit self, position: Int, is_enabled: Bool) fails BadPosition {
   @check_position(position)
+  if @entries[position].is_enabled == is_enabled { return }
+  @forget_from(position)
   @entries[position].is_enabled = is_enabled
 }
 
@@ -66,6 +107,7 @@ pub fn Stack.set_enabled(edit self, position: Int, is_enabled: Bool) fails BadPo
 pub fn Stack.move(edit self, from: Int, to: Int) fails BadPosition {
   @check_position(from)
   @check_position(to)
+  if reorders_enabled_steps(@entries, from, to) { @forget_from(min(from, to)) }
   entry = @entries.remove(from)
   @entries.insert(to, entry)
 }
@@ -73,9 +115,15 @@ pub fn Stack.move(edit self, from: Int, to: Int) fails BadPosition {
 // Takes a step out and returns it.
 pub fn Stack.remove(edit self, position: Int) -> Step fails BadPosition {
   @check_position(position)
+  if @entries[position].is_enabled { @forget_from(position) }
   @entries.remove(position).step
 }
 
 fn Stack.check_position(self, position: Int) fails BadPosition {
   if not 0 <= position < @entries.size { fail BadPosition { position, step_count: @entries.size } }
+}
+
+// Drops the results of the step at a position, and of all those after it.
+fn Stack.forget_from(edit self, position: Size) {
+  @cache.forget_deeper_than(depth_at(@entries, position))
 }

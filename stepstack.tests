@@ -1,17 +1,33 @@
 // In these tests a step appends its letter, so a result spells out the steps that made it.
 type Letters = Stack<Char, Text>
 
-fn stack_of(letters: Str) -> Letters { Letters.new(">", letters.char_list()) }
+fn stack_of(letters: Str, budget: Size = 100) -> Letters {
+  Letters.new(">", letters.char_list(), budget)
+}
 
-fn append(letter: Char, input: Str) -> Text { "{input}{letter}" }
+fn append(letter: Char, input: Str) -> Output<Text> { Output { value: "{input}{letter}", size: 1 } }
 
-fn spelled(stack: Letters) -> Text { stack.render(append).value }
+fn spelled(edit stack: Letters) -> Text { stack.render(append).value }
+
+// Renders, and returns the letters of the steps that had to be run.
+fn steps_run(edit stack: Letters) -> Text {
+  var letters = ""
+  _ = stack.render((letter, input) => {
+    letters.push_char(letter)
+    append(letter, input)
+  })
+
+  letters
+}
+
+fn retained_positions(stack: Letters) -> List<Size> { stack.retained().map(each => each.position) }
 
 test "with no enabled steps, the result is the original" {
-  expect spelled(stack_of("")) == ">"
-  var stack = stack_of("a")
+  var stack = stack_of("")
+  expect spelled(edit stack) == ">"
+  stack.push('a')
   stack.set_enabled(0, false)
-  expect spelled(stack) == ">"
+  expect spelled(edit stack) == ">"
 }
 
 test "steps can be added, changed and removed" {
@@ -19,18 +35,18 @@ test "steps can be added, changed and removed" {
   stack.push('c')
   stack.insert(0, 'x')
   stack.insert(4, 'y')
-  expect spelled(stack) == ">xabcy"
+  expect spelled(edit stack) == ">xabcy"
   stack.change(2, 'B')
   expect stack.remove(1) == 'a'
-  expect spelled(stack) == ">xBcy" and stack.original.value == ">"
+  expect spelled(edit stack) == ">xBcy" and stack.original.value == ">"
 }
 
 test "a step can be moved either way" {
   var stack = stack_of("abcd")
   stack.move(0, 2)
-  expect spelled(stack) == ">bcad"
+  expect spelled(edit stack) == ">bcad"
   stack.move(3, 0)
-  expect spelled(stack) == ">dbca"
+  expect spelled(edit stack) == ">dbca"
 }
 
 test "a disabled step stays disabled when it's changed or moved" {
@@ -38,9 +54,9 @@ test "a disabled step stays disabled when it's changed or moved" {
   stack.set_enabled(1, false)
   stack.change(1, 'B')
   stack.move(1, 2)
-  expect spelled(stack) == ">ac"
+  expect spelled(edit stack) == ">ac"
   stack.set_enabled(2, true)
-  expect spelled(stack) == ">acB"
+  expect spelled(edit stack) == ">acB"
 }
 
 test "an edit outside the stack is refused, and changes nothing" {
@@ -54,7 +70,66 @@ test "an edit outside the stack is refused, and changes nothing" {
   expect stack.move(0, position) fails refusal
   expect stack.remove(position) fails refusal
   expect stack.change(2, 'x') fails BadPosition { position: 2, step_count: 2 }
-  expect spelled(stack) == ">ab"
+  expect spelled(edit stack) == ">ab"
 }
 
 expect "{BadPosition { position: 4, step_count: 1 }}" == "position 4 is outside a stack of 1 step"
+
+test "work resumes just before the step that was edited" {
+  var stack = stack_of("abcde")
+  expect steps_run(edit stack) == "abcde"
+  expect steps_run(edit stack) == "" and stack.resume_point().position == 5
+
+  stack.change(2, 'C')
+  point = stack.resume_point()
+  expect point.position == 2 and point.input.value == ">ab"
+  expect retained_positions(stack) == [0, 1]
+  expect steps_run(edit stack) == "Cde"
+
+  stack.push('f')
+  expect steps_run(edit stack) == "f"
+  stack.move(5, 3)
+  expect steps_run(edit stack) == "fde"
+  stack.set_enabled(3, false)
+  expect stack.resume_point().position == 4
+  expect steps_run(edit stack) == "de"
+  _ = stack.remove(5)
+  expect steps_run(edit stack) == ""
+  expect spelled(edit stack) == ">abCd"
+}
+
+test "an edit that leaves the enabled steps as they were loses nothing" {
+  var stack = stack_of("axbc")
+  stack.set_enabled(1, false)
+  expect steps_run(edit stack) == "abc"
+
+  stack.change(1, 'y')
+  stack.set_enabled(0, true)
+  stack.move(3, 3)
+  stack.move(0, 1)  // This only passes the disabled step.
+  expect retained_positions(stack) == [1, 2, 3]
+  stack.move(0, 2)
+  expect retained_positions(stack) == [0, 1, 3]
+  _ = stack.remove(2)
+  expect retained_positions(stack) == [0, 1, 2]
+  expect steps_run(edit stack) == ""
+}
+
+test "a result that's larger than the budget is returned, but isn't retained" {
+  var stack = stack_of("ab", budget: 0)
+  expect spelled(edit stack) == ">ab"
+  expect stack.retained().is_empty() and steps_run(edit stack) == "ab"
+}
+
+data Canceled {}
+
+test "a render that's cut short resumes where it stopped" {
+  var stack = stack_of("abcd")
+  expect stack.render((letter, input) => {
+    if letter == 'c' { fail Canceled {} }
+    append(letter, input)
+  }) fails Canceled {}
+
+  expect steps_run(edit stack) == "cd"
+  expect spelled(edit stack) == ">abcd"
+}

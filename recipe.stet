@@ -1,0 +1,34 @@
+// The list of steps, and the two ways to count along it. A position counts every entry, and a depth
+// counts only the enabled ones.
+
+must only panic explicitly
+
+pub data Entry<Step: Owned> { step: Step, is_enabled: Bool }
+
+// Returns how many enabled steps come before a position.
+pub fn depth_at<Step: Owned>(entries: [Entry<Step>], position: Size) -> Size {
+  require position <= entries.size
+
+  entries[..position].count(entry => entry.is_enabled)
+}
+
+// Returns the position of the enabled step that has `depth` others before it, or the number of
+// entries if there's no such step.
+pub fn position_at<Step: Owned>(entries: [Entry<Step>], depth: Size) -> Size {
+  var passed = 0
+  for position, entry in entries {
+    if not entry.is_enabled { continue }
+    if passed == depth { return position }
+    passed += 1
+  }
+
+  entries.size
+}
+
+// Says whether a move would take one enabled step past another.
+pub fn reorders_enabled_steps<Step: Owned>(entries: [Entry<Step>], from: Size, to: Size) -> Bool {
+  require from < entries.size, to < entries.size
+
+  passed = if from < to { entries[from + 1..=to] } else { entries[to..from] }
+  entries[from].is_enabled and passed.any(entry => entry.is_enabled)
+}
