@@ -10,6 +10,13 @@ import ./recipe { depth_at, position_at, reorders_enabled_steps }
 
 pub type Entry<Step: Owned> = recipe.Entry<Step>
 
+// Each quality has its own retained results, and never starts from one of the other's.
+pub type Quality = preview | full
+
+// The most that each quality's retained results may add up to, in any unit, such as bytes. It
+// doesn't cover the original, or the input and output of the step that's being run.
+pub data Budget { full: Size, preview: Size }
+
 // What a step made. Its size is in the same unit as the budget.
 pub data Output<Value: Owned> { value: Value, size: Size }
 
@@ -23,7 +30,8 @@ pub data ResumePoint<Value: Owned> { position: Size, input: Frozen<Value> }
 pub type Stack<Step: Owned, Value: Owned> {
   pub readonly original: Frozen<Value>,
   pub readonly entries: List<Entry<Step>>,
-  cache: Cache<Value>,
+  full: Cache<Value>,
+  previews: Cache<Value>,
 }
 
 // There's no step at a position, or no place for one. Positions count from 0.
@@ -36,10 +44,19 @@ BadPosition is Shown {
 }
 
 // Starts a stack with all of its steps enabled.
-pub fn Stack.new(take original: Value, take steps: List<Step>, budget: Size) -> Stack<Step, Value> {
+pub fn Stack.new(
+  take original: Value,
+  take steps: List<Step>,
+  budget: Budget,
+) -> Stack<Step, Value> {
   var entries = List<Entry<Step>>()
   for step in take steps { entries.push(Entry { step, is_enabled: true }) }
-  Stack { original: Frozen.of(original), entries, cache: Cache.new(budget) }
+  Stack {
+    original: Frozen.of(original),
+    entries,
+    full: Cache.new(budget.full),
+    previews: Cache.new(budget.preview),
+  }
 }
 
 // Returns the result of running the enabled steps in order on the original. It calls run only for
@@ -47,32 +64,33 @@ pub fn Stack.new(take original: Value, take steps: List<Step>, budget: Size) -> 
 // arguments. If run fails, the failure is passed on, and what was retained by then stays.
 pub fn Stack.render<Step: Owned, Value: Owned, E>(
   edit self,
-  run: fn(Step, Value) -> Output<Value> fails E,
+  quality: Quality,
+  run: fn(Step, Value, Quality) -> Output<Value> fails E,
 ) -> Frozen<Value> fails E {
-  ResumePoint { position: start, input } = @resume_point()
+  ResumePoint { position: start, input } = @resume_point(quality)
   var value = input, depth = depth_at(@entries, start)
   for position in start..@entries.size {
     if not @entries[position].is_enabled { continue }
-    output = run(@entries[position].step, value.value)
+    output = run(@entries[position].step, value.value, quality)
     value = Frozen.of(take output.value)
     depth += 1
-    @cache.offer(Checkpoint { depth, size: output.size, value })
+    @cache(quality).offer(Checkpoint { depth, size: output.size, value })
   }
 
   value
 }
 
 // Says where the next render would start, without running anything.
-pub fn Stack.resume_point(self) -> ResumePoint<Value> {
-  latest = @cache.checkpoints.last()
+pub fn Stack.resume_point(self, quality: Quality) -> ResumePoint<Value> {
+  latest = @cache(quality).checkpoints.last()
     else return ResumePoint { position: position_at(@entries, 0), input: @original }
 
   ResumePoint { position: position_at(@entries, latest.depth), input: latest.value }
 }
 
 // Lists the results that are being retained, in order of position.
-pub fn Stack.retained(self) -> List<Retained> {
-  @cache.checkpoints.map(checkpoint => Retained {
+pub fn Stack.retained(self, quality: Quality) -> List<Retained> {
+  @cache(quality).checkpoints.map(checkpoint => Retained {
     position: position_at(@entries, checkpoint.depth - 1),
     size: checkpoint.size,
   })
@@ -119,11 +137,20 @@ pub fn Stack.remove(edit self, position: Int) -> Step fails BadPosition {
   @entries.remove(position).step
 }
 
+fn Stack.cache(self, quality: Quality) -> edit Cache<Value> {
+  match quality {
+    :full => @full
+    :preview => @previews
+  }
+}
+
 fn Stack.check_position(self, position: Int) fails BadPosition {
   if not 0 <= position < @entries.size { fail BadPosition { position, step_count: @entries.size } }
 }
 
 // Drops the results of the step at a position, and of all those after it.
 fn Stack.forget_from(edit self, position: Size) {
-  @cache.forget_deeper_than(depth_at(@entries, position))
+  depth = depth_at(@entries, position)
+  @full.forget_deeper_than(depth)
+  @previews.forget_deeper_than(depth)
 }

@@ -1,26 +1,33 @@
-// In these tests a step appends its letter, so a result spells out the steps that made it.
+// In these tests a step appends its letter, so a result spells out the steps that made it. In a
+// preview, each letter has a ? after it.
 type Letters = Stack<Char, Text>
 
 fn stack_of(letters: Str, budget: Size = 100) -> Letters {
-  Letters.new(">", letters.char_list(), budget)
+  Letters.new(">", letters.char_list(), Budget { full: budget, preview: budget })
 }
 
-fn append(letter: Char, input: Str) -> Output<Text> { Output { value: "{input}{letter}", size: 1 } }
+fn append(letter: Char, input: Str, quality: Quality) -> Output<Text> {
+  Output { value: "{input}{letter}{if quality is :preview { "?" } else { "" }}", size: 1 }
+}
 
-fn spelled(edit stack: Letters) -> Text { stack.render(append).value }
+fn spelled(edit stack: Letters, quality: Quality = :full) -> Text {
+  stack.render(quality, append).value
+}
 
 // Renders, and returns the letters of the steps that had to be run.
-fn steps_run(edit stack: Letters) -> Text {
+fn steps_run(edit stack: Letters, quality: Quality = :full) -> Text {
   var letters = ""
-  _ = stack.render((letter, input) => {
+  _ = stack.render(quality, (letter, input, asked) => {
     letters.push_char(letter)
-    append(letter, input)
+    append(letter, input, asked)
   })
 
   letters
 }
 
-fn retained_positions(stack: Letters) -> List<Size> { stack.retained().map(each => each.position) }
+fn retained_positions(stack: Letters, quality: Quality = :full) -> List<Size> {
+  stack.retained(quality).map(retained => retained.position)
+}
 
 test "with no enabled steps, the result is the original" {
   var stack = stack_of("")
@@ -78,10 +85,10 @@ expect "{BadPosition { position: 4, step_count: 1 }}" == "position 4 is outside 
 test "work resumes just before the step that was edited" {
   var stack = stack_of("abcde")
   expect steps_run(edit stack) == "abcde"
-  expect steps_run(edit stack) == "" and stack.resume_point().position == 5
+  expect steps_run(edit stack) == "" and stack.resume_point(:full).position == 5
 
   stack.change(2, 'C')
-  point = stack.resume_point()
+  point = stack.resume_point(:full)
   expect point.position == 2 and point.input.value == ">ab"
   expect retained_positions(stack) == [0, 1]
   expect steps_run(edit stack) == "Cde"
@@ -91,7 +98,7 @@ test "work resumes just before the step that was edited" {
   stack.move(5, 3)
   expect steps_run(edit stack) == "fde"
   stack.set_enabled(3, false)
-  expect stack.resume_point().position == 4
+  expect stack.resume_point(:full).position == 4
   expect steps_run(edit stack) == "de"
   _ = stack.remove(5)
   expect steps_run(edit stack) == ""
@@ -118,18 +125,36 @@ test "an edit that leaves the enabled steps as they were loses nothing" {
 test "a result that's larger than the budget is returned, but isn't retained" {
   var stack = stack_of("ab", budget: 0)
   expect spelled(edit stack) == ">ab"
-  expect stack.retained().is_empty() and steps_run(edit stack) == "ab"
+  expect stack.retained(:full).is_empty() and steps_run(edit stack) == "ab"
 }
 
 data Canceled {}
 
 test "a render that's cut short resumes where it stopped" {
   var stack = stack_of("abcd")
-  expect stack.render((letter, input) => {
+  expect stack.render(:full, (letter, input, quality) => {
     if letter == 'c' { fail Canceled {} }
-    append(letter, input)
+    append(letter, input, quality)
   }) fails Canceled {}
 
   expect steps_run(edit stack) == "cd"
   expect spelled(edit stack) == ">abcd"
+}
+
+test "neither quality stands in for the other" {
+  var stack = stack_of("abc")
+  expect spelled(edit stack, :preview) == ">a?b?c?"
+  expect stack.resume_point(:full).position == 0 and stack.retained(:full).is_empty()
+  expect spelled(edit stack, :full) == ">abc"
+
+  stack.change(1, 'B')
+  expect steps_run(edit stack, :full) == "Bc"
+  expect steps_run(edit stack, :preview) == "Bc"
+  expect spelled(edit stack, :preview) == ">a?B?c?" and spelled(edit stack, :full) == ">aBc"
+}
+
+test "each quality keeps to its own part of the budget" {
+  var stack = Letters.new(">", "abcd".char_list(), Budget { full: 1, preview: 3 })
+  for quality in Quality.all { _ = spelled(edit stack, quality) }
+  expect stack.retained(:full).size == 1 and stack.retained(:preview).size == 3
 }
