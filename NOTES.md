@@ -10,3 +10,6 @@
 4. Work resumes from the latest retained result that is still valid, and an edit never costs me a result that came before it.
 5. I never get a preview, or anything made from one, when I ask for full quality.
 6. When there isn't room for everything, the results that save me the most work stay: expensive ones, just before the steps that I edit often.
+
+## Other rules
+- A result that fits is always retained. One that doesn't is weighed against those that are there when it's made, with no guess about the steps that haven't run yet.

@@ -2,9 +2,7 @@
 
 must only panic explicitly
 
-// A retained result. Its depth is the number of enabled steps that were run to make it, so it
-// doesn't depend on where the disabled steps are.
-pub data Checkpoint<Value: Owned> { depth: Size, size: Size, value: Frozen<Value> }
+import ./retention { Checkpoint }
 
 // The checkpoints are in order of depth.
 pub type Cache<Value: Owned> {
@@ -14,11 +12,10 @@ pub type Cache<Value: Owned> {
 
 pub fn Cache.new(budget: Size) -> Cache<Value> { Cache { budget, checkpoints: [] } }
 
-pub fn Cache.used(self) -> Int { @checkpoints.sum(checkpoint => checkpoint.size) }
-
-// Retains a result if there's room. It has to be deeper than all the others.
-pub fn Cache.offer(edit self, take checkpoint: Checkpoint<Value>) {
-  if checkpoint.size <= @budget - @used() { @checkpoints.push(checkpoint) }
+// Retains a result if there's room, or if it's worth more than those that it would replace. It has
+// to be deeper than all the others.
+pub fn Cache.offer(edit self, take checkpoint: Checkpoint<Value>, survival: [F64]) {
+  @checkpoints = retention.select(@checkpoints + [checkpoint], @budget, survival)
 }
 
 // Drops each result that was made by more than this many steps.

@@ -32,3 +32,19 @@ pub fn reorders_enabled_steps<Step: Owned>(entries: [Entry<Step>], from: Size, t
   passed = if from < to { entries[from + 1..=to] } else { entries[to..from] }
   entries[from].is_enabled and passed.any(entry => entry.is_enabled)
 }
+
+// Returns, for each depth, the total weight of the edits that would leave a result of that depth
+// valid. There's a weight for editing each entry, and a last one for adding a step at the end.
+pub fn survival_by_depth<Step: Owned>(entries: [Entry<Step>], weights: [F64]) -> List<F64> {
+  require weights.size == entries.size + 1
+
+  var survival = List<F64>(), later = weights[entries.size]
+  for position, entry in reverse entries {
+    if entry.is_enabled { survival.push(later) }
+    later += weights[position]
+  }
+
+  survival.push(later)
+  survival.reverse()
+  survival
+}

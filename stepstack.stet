@@ -5,8 +5,9 @@ pub module
 
 must only panic explicitly
 
-import ./cache { Cache, Checkpoint }
-import ./recipe { depth_at, position_at, reorders_enabled_steps }
+import ./cache { Cache }
+import ./recipe { depth_at, position_at, reorders_enabled_steps, survival_by_depth }
+import ./retention { Checkpoint }
 
 pub type Entry<Step: Owned> = recipe.Entry<Step>
 
@@ -17,8 +18,9 @@ pub type Quality = preview | full
 // doesn't cover the original, or the input and output of the step that's being run.
 pub data Budget { full: Size, preview: Size }
 
-// What a step made. Its size is in the same unit as the budget.
-pub data Output<Value: Owned> { value: Value, size: Size }
+// What a step made. The cost is of that step alone, in any unit, such as microseconds. The size is
+// in the same unit as the budget.
+pub data Output<Value: Owned> { value: Value, cost: Size, size: Size }
 
 // Describes the retained result of the step at a position.
 pub data Retained { position: Size, size: Size }
@@ -68,13 +70,16 @@ pub fn Stack.render<Step: Owned, Value: Owned, E>(
   run: fn(Step, Value, Quality) -> Output<Value> fails E,
 ) -> Frozen<Value> fails E {
   ResumePoint { position: start, input } = @resume_point(quality)
+  survival = survival_by_depth(@entries, List.filled(@entries.size + 1, 1.0))
   var value = input, depth = depth_at(@entries, start)
+  var total_cost = @cache(quality).checkpoints.last()?.total_cost else 0.0
   for position in start..@entries.size {
     if not @entries[position].is_enabled { continue }
     output = run(@entries[position].step, value.value, quality)
     value = Frozen.of(take output.value)
     depth += 1
-    @cache(quality).offer(Checkpoint { depth, size: output.size, value })
+    total_cost += F64(output.cost)
+    @cache(quality).offer(Checkpoint { depth, size: output.size, total_cost, value }, survival)
   }
 
   value

@@ -7,7 +7,8 @@ fn stack_of(letters: Str, budget: Size = 100) -> Letters {
 }
 
 fn append(letter: Char, input: Str, quality: Quality) -> Output<Text> {
-  Output { value: "{input}{letter}{if quality is :preview { "?" } else { "" }}", size: 1 }
+  mark = if quality is :preview { "?" } else { "" }
+  Output { value: "{input}{letter}{mark}", cost: 1, size: 1 }
 }
 
 fn spelled(edit stack: Letters, quality: Quality = :full) -> Text {

@@ -91,7 +91,7 @@ fn Session.render(edit self, quality: Quality, limit: Int) {
   result = @stack.render(quality, (step, input, asked) => {
     if ran.size == limit { fail Canceled {} }
     ran.push((step, asked))
-    Output { value: input + [(step, asked)], size: step.size }
+    Output { value: input + [(step, asked)], cost: step.serial % 4, size: step.size }
   }) catch _ {
     expect limit < to_run.size and ran == to_run[..limit]
     return

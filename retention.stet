@@ -1,0 +1,114 @@
+// Chooses which results to retain when they don't all fit.
+//
+// After an edit, work resumes from the deepest result that the edit left valid, which saves the
+// cost of making that result. So a set of results is worth what it saves, averaged over the edits
+// that may come next. Finding the best set is a knapsack problem, so this is a greedy search.
+//
+// Checkpoints are in order of depth throughout. `survival[depth]` is proportional to the chance
+// that the next edit leaves a result of that depth valid.
+
+must only panic explicitly
+
+// A retained result. Its depth is the number of enabled steps that were run to make it, so it
+// doesn't depend on where the disabled steps are.
+pub data Checkpoint<Value: Owned> {
+  depth: Size,
+  size: Size,
+  // The cost of all of those steps. It's a float so that no total can overflow.
+  total_cost: F64,
+  value: Frozen<Value>,
+}
+
+pub fn total_size<Value: Owned>(checkpoints: [Checkpoint<Value>]) -> Int {
+  checkpoints.sum(checkpoint => checkpoint.size)
+}
+
+// Returns the checkpoints that are worth retaining, out of those that are offered.
+pub fn select<Value: Owned>(
+  offered: [Checkpoint<Value>],
+  budget: Size,
+  survival: [F64],
+) -> List<Checkpoint<Value>> {
+  candidates = offered.filter(checkpoint => checkpoint.size <= budget)
+  excess = total_size(candidates) - budget
+  if excess <= 0 { return candidates }
+
+  // Dropping the cheapest first can lose more in all than dropping one that frees enough by itself.
+  gradual = drop_until_fit(candidates, budget, survival)
+  single = cheapest_to_drop(candidates, excess, survival, min_size: excess) else return gradual
+  var direct = candidates
+  _ = direct.remove(single)
+  if expected_saving(direct, survival) > expected_saving(gradual, survival) {
+    direct
+  } else {
+    gradual
+  }
+}
+
+fn drop_until_fit<Value: Owned>(
+  take kept: List<Checkpoint<Value>>,
+  budget: Size,
+  survival: [F64],
+) -> List<Checkpoint<Value>> {
+  var dropped = List<Checkpoint<Value>>()
+  while total_size(kept) > budget {
+    index = cheapest_to_drop(kept, total_size(kept) - budget, survival, min_size: 1)
+      else panic("results that are over the budget take some room")
+    dropped.push(kept.remove(index))
+  }
+
+  // A large one may have freed enough room for smaller ones that were dropped before it.
+  for checkpoint in reverse dropped {
+    if checkpoint.size <= budget - total_size(kept) {
+      kept.insert(kept.partition_point(other => other.depth < checkpoint.depth), checkpoint)
+    }
+  }
+
+  kept
+}
+
+// Returns the index of the checkpoint whose loss costs least for each unit of room that it frees.
+// Room beyond the excess isn't needed, so it earns a large checkpoint no discount.
+fn cheapest_to_drop<Value: Owned>(
+  checkpoints: [Checkpoint<Value>],
+  excess: Int,
+  survival: [F64],
+  min_size: Int,
+) -> Size? {
+  var cheapest: Size? = none, lowest_price = 0.0
+  for index, checkpoint in checkpoints {
+    if checkpoint.size < min_size { continue }
+    price = saving_lost_without(checkpoints, index, survival) / F64(min(checkpoint.size, excess))
+    if cheapest is none or price < lowest_price {
+      cheapest = index
+      lowest_price = price
+    }
+  }
+
+  cheapest
+}
+
+// Returns the work that these checkpoints can be expected to save after the next edit.
+fn expected_saving<Value: Owned>(checkpoints: [Checkpoint<Value>], survival: [F64]) -> F64 {
+  var saving = 0.0
+  for index, checkpoint in checkpoints {
+    saving += cost_since_previous(checkpoints, index) * survival[checkpoint.depth]
+  }
+
+  saving
+}
+
+// A checkpoint is only used if an edit leaves it valid, but not the next one. Without it, work
+// would resume from the previous one.
+fn saving_lost_without<Value: Owned>(
+  checkpoints: [Checkpoint<Value>],
+  index: Size,
+  survival: [F64],
+) -> F64 {
+  next_survival = checkpoints.get(index + 1).map(next => survival[next.depth]) else 0.0
+  cost_since_previous(checkpoints, index) * (survival[checkpoints[index].depth] - next_survival)
+}
+
+fn cost_since_previous<Value: Owned>(checkpoints: [Checkpoint<Value>], index: Size) -> F64 {
+  checkpoints[index].total_cost - if index == 0 { 0.0 } else { checkpoints[index - 1].total_cost }
+}

@@ -1,0 +1,80 @@
+import random
+import ./cache
+
+type Plain = Checkpoint<Int>
+
+data Case { offered: List<Plain>, weights: List<F64>, budget: Size }
+
+// Has ten steps whose costs differ widely, a few of which are edited much more than the rest.
+fn random_case(edit rng: random.Rng, sizes: [Size]) -> Case {
+  var offered = List<Plain>(), total_cost = 0.0
+  for depth in 1..=10 {
+    total_cost += [1.0, 1.0, 2.0, 5.0, 20.0, 100.0][rng.below(6)]
+    offered.push(Plain {
+      depth,
+      size: sizes[rng.below(sizes.size)],
+      total_cost,
+      value: Frozen.of(0),
+    })
+  }
+
+  weights = List.filled_by(11, _ => [1.0, 1.0, 1.0, 10.0, 50.0][rng.below(5)])
+  Case { offered, weights, budget: 10 + rng.below(40) }
+}
+
+// Tries each edit in turn. weights[n] is for the one that leaves n steps as they were.
+fn plain_saving(kept: [Plain], weights: [F64]) -> F64 {
+  var saving = 0.0
+  for intact, weight in weights {
+    saving += weight
+      * (kept.last_where(checkpoint => checkpoint.depth <= intact)?.total_cost else 0.0)
+  }
+
+  saving
+}
+
+// Tries every subset.
+fn best_saving(case: Case) -> F64 {
+  var best = 0.0
+  for subset in 0..(1 << case.offered.size) {
+    kept = case.offered.filter(checkpoint => ((subset >> (checkpoint.depth - 1)) & 1) == 1)
+    if kept.sum(checkpoint => checkpoint.size) <= case.budget {
+      best = max(best, plain_saving(kept, case.weights))
+    }
+  }
+
+  best
+}
+
+// Offers the results one at a time, as a render does, and compares what's left with the best set.
+fn share_of_best(case: Case) -> F64 {
+  var survival = copy case.weights
+  for depth in reverse 0..10 { survival[depth] += survival[depth + 1] }
+  var kept = cache.Cache<Int>.new(case.budget)
+  for checkpoint in case.offered { kept.offer(checkpoint, survival) }
+
+  saving = plain_saving(kept.checkpoints, case.weights)
+  expect expected_saving(kept.checkpoints, survival) == saving
+  best = best_saving(case)
+  if best == 0.0 { 1.0 } else { saving / best }
+}
+
+fn expect_shares(sizes: [Size], mean: F64, worst: F64) {
+  var rng = random.new(1), total = 0.0, lowest = 1.0
+  for _ in 0..200 {
+    share = share_of_best(random_case(edit rng, sizes))
+    total += share
+    lowest = min(lowest, share)
+  }
+
+  expect total / 200.0 >= mean and lowest >= worst
+}
+
+test "results of one size save nearly as much as the best choice" {
+  expect_shares([10], mean: 0.99, worst: 0.95)
+}
+
+test "results of mixed sizes save nearly as much as the best choice, on average" {
+  expect_shares([3, 5, 8, 12, 15, 20], mean: 0.97, worst: 0.7)
+  expect_shares([1, 2, 5, 20, 40], mean: 0.97, worst: 0.7)
+}
