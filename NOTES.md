@@ -13,3 +13,5 @@
 
 ## Other rules
 - A result that fits is always retained. One that doesn't is weighed against those that are there when it's made, with no guess about the steps that haven't run yet.
+- Changing, moving, enabling or disabling a step counts as an edit of that step, and the count moves with it. Adding a step counts as an edit of the place just after it. The steps that a stack starts with, and removals, don't count.
+- An edit counts half as much after about 14 more have been made.

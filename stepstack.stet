@@ -6,6 +6,7 @@ pub module
 must only panic explicitly
 
 import ./cache { Cache }
+import ./history { EditHistory }
 import ./recipe { depth_at, position_at, reorders_enabled_steps, survival_by_depth }
 import ./retention { Checkpoint }
 
@@ -34,6 +35,7 @@ pub type Stack<Step: Owned, Value: Owned> {
   pub readonly entries: List<Entry<Step>>,
   full: Cache<Value>,
   previews: Cache<Value>,
+  history: EditHistory,
 }
 
 // There's no step at a position, or no place for one. Positions count from 0.
@@ -55,6 +57,7 @@ pub fn Stack.new(
   for step in take steps { entries.push(Entry { step, is_enabled: true }) }
   Stack {
     original: Frozen.of(original),
+    history: EditHistory.new(entries.size),
     entries,
     full: Cache.new(budget.full),
     previews: Cache.new(budget.preview),
@@ -70,7 +73,7 @@ pub fn Stack.render<Step: Owned, Value: Owned, E>(
   run: fn(Step, Value, Quality) -> Output<Value> fails E,
 ) -> Frozen<Value> fails E {
   ResumePoint { position: start, input } = @resume_point(quality)
-  survival = survival_by_depth(@entries, List.filled(@entries.size + 1, 1.0))
+  survival = survival_by_depth(@entries, @history.weights())
   var value = input, depth = depth_at(@entries, start)
   var total_cost = @cache(quality).checkpoints.last()?.total_cost else 0.0
   for position in start..@entries.size {
@@ -102,13 +105,17 @@ pub fn Stack.retained(self, quality: Quality) -> List<Retained> {
 }
 
 // Adds an enabled step at the end.
-pub fn Stack.push(edit self, take step: Step) { @entries.push(Entry { step, is_enabled: true }) }
+pub fn Stack.push(edit self, take step: Step) {
+  @history.record_insert(@entries.size)
+  @entries.push(Entry { step, is_enabled: true })
+}
 
 // Adds an enabled step in front of the one at a position, or at the end.
 pub fn Stack.insert(edit self, position: Int, take step: Step) fails BadPosition {
   if position != @entries.size { @check_position(position) }
   @forget_from(position)
   @entries.insert(position, Entry { step, is_enabled: true })
+  @history.record_insert(position)
 }
 
 // Replaces a step. A disabled step stays disabled.
@@ -116,6 +123,7 @@ pub fn Stack.change(edit self, position: Int, take step: Step) fails BadPosition
   @check_position(position)
   if @entries[position].is_enabled { @forget_from(position) }
   @entries[position].step = step
+  @history.record_edit(position)
 }
 
 // Turns a step on or off. A disabled step keeps its position, and is skipped.
@@ -124,21 +132,25 @@ pub fn Stack.set_enabled(edit self, position: Int, is_enabled: Bool) fails BadPo
   if @entries[position].is_enabled == is_enabled { return }
   @forget_from(position)
   @entries[position].is_enabled = is_enabled
+  @history.record_edit(position)
 }
 
 // Moves a step so that it ends up at the position `to`. The others stay in order.
 pub fn Stack.move(edit self, from: Int, to: Int) fails BadPosition {
   @check_position(from)
   @check_position(to)
+  if from == to { return }
   if reorders_enabled_steps(@entries, from, to) { @forget_from(min(from, to)) }
   entry = @entries.remove(from)
   @entries.insert(to, entry)
+  @history.record_move(from, to)
 }
 
 // Takes a step out and returns it.
 pub fn Stack.remove(edit self, position: Int) -> Step fails BadPosition {
   @check_position(position)
   if @entries[position].is_enabled { @forget_from(position) }
+  @history.forget_step(position)
   @entries.remove(position).step
 }
 

@@ -67,3 +67,81 @@ test "the largest costs and sizes don't overflow" {
   var stack = pipeline(List.filled(301, Step { cost: most, size: most }), budget: most)
   expect rendered(edit stack) == [150]
 }
+
+fn twelve_alike(budget: Size) -> Pipeline { pipeline(List.filled(12, Step {}), budget) }
+
+// Changes a step and renders, some number of times.
+fn adjust(edit stack: Pipeline, position: Int, times: Int) {
+  for _ in 0..times {
+    stack.change(position, stack.entries[position].step)
+    _ = rendered(edit stack)
+  }
+}
+
+test "the result just before a frequently edited step is favored" {
+  position = each(2..12)
+  var stack = twelve_alike(budget: 1)
+  adjust(edit stack, position, times: 3)
+  expect rendered(edit stack) == [position - 1]
+}
+
+test "two steps that are edited in turn each get a result" {
+  var stack = twelve_alike(budget: 2)
+  for _ in 0..3 {
+    adjust(edit stack, 2, times: 1)
+    adjust(edit stack, 9, times: 1)
+  }
+
+  expect rendered(edit stack) == [1, 8]
+}
+
+test "of two steps that are edited as often, the one after more work is favored" {
+  for (costs, favored) in [([90, 1, 1, 1, 1], 0), ([1, 1, 90, 1, 1], 2)] {
+    var stack = pipeline(costs.map(cost => Step { cost }), budget: 1)
+    for _ in 0..5 {
+      adjust(edit stack, 3, times: 1)
+      adjust(edit stack, 1, times: 1)
+    }
+
+    expect rendered(edit stack) == [favored]
+  }
+}
+
+test "old edits fade, however many there were" {
+  var stack = twelve_alike(budget: 1)
+  adjust(edit stack, 5, times: 1000)
+  adjust(edit stack, 8, times: 25)
+  expect rendered(edit stack) == [7]
+}
+
+test "a few edits stand out in a long stack" {
+  var stack = pipeline(List.filled(300, Step {}), budget: 1)
+  adjust(edit stack, 100, times: 1)
+  expect rendered(edit stack) == [99]
+}
+
+test "a step's edits go with it when it's moved, or when others come and go" {
+  var stack = twelve_alike(budget: 1)
+  adjust(edit stack, 4, times: 20)
+  stack.move(4, 9)
+  expect rendered(edit stack) == [8]
+  stack.insert(0, Step {})
+  expect rendered(edit stack) == [9]
+  _ = stack.remove(0)
+  _ = stack.remove(0)
+  expect rendered(edit stack) == [7]
+}
+
+test "turning a step off and on counts as editing it" {
+  var stack = twelve_alike(budget: 1)
+  for is_enabled in [false, true, false] { stack.set_enabled(3, is_enabled) }
+  expect rendered(edit stack) == [2]
+}
+
+test "adding one step after another favors the final result" {
+  var stack = twelve_alike(budget: 1)
+  for last in 12..20 {
+    stack.push(Step {})
+    expect rendered(edit stack) == [last]
+  }
+}

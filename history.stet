@@ -1,0 +1,49 @@
+// Remembers where recent edits were made, to guess where the next one will be.
+
+must only panic explicitly
+
+// Each edit counts this much of what it did before the latest one, so it takes about 14 edits to
+// halve. Without that, a step that was tuned an hour ago would outrank the one that's in use now.
+const fading = 0.95
+
+// There's a count for each step, and a last one for the end of the stack, where steps are added.
+pub type EditHistory { pub readonly counts: List<F64> }
+
+pub fn EditHistory.new(step_count: Size) -> EditHistory {
+  EditHistory { counts: List.filled(step_count + 1, 0.0) }
+}
+
+pub fn EditHistory.record_edit(edit self, position: Size) {
+  require position < @counts.size
+
+  for edit count in @counts { count *= fading }
+  @counts[position] += 1.0
+}
+
+// Steps tend to be added one after another, so the edit counts for the place after the new one.
+pub fn EditHistory.record_insert(edit self, position: Size) {
+  require position < @counts.size
+
+  @counts.insert(position, 0.0)
+  @record_edit(position + 1)
+}
+
+pub fn EditHistory.record_move(edit self, from: Size, to: Size) {
+  require from < @counts.size, to < @counts.size
+
+  count = @counts.remove(from)
+  @counts.insert(to, count)
+  @record_edit(to)
+}
+
+pub fn EditHistory.forget_step(edit self, position: Size) {
+  require position < @counts.size
+
+  _ = @counts.remove(position)
+}
+
+// Returns how likely each place is to be edited next, relative to the others. Any place may be, so
+// they all share one more edit. A fixed amount for each would drown the real edits in a long stack.
+pub fn EditHistory.weights(self) -> List<F64> {
+  @counts.map(count => count + 1.0 / F64(@counts.size))
+}
