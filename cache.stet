@@ -18,6 +18,11 @@ pub fn Cache.offer(edit self, take checkpoint: Checkpoint<Value>, survival: [F64
   @checkpoints = retention.select(@checkpoints + [checkpoint], @budget, survival)
 }
 
+pub fn Cache.set_budget(edit self, budget: Size, survival: [F64]) {
+  @checkpoints = retention.select(@checkpoints, budget, survival)
+  @budget = budget
+}
+
 // Drops each result that was made by more than this many steps.
 pub fn Cache.forget_deeper_than(edit self, depth: Size) {
   @checkpoints.retain(checkpoint => checkpoint.depth <= depth)

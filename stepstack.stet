@@ -73,7 +73,7 @@ pub fn Stack.render<Step: Owned, Value: Owned, E>(
   run: fn(Step, Value, Quality) -> Output<Value> fails E,
 ) -> Frozen<Value> fails E {
   ResumePoint { position: start, input } = @resume_point(quality)
-  survival = survival_by_depth(@entries, @history.weights())
+  survival = @survival()
   var value = input, depth = depth_at(@entries, start)
   var total_cost = @cache(quality).checkpoints.last()?.total_cost else 0.0
   for position in start..@entries.size {
@@ -102,6 +102,15 @@ pub fn Stack.retained(self, quality: Quality) -> List<Retained> {
     position: position_at(@entries, checkpoint.depth - 1),
     size: checkpoint.size,
   })
+}
+
+pub fn Stack.budget(self) -> Budget { Budget { full: @full.budget, preview: @previews.budget } }
+
+// Changes the budget. If the retained results no longer fit, the least useful are dropped at once.
+pub fn Stack.set_budget(edit self, budget: Budget) {
+  survival = @survival()
+  @full.set_budget(budget.full, survival)
+  @previews.set_budget(budget.preview, survival)
 }
 
 // Adds an enabled step at the end.
@@ -160,6 +169,8 @@ fn Stack.cache(self, quality: Quality) -> edit Cache<Value> {
     :preview => @previews
   }
 }
+
+fn Stack.survival(self) -> List<F64> { survival_by_depth(@entries, @history.weights()) }
 
 fn Stack.check_position(self, position: Int) fails BadPosition {
   if not 0 <= position < @entries.size { fail BadPosition { position, step_count: @entries.size } }

@@ -145,3 +145,23 @@ test "adding one step after another favors the final result" {
     expect rendered(edit stack) == [last]
   }
 }
+
+test "a smaller budget drops the least useful results at once" {
+  var stack = twelve_alike(budget: 12)
+  adjust(edit stack, 3, times: 4)
+  adjust(edit stack, 9, times: 2)
+  expect stack.retained(:full).size == 12
+
+  // The later result is used less than half as often, but saves three times the work.
+  for (budget, positions) in [(2, [2, 8].list()), (1, [8].list()), (0, List<Int>())] {
+    stack.set_budget(Budget { full: budget, preview: 0 })
+    expect stack.retained(:full).map(retained => Int(retained.position)) == positions
+  }
+}
+
+test "a larger budget is filled by the next steps that are run" {
+  var stack = twelve_alike(budget: 0)
+  expect rendered(edit stack).is_empty()
+  stack.set_budget(Budget { full: 12, preview: 0 })
+  expect rendered(edit stack).size == 12
+}

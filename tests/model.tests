@@ -18,6 +18,7 @@ type Action =
   | set_enabled(Small, Bool)
   | move(Small, Small)
   | remove(Small)
+  | set_budget(Small, Small)
   | render(Quality)
   | render_at_most(Quality, Small)
 
@@ -78,6 +79,10 @@ fn Session.act(edit self, action: Action) {
     :remove(pick) => if count > 0 {
       expect @stack.remove(pick % count) == @rows.remove(pick % count).step
     }
+    :set_budget(full, preview) => {
+      @budget = Budget { full: full * 3, preview }
+      @stack.set_budget(@budget)
+    }
     :render(quality) => @render(quality, count)
     :render_at_most(quality, limit) => @render(quality, limit)
   }
@@ -101,7 +106,7 @@ fn Session.render(edit self, quality: Quality, limit: Int) {
 }
 
 fn Session.expect_consistent(self, quality: Quality) {
-  expect @stack.original.value.is_empty()
+  expect @stack.original.value.is_empty() and @stack.budget() == @budget
   expect @stack.entries.map(entry => Row { step: entry.step, is_enabled: entry.is_enabled })
     == @rows
 
@@ -125,6 +130,11 @@ fn play(edit session: Session, actions: [Action]) {
     for index, quality in Quality.all {
       session.expect_consistent(quality)
       if action is :render(rendered) | :render_at_most(rendered, _) and rendered == quality {
+        continue
+      }
+
+      if action is :set_budget(_, _) {
+        expect session.retained_trails(quality).all(trail => before[index].has(trail))
         continue
       }
 
