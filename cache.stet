@@ -2,28 +2,41 @@
 
 must only panic explicitly
 
-import ./retention { Checkpoint }
+import ./retention { Checkpoint, has_survival, is_in_order, is_selection, size_of }
 
-// The checkpoints are in order of depth.
 pub type Cache<Value: Owned> {
   pub readonly budget: Size,
   pub readonly checkpoints: List<Checkpoint<Value>>,
 }
+  // The retained results never exceed the budget.
+  claim size_of(@checkpoints) <= @budget
+  claim is_in_order(@checkpoints)
 
 pub fn Cache.new(budget: Size) -> Cache<Value> { Cache { budget, checkpoints: [] } }
 
 // Retains a result if there's room, or if it's worth more than those that it would replace. It has
 // to be deeper than all the others.
 pub fn Cache.offer(edit self, take checkpoint: Checkpoint<Value>, survival: [F64]) {
+  proved require every other in @checkpoints { other.depth < checkpoint.depth }
+  proved require checkpoint.depth < survival.size
+  claim is_selection(@checkpoints, old @checkpoints + [old checkpoint], @budget)
+  claim @budget == old @budget
+
   @checkpoints = retention.select(@checkpoints + [checkpoint], @budget, survival)
 }
 
 pub fn Cache.set_budget(edit self, budget: Size, survival: [F64]) {
+  proved require has_survival(@checkpoints, survival)
+  claim is_selection(@checkpoints, old @checkpoints, budget) and @budget == budget
+
   @checkpoints = retention.select(@checkpoints, budget, survival)
   @budget = budget
 }
 
 // Drops each result that was made by more than this many steps.
 pub fn Cache.forget_deeper_than(edit self, depth: Size) {
+  claim identical(@checkpoints, (old @checkpoints).filter(checkpoint => checkpoint.depth <= depth))
+  claim @budget == old @budget
+
   @checkpoints.retain(checkpoint => checkpoint.depth <= depth)
 }

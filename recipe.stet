@@ -8,6 +8,7 @@ pub data Entry<Step: Owned> { step: Step, is_enabled: Bool }
 // Returns how many enabled steps come before a position.
 pub fn depth_at<Step: Owned>(entries: [Entry<Step>], position: Size) -> Size {
   require position <= entries.size
+  claim result == enabled_count(entries[..position])
 
   entries[..position].count(entry => entry.is_enabled)
 }
@@ -15,8 +16,14 @@ pub fn depth_at<Step: Owned>(entries: [Entry<Step>], position: Size) -> Size {
 // Returns the position of the enabled step that has `depth` others before it, or the number of
 // entries if there's no such step.
 pub fn position_at<Step: Owned>(entries: [Entry<Step>], depth: Size) -> Size {
+  claim result <= entries.size
+  claim enabled_count(entries[..result]) == min(depth, enabled_count(entries))
+  claim result == entries.size or entries[result].is_enabled
+
   var passed = 0
   for position, entry in entries {
+    invariant passed == enabled_count(entries[..position]) and passed <= depth
+
     if not entry.is_enabled { continue }
     if passed == depth { return position }
     passed += 1
@@ -37,9 +44,12 @@ pub fn reorders_enabled_steps<Step: Owned>(entries: [Entry<Step>], from: Size, t
 // valid. There's a weight for editing each entry, and a last one for adding a step at the end.
 pub fn survival_by_depth<Step: Owned>(entries: [Entry<Step>], weights: [F64]) -> List<F64> {
   require weights.size == entries.size + 1
+  claim result.size == enabled_count(entries) + 1
 
   var survival = List<F64>(), later = weights[entries.size]
   for position, entry in reverse entries {
+    invariant survival.size == enabled_count(entries[position..])
+
     if entry.is_enabled { survival.push(later) }
     later += weights[position]
   }
@@ -47,4 +57,8 @@ pub fn survival_by_depth<Step: Owned>(entries: [Entry<Step>], weights: [F64]) ->
   survival.push(later)
   survival.reverse()
   survival
+}
+
+pub spec fn enabled_count<Step: Owned>(entries: [Entry<Step>]) -> Int {
+  entries.count(entry => entry.is_enabled)
 }

@@ -19,16 +19,16 @@ pub data Checkpoint<Value: Owned> {
   value: Frozen<Value>,
 }
 
-pub fn total_size<Value: Owned>(checkpoints: [Checkpoint<Value>]) -> Int {
-  checkpoints.sum(checkpoint => checkpoint.size)
-}
-
 // Returns the checkpoints that are worth retaining, out of those that are offered.
 pub fn select<Value: Owned>(
   offered: [Checkpoint<Value>],
   budget: Size,
   survival: [F64],
 ) -> List<Checkpoint<Value>> {
+  proved require is_in_order(offered), has_survival(offered, survival)
+  proved require size_of(offered) <= Int.max_value()
+  claim is_selection(result, offered, budget)
+
   candidates = offered.filter(checkpoint => checkpoint.size <= budget)
   excess = total_size(candidates) - budget
   if excess <= 0 { return candidates }
@@ -50,15 +50,46 @@ fn drop_until_fit<Value: Owned>(
   budget: Size,
   survival: [F64],
 ) -> List<Checkpoint<Value>> {
+  spec offered = old kept
+  proved require is_in_order(offered), has_survival(offered, survival)
+  proved require size_of(offered) <= Int.max_value()
+  claim is_selection(result, offered, budget)
+
   var dropped = List<Checkpoint<Value>>()
   while total_size(kept) > budget {
+    decreases kept.size
+    invariant size_of(kept) <= size_of(offered)
+    invariant is_in_order(kept), is_subset(kept, offered), is_subset(dropped, offered)
+    invariant every checkpoint in offered {
+      includes(kept, checkpoint) or includes(dropped, checkpoint)
+    }
+
+    invariant every a in kept {
+      every b in dropped { a.depth != b.depth }
+    }
+
+    invariant every i in 0..dropped.size {
+      every j in 0..i { dropped[i].depth != dropped[j].depth }
+    }
+
     index = cheapest_to_drop(kept, total_size(kept) - budget, survival, min_size: 1)
       else panic("results that are over the budget take some room")
     dropped.push(kept.remove(index))
   }
 
   // A large one may have freed enough room for smaller ones that were dropped before it.
-  for checkpoint in reverse dropped {
+  for waiting, checkpoint in reverse dropped {
+    invariant size_of(kept) <= budget, is_in_order(kept), is_subset(kept, offered)
+    invariant every a in kept {
+      every j in 0..waiting { a.depth != dropped[j].depth }
+    }
+
+    invariant every other in offered {
+      includes(kept, other)
+        or includes(dropped[..waiting], other)
+        or size_of(kept) + other.size > budget
+    }
+
     if checkpoint.size <= budget - total_size(kept) {
       kept.insert(kept.partition_point(other => other.depth < checkpoint.depth), checkpoint)
     }
@@ -75,6 +106,15 @@ fn cheapest_to_drop<Value: Owned>(
   survival: [F64],
   min_size: Int,
 ) -> Size? {
+  proved require has_survival(checkpoints, survival)
+  claim if result is some(index) {
+    index < checkpoints.size and checkpoints[index].size >= min_size
+  }
+
+  claim if result is none {
+    every checkpoint in checkpoints { checkpoint.size < min_size }
+  }
+
   var cheapest: Size? = none, lowest_price = 0.0
   for index, checkpoint in checkpoints {
     if checkpoint.size < min_size { continue }
@@ -90,12 +130,20 @@ fn cheapest_to_drop<Value: Owned>(
 
 // Returns the work that these checkpoints can be expected to save after the next edit.
 fn expected_saving<Value: Owned>(checkpoints: [Checkpoint<Value>], survival: [F64]) -> F64 {
+  proved require has_survival(checkpoints, survival)
+
   var saving = 0.0
   for index, checkpoint in checkpoints {
     saving += cost_since_previous(checkpoints, index) * survival[checkpoint.depth]
   }
 
   saving
+}
+
+fn total_size<Value: Owned>(checkpoints: [Checkpoint<Value>]) -> Int {
+  proved require size_of(checkpoints) <= Int.max_value()
+
+  checkpoints.sum(checkpoint => checkpoint.size)
 }
 
 // A checkpoint is only used if an edit leaves it valid, but not the next one. Without it, work
@@ -105,10 +153,55 @@ fn saving_lost_without<Value: Owned>(
   index: Size,
   survival: [F64],
 ) -> F64 {
+  proved require index < checkpoints.size, has_survival(checkpoints, survival)
+
   next_survival = checkpoints.get(index + 1).map(next => survival[next.depth]) else 0.0
   cost_since_previous(checkpoints, index) * (survival[checkpoints[index].depth] - next_survival)
 }
 
 fn cost_since_previous<Value: Owned>(checkpoints: [Checkpoint<Value>], index: Size) -> F64 {
+  require index < checkpoints.size
+
   checkpoints[index].total_cost - if index == 0 { 0.0 } else { checkpoints[index - 1].total_cost }
+}
+
+// The claims are written in terms of these definitions.
+
+// What's kept fits the budget, and nothing is left out that there's room for.
+pub spec fn is_selection<Value: Owned>(
+  kept: [Checkpoint<Value>],
+  offered: [Checkpoint<Value>],
+  budget: Int,
+) -> Bool {
+  size_of(kept) <= budget
+    and is_in_order(kept)
+    and is_subset(kept, offered)
+    and every checkpoint in offered {
+      includes(kept, checkpoint) or size_of(kept) + checkpoint.size > budget
+    }
+}
+
+pub spec fn size_of<Value: Owned>(checkpoints: [Checkpoint<Value>]) -> Int {
+  checkpoints.sum(checkpoint => checkpoint.size)
+}
+
+pub spec fn is_in_order<Value: Owned>(checkpoints: [Checkpoint<Value>]) -> Bool {
+  every later in 0..checkpoints.size {
+    every earlier in 0..later { checkpoints[earlier].depth < checkpoints[later].depth }
+  }
+}
+
+pub spec fn includes<Value: Owned>(
+  checkpoints: [Checkpoint<Value>],
+  wanted: Checkpoint<Value>,
+) -> Bool {
+  any checkpoint in checkpoints { identical(checkpoint, wanted) }
+}
+
+pub spec fn is_subset<Value: Owned>(part: [Checkpoint<Value>], whole: [Checkpoint<Value>]) -> Bool {
+  every checkpoint in part { includes(whole, checkpoint) }
+}
+
+pub spec fn has_survival<Value: Owned>(checkpoints: [Checkpoint<Value>], survival: [F64]) -> Bool {
+  every checkpoint in checkpoints { checkpoint.depth < survival.size }
 }

@@ -7,7 +7,7 @@ must only panic explicitly
 
 import ./cache { Cache }
 import ./history { EditHistory }
-import ./recipe { depth_at, position_at, reorders_enabled_steps, survival_by_depth }
+import ./recipe { depth_at, enabled_count, position_at, reorders_enabled_steps, survival_by_depth }
 import ./retention { Checkpoint }
 
 pub type Entry<Step: Owned> = recipe.Entry<Step>
@@ -37,6 +37,11 @@ pub type Stack<Step: Owned, Value: Owned> {
   previews: Cache<Value>,
   history: EditHistory,
 }
+  claim every checkpoint in @full.checkpoints { 1 <= checkpoint.depth <= enabled_count(@entries) }
+  claim every checkpoint in @previews.checkpoints {
+    1 <= checkpoint.depth <= enabled_count(@entries)
+  }
+  claim @history.counts.size == @entries.size + 1
 
 // There's no step at a position, or no place for one. Positions count from 0.
 pub data BadPosition { position: Int, step_count: Size }
@@ -77,6 +82,10 @@ pub fn Stack.render<Step: Owned, Value: Owned, E>(
   var value = input, depth = depth_at(@entries, start)
   var total_cost = @cache(quality).checkpoints.last()?.total_cost else 0.0
   for position in start..@entries.size {
+    invariant identical(@entries, old @entries)
+    invariant depth == enabled_count(@entries[..position])
+    invariant every checkpoint in @cache(quality).checkpoints { checkpoint.depth <= depth }
+
     if not @entries[position].is_enabled { continue }
     output = run(@entries[position].step, value.value, quality)
     value = Frozen.of(take output.value)
@@ -98,6 +107,12 @@ pub fn Stack.resume_point(self, quality: Quality) -> ResumePoint<Value> {
 
 // Lists the results that are being retained, in order of position.
 pub fn Stack.retained(self, quality: Quality) -> List<Retained> {
+  // The retained results never exceed the budget.
+  claim result.sum(retained => retained.size) <= match quality {
+    :full => @budget().full
+    :preview => @budget().preview
+  }
+
   @cache(quality).checkpoints.map(checkpoint => Retained {
     position: position_at(@entries, checkpoint.depth - 1),
     size: checkpoint.size,
@@ -108,6 +123,8 @@ pub fn Stack.budget(self) -> Budget { Budget { full: @full.budget, preview: @pre
 
 // Changes the budget. If the retained results no longer fit, the least useful are dropped at once.
 pub fn Stack.set_budget(edit self, budget: Budget) {
+  claim @budget() == budget
+
   survival = @survival()
   @full.set_budget(budget.full, survival)
   @previews.set_budget(budget.preview, survival)
@@ -178,6 +195,8 @@ fn Stack.check_position(self, position: Int) fails BadPosition {
 
 // Drops the results of the step at a position, and of all those after it.
 fn Stack.forget_from(edit self, position: Size) {
+  require position <= @entries.size
+
   depth = depth_at(@entries, position)
   @full.forget_deeper_than(depth)
   @previews.forget_deeper_than(depth)
