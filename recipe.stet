@@ -3,6 +3,8 @@
 
 must only panic explicitly
 
+part proofs/recipe
+
 pub data Entry<Step: Owned> { step: Step, is_enabled: Bool }
 
 // Returns how many enabled steps come before a position.
@@ -35,6 +37,8 @@ pub fn position_at<Step: Owned>(entries: [Entry<Step>], depth: Size) -> Size {
 // Says whether a move would take one enabled step past another.
 pub fn reorders_enabled_steps<Step: Owned>(entries: [Entry<Step>], from: Size, to: Size) -> Bool {
   require from < entries.size, to < entries.size
+  claim result
+    == (entries[from].is_enabled and enabled_count(entries[min(from, to)..=max(from, to)]) > 1)
 
   passed = if from < to { entries[from + 1..=to] } else { entries[to..from] }
   entries[from].is_enabled and passed.any(entry => entry.is_enabled)
@@ -61,4 +65,14 @@ pub fn survival_by_depth<Step: Owned>(entries: [Entry<Step>], weights: [F64]) ->
 
 pub spec fn enabled_count<Step: Owned>(entries: [Entry<Step>]) -> Int {
   entries.count(entry => entry.is_enabled)
+}
+
+pub spec fn enabled_steps<Step: Owned>(entries: [Entry<Step>]) -> [Step] {
+  claim result.size == enabled_count(entries)
+
+  entries.filter(entry => entry.is_enabled).map(entry => entry.step)
+}
+
+pub spec fn start_alike<Step: Owned>(a: [Step], b: [Step], count: Int) -> Bool {
+  0 <= count <= min(a.size, b.size) and identical(a[..count], b[..count])
 }

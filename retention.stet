@@ -28,6 +28,8 @@ pub fn select<Value: Owned>(
   proved require is_in_order(offered), has_survival(offered, survival)
   proved require size_of(offered) <= Int.max_value()
   claim is_selection(result, offered, budget)
+  claim never panics
+  claim terminates
 
   candidates = offered.filter(checkpoint => checkpoint.size <= budget)
   excess = total_size(candidates) - budget
@@ -155,7 +157,7 @@ fn saving_lost_without<Value: Owned>(
 ) -> F64 {
   proved require index < checkpoints.size, has_survival(checkpoints, survival)
 
-  next_survival = checkpoints.get(index + 1).map(next => survival[next.depth]) else 0.0
+  next_survival = if checkpoints.get(index + 1) is some(next) { survival[next.depth] } else { 0.0 }
   cost_since_previous(checkpoints, index) * (survival[checkpoints[index].depth] - next_survival)
 }
 

@@ -5,10 +5,15 @@ pub module
 
 must only panic explicitly
 
+part proofs/stepstack
+
 import ./cache { Cache }
 import ./history { EditHistory }
-import ./recipe { depth_at, enabled_count, position_at, reorders_enabled_steps, survival_by_depth }
-import ./retention { Checkpoint }
+import ./recipe {
+  depth_at, enabled_count, enabled_steps, position_at, reorders_enabled_steps, start_alike,
+  survival_by_depth,
+}
+import ./retention { Checkpoint, is_subset }
 
 pub type Entry<Step: Owned> = recipe.Entry<Step>
 
@@ -43,6 +48,13 @@ pub type Stack<Step: Owned, Value: Owned> {
   }
   claim @history.counts.size == @entries.size + 1
 
+  claim every pub method { identical(@original, old @original) }
+  claim every pub method except [set_budget] { @budget() == (old self).budget() }
+  claim every pub method except [render] {
+    if fails { identical(self, old self) }
+  }
+  claim every pub method except [render] { @retains_only_valid_results_of(old self) }
+
 // There's no step at a position, or no place for one. Positions count from 0.
 pub data BadPosition { position: Int, step_count: Size }
 
@@ -58,6 +70,10 @@ pub fn Stack.new(
   take steps: List<Step>,
   budget: Budget,
 ) -> Stack<Step, Value> {
+  claim identical(result.original.value, old original) and result.budget() == budget
+  claim identical(result.entries, (old steps).map(step => Entry { step, is_enabled: true }))
+  claim every quality: Quality { result.checkpoints(quality).is_empty() }
+
   var entries = List<Entry<Step>>()
   for step in take steps { entries.push(Entry { step, is_enabled: true }) }
   Stack {
@@ -77,6 +93,25 @@ pub fn Stack.render<Step: Owned, Value: Owned, E>(
   quality: Quality,
   run: fn(Step, Value, Quality) -> Output<Value> fails E,
 ) -> Frozen<Value> fails E {
+  spec was_faithful = (old self).agrees_with(run)
+  spec steps = enabled_steps(old @entries)
+  claim if was_faithful { @agrees_with(run) }
+  claim if was_faithful and succeeds {
+    leads_to(@original.value, steps, quality, run, result.value)
+  }
+
+  claim if was_faithful and fails { replay(@original.value, steps, quality, run) fails }
+
+  // Only the steps after the latest retained result are run.
+  claim if succeeds {
+    run_step.calls.size == steps.size - (old self).latest_depth(quality)
+  }
+
+  claim identical(@entries, old @entries)
+  claim every other: Quality {
+    other == quality or identical(@checkpoints(other), (old self).checkpoints(other))
+  }
+
   ResumePoint { position: start, input } = @resume_point(quality)
   survival = @survival()
   var value = input, depth = depth_at(@entries, start)
@@ -85,11 +120,28 @@ pub fn Stack.render<Step: Owned, Value: Owned, E>(
     invariant identical(@entries, old @entries)
     invariant depth == enabled_count(@entries[..position])
     invariant every checkpoint in @cache(quality).checkpoints { checkpoint.depth <= depth }
+    invariant identical(@original, old @original), @budget() == (old self).budget()
+    invariant every other: Quality {
+      other == quality or identical(@checkpoints(other), (old self).checkpoints(other))
+    }
+
+    invariant run_step.calls.size == depth - (old self).latest_depth(quality)
+    invariant if was_faithful { @agrees_with(run) }
+    invariant if was_faithful {
+      leads_to(@original.value, steps[..depth], quality, run, value.value)
+    }
 
     if not @entries[position].is_enabled { continue }
-    output = run(@entries[position].step, value.value, quality)
+    proof recipe.is_next_step(@entries, position)
+    proof failure_spreads(@original.value, steps, depth + 1, quality, run)
+    prove identical(steps[..depth + 1][..depth], steps[..depth])
+    output = run_step(@entries[position].step, value.value, quality, run)
     value = Frozen.of(take output.value)
     depth += 1
+    prove if was_faithful {
+      leads_to(@original.value, steps[..depth], quality, run, value.value)
+    }
+
     total_cost += F64(output.cost)
     @cache(quality).offer(Checkpoint { depth, size: output.size, total_cost, value }, survival)
   }
@@ -97,8 +149,23 @@ pub fn Stack.render<Step: Owned, Value: Owned, E>(
   value
 }
 
+// A claim can count the calls of a named function, but not those of a closure.
+fn run_step<Step: Owned, Value: Owned, E>(
+  step: Step,
+  input: Value,
+  quality: Quality,
+  run: fn(Step, Value, Quality) -> Output<Value> fails E,
+) -> Output<Value> fails E {
+  run(step, input, quality)
+}
+
 // Says where the next render would start, without running anything.
 pub fn Stack.resume_point(self, quality: Quality) -> ResumePoint<Value> {
+  claim result.position <= @entries.size
+  claim result.position == @entries.size or @entries[result.position].is_enabled
+  claim enabled_count(@entries[..result.position]) == @latest_depth(quality)
+  claim identical(result.input, @checkpoints(quality).last()?.value else @original)
+
   latest = @cache(quality).checkpoints.last()
     else return ResumePoint { position: position_at(@entries, 0), input: @original }
 
@@ -107,6 +174,15 @@ pub fn Stack.resume_point(self, quality: Quality) -> ResumePoint<Value> {
 
 // Lists the results that are being retained, in order of position.
 pub fn Stack.retained(self, quality: Quality) -> List<Retained> {
+  claim result.size == @checkpoints(quality).size
+  claim every index, checkpoint in @checkpoints(quality) {
+    Retained { position, size } = result[index]
+    size == checkpoint.size
+      and position < @entries.size
+      and @entries[position].is_enabled
+      and enabled_count(@entries[..position]) == checkpoint.depth - 1
+  }
+
   // The retained results never exceed the budget.
   claim result.sum(retained => retained.size) <= match quality {
     :full => @budget().full
@@ -123,7 +199,7 @@ pub fn Stack.budget(self) -> Budget { Budget { full: @full.budget, preview: @pre
 
 // Changes the budget. If the retained results no longer fit, the least useful are dropped at once.
 pub fn Stack.set_budget(edit self, budget: Budget) {
-  claim @budget() == budget
+  claim @budget() == budget and identical(@entries, old @entries)
 
   survival = @survival()
   @full.set_budget(budget.full, survival)
@@ -132,12 +208,24 @@ pub fn Stack.set_budget(edit self, budget: Budget) {
 
 // Adds an enabled step at the end.
 pub fn Stack.push(edit self, take step: Step) {
+  claim identical(@entries, old @entries + [Entry { step: old step, is_enabled: true }])
+  claim @retains_all_of(old self)
+
   @history.record_insert(@entries.size)
   @entries.push(Entry { step, is_enabled: true })
 }
 
 // Adds an enabled step in front of the one at a position, or at the end.
 pub fn Stack.insert(edit self, position: Int, take step: Step) fails BadPosition {
+  spec before = old @entries
+  claim succeeds == (0 <= position <= before.size)
+  claim if succeeds {
+    identical(
+      @entries,
+      before[..position] + [Entry { step: old step, is_enabled: true }] + before[position..],
+    ) and @retains_before(position, old self)
+  }
+
   if position != @entries.size { @check_position(position) }
   @forget_from(position)
   @entries.insert(position, Entry { step, is_enabled: true })
@@ -146,6 +234,14 @@ pub fn Stack.insert(edit self, position: Int, take step: Step) fails BadPosition
 
 // Replaces a step. A disabled step stays disabled.
 pub fn Stack.change(edit self, position: Int, take step: Step) fails BadPosition {
+  spec before = old @entries
+  claim succeeds == (0 <= position < before.size)
+  claim if succeeds {
+    is_enabled = before[position].is_enabled
+    identical(@entries, before.with_item_at(position, Entry { step: old step, is_enabled }))
+      and if is_enabled { @retains_before(position, old self) } else { @retains_all_of(old self) }
+  }
+
   @check_position(position)
   if @entries[position].is_enabled { @forget_from(position) }
   @entries[position].step = step
@@ -154,6 +250,14 @@ pub fn Stack.change(edit self, position: Int, take step: Step) fails BadPosition
 
 // Turns a step on or off. A disabled step keeps its position, and is skipped.
 pub fn Stack.set_enabled(edit self, position: Int, is_enabled: Bool) fails BadPosition {
+  spec before = old @entries
+  claim succeeds == (0 <= position < before.size)
+  claim if succeeds {
+    is_change = is_enabled != before[position].is_enabled
+    identical(@entries, before.with_item_at(position, Entry { ..before[position], is_enabled }))
+      and if is_change { @retains_before(position, old self) } else { @retains_all_of(old self) }
+  }
+
   @check_position(position)
   if @entries[position].is_enabled == is_enabled { return }
   @forget_from(position)
@@ -163,17 +267,42 @@ pub fn Stack.set_enabled(edit self, position: Int, is_enabled: Bool) fails BadPo
 
 // Moves a step so that it ends up at the position `to`. The others stay in order.
 pub fn Stack.move(edit self, from: Int, to: Int) fails BadPosition {
+  spec before = old @entries
+  claim succeeds == (0 <= from < before.size and 0 <= to < before.size)
+  claim if succeeds {
+    identical(@entries[to], before[from])
+      and identical(@entries.without(to), before.without(from))
+      and if reorders_enabled_steps(before, from, to) {
+        @retains_before(min(from, to), old self)
+      } else {
+        @retains_all_of(old self)
+      }
+  }
+
   @check_position(from)
   @check_position(to)
   if from == to { return }
   if reorders_enabled_steps(@entries, from, to) { @forget_from(min(from, to)) }
   entry = @entries.remove(from)
   @entries.insert(to, entry)
+  proof recipe.move_keeps_start(before, @entries, from, to)
   @history.record_move(from, to)
 }
 
 // Takes a step out and returns it.
 pub fn Stack.remove(edit self, position: Int) -> Step fails BadPosition {
+  spec before = old @entries
+  claim succeeds == (0 <= position < before.size)
+  claim if succeeds {
+    identical(result, before[position].step)
+      and identical(@entries, before.without(position))
+      and if before[position].is_enabled {
+        @retains_before(position, old self)
+      } else {
+        @retains_all_of(old self)
+      }
+  }
+
   @check_position(position)
   if @entries[position].is_enabled { @forget_from(position) }
   @history.forget_step(position)
@@ -200,4 +329,83 @@ fn Stack.forget_from(edit self, position: Size) {
   depth = depth_at(@entries, position)
   @full.forget_deeper_than(depth)
   @previews.forget_deeper_than(depth)
+}
+
+// The claims are written in terms of these definitions.
+
+// What running some steps in order gives, with nothing retained.
+pub spec fn replay<Step: Owned, Value: Owned, E>(
+  original: Value,
+  steps: [Step],
+  quality: Quality,
+  run: fn(Step, Value, Quality) -> Output<Value> fails E,
+) -> Value fails E {
+  if steps.size == 0 { return original }
+  run(steps[steps.size - 1], replay(original, steps[..steps.size - 1], quality, run), quality).value
+}
+
+pub spec fn leads_to<Step: Owned, Value: Owned, E>(
+  original: Value,
+  steps: [Step],
+  quality: Quality,
+  run: fn(Step, Value, Quality) -> Output<Value> fails E,
+  value: Value,
+) -> Bool {
+  replay(original, steps, quality, run) returns replayed and identical(replayed, value)
+}
+
+// Each retained result is what run would make from the original now, at that result's quality.
+pub spec fn Stack.agrees_with<Step: Owned, Value: Owned, E>(
+  self,
+  run: fn(Step, Value, Quality) -> Output<Value> fails E,
+) -> Bool {
+  steps = enabled_steps(@entries)
+  every quality: Quality {
+    every checkpoint in @checkpoints(quality) {
+      leads_to(@original.value, steps[..checkpoint.depth], quality, run, checkpoint.value.value)
+    }
+  }
+}
+
+spec fn Stack.latest_depth(self, quality: Quality) -> Int {
+  claim every checkpoint in @checkpoints(quality) { checkpoint.depth <= result }
+
+  @checkpoints(quality).last()?.depth else 0
+}
+
+spec fn Stack.checkpoints(self, quality: Quality) -> [Checkpoint<Value>] {
+  match quality {
+    :full => @full.checkpoints
+    :preview => @previews.checkpoints
+  }
+}
+
+// Each retained result was there before, at the same quality, and the steps that made it are still
+// the first that are enabled.
+pub spec fn Stack.retains_only_valid_results_of(self, before: Stack<Step, Value>) -> Bool {
+  every quality: Quality {
+    is_subset(@checkpoints(quality), before.checkpoints(quality))
+      and every checkpoint in @checkpoints(quality) {
+        start_alike(enabled_steps(@entries), enabled_steps(before.entries), checkpoint.depth)
+      }
+  }
+}
+
+pub spec fn Stack.retains_all_of(self, before: Stack<Step, Value>) -> Bool {
+  every quality: Quality {
+    identical(@checkpoints(quality), before.checkpoints(quality))
+  }
+}
+
+// What's retained is just the results of the steps that were in front of a position.
+pub spec fn Stack.retains_before(self, position: Int, before: Stack<Step, Value>) -> Bool {
+  require 0 <= position <= before.entries.size
+
+  depth = enabled_count(before.entries[..position])
+  every quality: Quality {
+    identical(
+      @checkpoints(quality),
+      before.checkpoints(quality).filter(kept => kept.depth <= depth),
+    )
+  }
 }
