@@ -24,8 +24,6 @@ pub fn position_at<Step: Owned>(entries: [Entry<Step>], depth: Size) -> Size {
 
   var passed = 0
   for position, entry in entries {
-    invariant passed == enabled_count(entries[..position]) and passed <= depth
-
     if not entry.is_enabled { continue }
     if passed == depth { return position }
     passed += 1
@@ -52,8 +50,6 @@ pub fn survival_by_depth<Step: Owned>(entries: [Entry<Step>], weights: [F64]) ->
 
   var survival = List<F64>(), later = weights[entries.size]
   for position, entry in reverse entries {
-    invariant survival.size == enabled_count(entries[position..])
-
     if entry.is_enabled { survival.push(later) }
     later += weights[position]
   }

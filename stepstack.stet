@@ -117,15 +117,12 @@ pub fn Stack.render<Step: Owned, Value: Owned, E>(
   var value = input, depth = depth_at(@entries, start)
   var total_cost = @cache(quality).checkpoints.last()?.total_cost else 0.0
   for position in start..@entries.size {
-    invariant identical(@entries, old @entries)
     invariant depth == enabled_count(@entries[..position])
     invariant every checkpoint in @cache(quality).checkpoints { checkpoint.depth <= depth }
-    invariant identical(@original, old @original), @budget() == (old self).budget()
-    invariant every other: Quality {
-      other == quality or identical(@checkpoints(other), (old self).checkpoints(other))
-    }
 
     invariant run_step.calls.size == depth - (old self).latest_depth(quality)
+
+    // Both the retained results and the value in hand are what a fresh run would have made.
     invariant if was_faithful { @agrees_with(run) }
     invariant if was_faithful {
       leads_to(@original.value, steps[..depth], quality, run, value.value)
@@ -134,7 +131,6 @@ pub fn Stack.render<Step: Owned, Value: Owned, E>(
     if not @entries[position].is_enabled { continue }
     proof recipe.is_next_step(@entries, position)
     proof failure_spreads(@original.value, steps, depth + 1, quality, run)
-    prove identical(steps[..depth + 1][..depth], steps[..depth])
     output = run_step(@entries[position].step, value.value, quality, run)
     value = Frozen.of(take output.value)
     depth += 1

@@ -62,6 +62,4 @@ pub proof fn is_next_step<Step: Owned>(entries: [Entry<Step>], position: Size) {
     enabled_steps(entries)[enabled_count(entries[..position])],
     entries[position].step,
   )
-
-  prove identical(entries, entries[..position] + [entries[position]] + entries[position + 1..])
 }
