@@ -107,6 +107,11 @@ pub fn Stack.render<Step: Owned, Value: Owned, E>(
     run_step.calls.size == steps.size - (old self).latest_depth(quality)
   }
 
+  // Each new result is offered to the cache, which keeps it if there's room.
+  claim if succeeds {
+    Cache.offer.calls.size == steps.size - (old self).latest_depth(quality)
+  }
+
   claim identical(@entries, old @entries)
   claim every other: Quality {
     other == quality or identical(@checkpoints(other), (old self).checkpoints(other))
@@ -119,8 +124,8 @@ pub fn Stack.render<Step: Owned, Value: Owned, E>(
   for position in start..@entries.size {
     invariant depth == enabled_count(@entries[..position])
     invariant every checkpoint in @cache(quality).checkpoints { checkpoint.depth <= depth }
-
     invariant run_step.calls.size == depth - (old self).latest_depth(quality)
+    invariant Cache.offer.calls.size == depth - (old self).latest_depth(quality)
 
     // Both the retained results and the value in hand are what a fresh run would have made.
     invariant if was_faithful { @agrees_with(run) }
