@@ -165,3 +165,21 @@ test "a larger budget is filled by the next steps that are run" {
   stack.set_budget(Budget { full: 12, preview: 0 })
   expect rendered(edit stack).size == 12
 }
+
+test "moving a step counts as editing it" {
+  var stack = twelve_alike(budget: 1)
+  for _ in 0..3 {
+    stack.move(9, 10)
+    stack.move(10, 9)
+  }
+
+  expect rendered(edit stack) == [8]
+}
+
+test "results are weighed by what they save for their size" {
+  sizes = [(30, 4), (10, 1), (10, 1), (10, 1), (50, 4)]
+  var stack = pipeline(sizes.map(((cost, size)) => Step { cost, size }), budget: 11)
+  expect rendered(edit stack).size == 5
+  stack.set_budget(Budget { full: 4, preview: 0 })
+  expect stack.retained(:full).map(retained => retained.position) == [1, 2, 3]
+}
