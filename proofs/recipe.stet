@@ -28,6 +28,8 @@ pub proof fn move_keeps_start<Step: Owned>(
     swap_keeps_start(head, moved, passed, tail)
   } else {
     passed = before[to..from]
+
+    // Either way, a move swaps two neighboring runs of entries.
     prove identical(before, head + passed + moved + tail)
     prove identical(after, head + moved + passed + tail)
     swap_keeps_start(head, passed, moved, tail)
