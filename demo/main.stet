@@ -3,7 +3,7 @@
 import stepstack { Budget, Output, Quality, Stack }
 
 // A square of gray pixels, row by row.
-data Picture { side: Int, pixels: List<u8> }
+data Picture { side: Size, pixels: List<u8> } where side > 0 and pixels.size == side * side
 
 // Distances are in the original's pixels.
 type Adjustment = blur(Int) | brighten(Int) | contrast(Int) | invert
