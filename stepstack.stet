@@ -264,6 +264,9 @@ pub fn Stack.set_enabled(edit self, position: Int, is_enabled: Bool) fails BadPo
   @forget_from(position)
   @entries[position].is_enabled = is_enabled
   @history.record_edit(position)
+
+  // The results that are left come from steps that are still the first to be run.
+  proof recipe.edit_keeps_start(before, @entries, position)
 }
 
 // Moves a step so that it ends up at the position `to`. The others stay in order.

@@ -2,6 +2,25 @@
 
 part of recipe
 
+pub proof fn edit_keeps_start<Step: Owned>(
+  before: [Entry<Step>],
+  after: [Entry<Step>],
+  position: Size,
+) {
+  require position <= min(before.size, after.size), identical(after[..position], before[..position])
+  claim start_alike(enabled_steps(after), enabled_steps(before), enabled_count(before[..position]))
+
+  // Both lists of steps begin with those that are enabled in front of the position.
+  prove identical(
+    enabled_steps(before),
+    enabled_steps(before[..position]) + enabled_steps(before[position..]),
+  )
+    and identical(
+      enabled_steps(after),
+      enabled_steps(before[..position]) + enabled_steps(after[position..]),
+    )
+}
+
 pub proof fn move_keeps_start<Step: Owned>(
   before: [Entry<Step>],
   after: [Entry<Step>],
