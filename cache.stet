@@ -28,6 +28,7 @@ pub fn Cache.offer(edit self, take checkpoint: Checkpoint<Value>, survival: [F64
 pub fn Cache.set_budget(edit self, budget: Size, survival: [F64]) {
   proved require has_survival(@checkpoints, survival)
   claim is_selection(@checkpoints, old @checkpoints, budget) and @budget == budget
+  claim if size_of(old @checkpoints) <= budget { identical(@checkpoints, old @checkpoints) }
 
   @checkpoints = retention.select(@checkpoints, budget, survival)
   @budget = budget

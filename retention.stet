@@ -28,6 +28,7 @@ pub fn select<Value: Owned>(
   proved require is_in_order(offered), has_survival(offered, survival)
   proved require size_of(offered) <= Int.max_value()
   claim is_selection(result, offered, budget)
+  claim if size_of(offered) <= budget { identical(result[..], offered) }
   claim never panics
   claim terminates
 

@@ -13,7 +13,7 @@ import ./recipe {
   depth_at, enabled_count, enabled_steps, position_at, reorders_enabled_steps, start_alike,
   survival_by_depth,
 }
-import ./retention { Checkpoint, is_subset }
+import ./retention { Checkpoint, is_selection, is_subset, size_of }
 
 pub type Entry<Step: Owned> = recipe.Entry<Step>
 
@@ -185,10 +185,7 @@ pub fn Stack.retained(self, quality: Quality) -> List<Retained> {
   }
 
   // The retained results never exceed the budget.
-  claim result.sum(retained => retained.size) <= match quality {
-    :full => @budget().full
-    :preview => @budget().preview
-  }
+  claim result.sum(retained => retained.size) <= @budget().room_for(quality)
 
   @cache(quality).checkpoints.map(checkpoint => Retained {
     position: position_at(@entries, checkpoint.depth - 1),
@@ -201,6 +198,18 @@ pub fn Stack.budget(self) -> Budget { Budget { full: @full.budget, preview: @pre
 // Changes the budget. If the retained results no longer fit, the least useful are dropped at once.
 pub fn Stack.set_budget(edit self, budget: Budget) {
   claim @budget() == budget and identical(@entries, old @entries)
+
+  // At each quality, a result is only dropped if it wouldn't fit beside those that stay.
+  claim every quality: Quality {
+    is_selection(@checkpoints(quality), (old self).checkpoints(quality), budget.room_for(quality))
+  }
+
+  // So a budget that isn't smaller never costs a result.
+  claim every quality: Quality {
+    if budget.room_for(quality) >= (old self).budget().room_for(quality) {
+      identical(@checkpoints(quality), (old self).checkpoints(quality))
+    }
+  }
 
   survival = @survival()
   @full.set_budget(budget.full, survival)
@@ -368,6 +377,13 @@ pub spec fn Stack.agrees_with<Step: Owned, Value: Owned, E>(
     every checkpoint in @checkpoints(quality) {
       leads_to(@original.value, steps[..checkpoint.depth], quality, run, checkpoint.value.value)
     }
+  }
+}
+
+spec fn Budget.room_for(self, quality: Quality) -> Int {
+  match quality {
+    :full => @full
+    :preview => @preview
   }
 }
 

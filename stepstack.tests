@@ -159,3 +159,12 @@ test "each quality keeps to its own part of the budget" {
   for quality in Quality.all { _ = spelled(edit stack, quality) }
   expect stack.retained(:full).size == 1 and stack.retained(:preview).size == 3
 }
+
+test "a new budget drops only what no longer fits, at each quality" {
+  var stack = stack_of("abcd", budget: 4)
+  for quality in Quality.all { _ = spelled(edit stack, quality) }
+  for (full, preview, counts) in [(9, 5, (4, 4)), (4, 4, (4, 4)), (3, 9, (3, 4)), (9, 1, (3, 1))] {
+    stack.set_budget(Budget { full, preview })
+    expect (stack.retained(:full).size, stack.retained(:preview).size) == counts
+  }
+}
