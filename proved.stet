@@ -2,9 +2,9 @@
 // line, so the package's users can't import it.
 
 import ./recipe { enabled_steps }
-import ./stepstack { Budget, Output, Quality, Stack, leads_to, replay }
+import ./stepstack { Budget, Output, Quality, Retained, Stack, leads_to, replay }
 
-pub data Step { id: Int, cost: Size, size: Size, is_broken: Bool }
+pub data Step { id: Int, cost: Size, full_size: Size, preview_size: Size, is_broken: Bool }
 
 // A stack can't look inside its steps or values. So here a value records all that was done to make
 // it, and a step that was missed, stale, out of order or of the wrong quality would show.
@@ -24,10 +24,25 @@ pub type Action =
 
 fn leave_mark(step: Step, input: Trail, quality: Quality) -> Output<Trail> fails Broken {
   if step.is_broken { fail Broken {} }
-  Output { value: :after(Frozen.of(input), step, quality), cost: step.cost, size: step.size }
+  size = if quality is :full { step.full_size } else { step.preview_size }
+  Output { value: :after(Frozen.of(input), step, quality), cost: step.cost, size }
 }
 
-// Starts a stack, takes any actions, some of which may fail, and then renders it.
+// Starts a stack and takes any actions, some of which may fail.
+fn stack_after(steps: List<Step>, budget: Budget, actions: [Action]) -> Stack<Step, Trail> {
+  claim is_sound(result)
+
+  var stack = Stack<Step, Trail>.new(:original, steps, budget)
+  for action in actions {
+    invariant is_sound(stack)
+
+    act(edit stack, action) catch _ { continue }
+  }
+
+  stack
+}
+
+// Renders at the end of a session.
 pub fn render_after(
   steps: List<Step>,
   budget: Budget,
@@ -37,21 +52,40 @@ pub fn render_after(
   claim if succeeds { records(result.1, enabled_steps(result.0.entries), quality) }
   claim if succeeds and quality is :full { not owes_anything_to_a_preview(result.1) }
 
-  var stack = Stack<Step, Trail>.new(:original, steps, budget)
-  for action in actions {
-    invariant stack.agrees_with(leave_mark) and stack.original.value is :original
-
-    act(edit stack, action) catch _ { continue }
-  }
-
+  var stack = stack_after(steps, budget, actions)
   trail = stack.render(quality, leave_mark).value
   proof replay_leaves_marks(enabled_steps(stack.entries), quality, trail)
   (stack, trail)
 }
 
+// Lists what's retained at the end of a session.
+pub fn retained_after(
+  steps: List<Step>,
+  budget: Budget,
+  actions: [Action],
+  quality: Quality,
+) -> (Stack<Step, Trail>, List<Retained>) {
+  // The sizes here come from the steps, and not from the stack's own records.
+  claim every retained in result.1 {
+    retained.position < result.0.entries.size
+      and retained.size == true_size(result.0.entries[retained.position].step, quality)
+  }
+
+  claim result.1.sum(retained => retained.size) <= result.0.budget().room_for(quality)
+
+  stack = stack_after(steps, budget, actions)
+  retained = stack.retained(quality)
+  prove every item in retained {
+    item.size == true_size(stack.entries[item.position].step, quality)
+  } by {
+    recipe.is_next_step(stack.entries, item.position)
+  }
+
+  (stack, retained)
+}
+
 fn act(edit stack: Stack<Step, Trail>, action: Action) {
-  claim if (old stack).agrees_with(leave_mark) { stack.agrees_with(leave_mark) }
-  claim identical(stack.original, (old stack).original)
+  claim if is_sound(old stack) { is_sound(stack) }
 
   match action {
     :push(step) => stack.push(step)
@@ -62,6 +96,19 @@ fn act(edit stack: Stack<Step, Trail>, action: Action) {
     :remove(position) => _ = stack.remove(position)
     :set_budget(budget) => stack.set_budget(budget)
     :render(quality) => _ = stack.render(quality, leave_mark)
+  }
+}
+
+spec fn is_sound(stack: Stack<Step, Trail>) -> Bool {
+  stack.original.value is :original
+    and stack.agrees_with(leave_mark)
+    and stack.has_sizes_reported_by(leave_mark)
+}
+
+spec fn true_size(step: Step, quality: Quality) -> Int {
+  match quality {
+    :full => step.full_size
+    :preview => step.preview_size
   }
 }
 

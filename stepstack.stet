@@ -94,6 +94,7 @@ pub fn Stack.render<Step: Owned, Value: Owned, E>(
   run: fn(Step, Value, Quality) -> Output<Value> fails E,
 ) -> Frozen<Value> fails E {
   spec was_faithful = (old self).agrees_with(run)
+  spec had_true_sizes = was_faithful and (old self).has_sizes_reported_by(run)
   spec steps = enabled_steps(old @entries)
   claim if was_faithful { @agrees_with(run) }
   claim if was_faithful and succeeds {
@@ -101,6 +102,9 @@ pub fn Stack.render<Step: Owned, Value: Owned, E>(
   }
 
   claim if was_faithful and fails { replay(@original.value, steps, quality, run) fails }
+
+  // The budget is kept by the recorded sizes, so those have to be the ones that run reported.
+  claim if had_true_sizes { @has_sizes_reported_by(run) }
 
   // Only the steps after the latest retained result are run.
   claim if succeeds {
@@ -132,6 +136,8 @@ pub fn Stack.render<Step: Owned, Value: Owned, E>(
     invariant if was_faithful {
       leads_to(@original.value, steps[..depth], quality, run, value.value)
     }
+
+    invariant if had_true_sizes { @has_sizes_reported_by(run) }
 
     if not @entries[position].is_enabled { continue }
     proof recipe.is_next_step(@entries, position)
@@ -367,6 +373,17 @@ pub spec fn leads_to<Step: Owned, Value: Owned, E>(
   replay(original, steps, quality, run) returns replayed and identical(replayed, value)
 }
 
+// The size that run reports for the last of some steps. The original doesn't count toward a budget.
+pub spec fn reported_size<Step: Owned, Value: Owned, E>(
+  original: Value,
+  steps: [Step],
+  quality: Quality,
+  run: fn(Step, Value, Quality) -> Output<Value> fails E,
+) -> Int fails E {
+  if steps.size == 0 { return 0 }
+  run(steps[steps.size - 1], replay(original, steps[..steps.size - 1], quality, run), quality).size
+}
+
 // Each retained result is what run would make from the original now, at that result's quality.
 pub spec fn Stack.agrees_with<Step: Owned, Value: Owned, E>(
   self,
@@ -380,7 +397,21 @@ pub spec fn Stack.agrees_with<Step: Owned, Value: Owned, E>(
   }
 }
 
-spec fn Budget.room_for(self, quality: Quality) -> Int {
+// Each retained result is recorded at the size that run reports for the step that made it.
+pub spec fn Stack.has_sizes_reported_by<Step: Owned, Value: Owned, E>(
+  self,
+  run: fn(Step, Value, Quality) -> Output<Value> fails E,
+) -> Bool {
+  steps = enabled_steps(@entries)
+  every quality: Quality {
+    every checkpoint in @checkpoints(quality) {
+      reported_size(@original.value, steps[..checkpoint.depth], quality, run) returns size
+        and size == checkpoint.size
+    }
+  }
+}
+
+pub spec fn Budget.room_for(self, quality: Quality) -> Int {
   match quality {
     :full => @full
     :preview => @preview
