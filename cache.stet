@@ -20,6 +20,10 @@ pub fn Cache.offer(edit self, take checkpoint: Checkpoint<Value>, survival: [F64
   proved require every other in @checkpoints { other.depth < checkpoint.depth }
   proved require checkpoint.depth < survival.size
   claim is_selection(@checkpoints, old @checkpoints + [old checkpoint], @budget)
+  claim if size_of(old @checkpoints) + (old checkpoint).size <= @budget {
+    identical(@checkpoints, old @checkpoints + [old checkpoint])
+  }
+
   claim @budget == old @budget
 
   @checkpoints = retention.select(@checkpoints + [checkpoint], @budget, survival)

@@ -53,8 +53,12 @@ pub fn render_after(
   claim if succeeds and quality is :full { not owes_anything_to_a_preview(result.1) }
 
   var stack = stack_after(steps, budget, actions)
+  spec entries = stack.entries
   trail = stack.render(quality, leave_mark).value
-  proof replay_leaves_marks(enabled_steps(stack.entries), quality, trail)
+
+  // Naming the steps from before the render saves the prover a long search.
+  prove identical(stack.entries, entries) and stack.original.value is :original
+  proof replay_leaves_marks(enabled_steps(entries), quality, trail)
   (stack, trail)
 }
 

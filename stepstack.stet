@@ -96,6 +96,9 @@ pub fn Stack.render<Step: Owned, Value: Owned, E>(
   spec was_faithful = (old self).agrees_with(run)
   spec had_true_sizes = was_faithful and (old self).has_sizes_reported_by(run)
   spec steps = enabled_steps(old @entries)
+  spec held = (old self).checkpoints(quality)
+  spec skipped = (old self).latest_depth(quality)
+  spec room = (old self).budget().room_for(quality)
   claim if was_faithful { @agrees_with(run) }
   claim if was_faithful and succeeds {
     leads_to(@original.value, steps, quality, run, result.value)
@@ -107,13 +110,31 @@ pub fn Stack.render<Step: Owned, Value: Owned, E>(
   claim if had_true_sizes { @has_sizes_reported_by(run) }
 
   // Only the steps after the latest retained result are run.
-  claim if succeeds {
-    run_step.calls.size == steps.size - (old self).latest_depth(quality)
+  claim if succeeds { run_step.calls.size == steps.size - skipped }
+
+  // Each new result is offered to the cache, at its true size, even if a later step fails.
+  claim Cache.offer.calls.size == run_step.calls.size - if fails { 1 } else { 0 }
+  claim before Cache<Value>.offer(_, checkpoint, _) {
+    checkpoint.depth == skipped + Cache.offer.calls.size + 1
+      and any run_step<Step, Value> returned output {
+        identical(checkpoint.value.value, output.value) and checkpoint.size == output.size
+      }
   }
 
-  // Each new result is offered to the cache, which keeps it if there's room.
-  claim if succeeds {
-    Cache.offer.calls.size == steps.size - (old self).latest_depth(quality)
+  // Nothing but those offers changes what's retained. So a result is only dropped if, just after
+  // some step, it wouldn't fit beside those that stay.
+  claim before Cache<Value>.offer(target, _, _) {
+    target.budget == room and is_as_offers_left(target.checkpoints, held)
+  }
+
+  claim is_as_offers_left(@checkpoints(quality), held)
+
+  // If there's room for everything, nothing is lost.
+  claim if was_faithful and succeeds {
+    size_made_after(skipped, @original.value, steps, quality, run) returns made
+      and if size_of(held) + made <= room {
+        @checkpoints(quality).size == held.size + steps.size - skipped
+      }
   }
 
   claim identical(@entries, old @entries)
@@ -128,8 +149,16 @@ pub fn Stack.render<Step: Owned, Value: Owned, E>(
   for position in start..@entries.size {
     invariant depth == enabled_count(@entries[..position])
     invariant every checkpoint in @cache(quality).checkpoints { checkpoint.depth <= depth }
-    invariant run_step.calls.size == depth - (old self).latest_depth(quality)
-    invariant Cache.offer.calls.size == depth - (old self).latest_depth(quality)
+    invariant run_step.calls.size == depth - skipped
+    invariant Cache.offer.calls.size == depth - skipped
+    invariant is_as_offers_left(@checkpoints(quality), held)
+    invariant if was_faithful {
+      size_made_after(skipped, @original.value, steps[..depth], quality, run) returns made
+        and if size_of(held) + made <= room {
+          @checkpoints(quality).size == held.size + depth - skipped
+            and size_of(@checkpoints(quality)) == size_of(held) + made
+        }
+    }
 
     // Both the retained results and the value in hand are what a fresh run would have made.
     invariant if was_faithful { @agrees_with(run) }
@@ -384,6 +413,19 @@ pub spec fn reported_size<Step: Owned, Value: Owned, E>(
   run(steps[steps.size - 1], replay(original, steps[..steps.size - 1], quality, run), quality).size
 }
 
+// The total size of the results of some steps, leaving out the first few.
+spec fn size_made_after<Step: Owned, Value: Owned, E>(
+  skipped: Int,
+  original: Value,
+  steps: [Step],
+  quality: Quality,
+  run: fn(Step, Value, Quality) -> Output<Value> fails E,
+) -> Int fails E {
+  if steps.size <= max(skipped, 0) { return 0 }
+  size_made_after(skipped, original, steps[..steps.size - 1], quality, run)
+    + reported_size(original, steps, quality, run)
+}
+
 // Each retained result is what run would make from the original now, at that result's quality.
 pub spec fn Stack.agrees_with<Step: Owned, Value: Owned, E>(
   self,
@@ -408,6 +450,18 @@ pub spec fn Stack.has_sizes_reported_by<Step: Owned, Value: Owned, E>(
       reported_size(@original.value, steps[..checkpoint.depth], quality, run) returns size
         and size == checkpoint.size
     }
+  }
+}
+
+// These are the results that the latest offer left, or the first ones if there's been no offer.
+spec fn is_as_offers_left<Value: Owned>(
+  now: [Checkpoint<Value>],
+  at_first: [Checkpoint<Value>],
+) -> Bool {
+  if Cache.offer called {
+    last Cache<Value>.offer(left) returned _ and identical(now, left.checkpoints[..])
+  } else {
+    identical(now, at_first)
   }
 }
 

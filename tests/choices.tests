@@ -44,6 +44,12 @@ test "each choice is made among the results so far, with no guess about later on
   expect rendered(edit mixed) == [0]
 }
 
+test "a result that was dropped doesn't come back when a later step makes room for it" {
+  sizes = [(1, 3), (100, 8), (1000, 5)]
+  var stack = pipeline(sizes.map(((cost, size)) => Step { cost, size }), budget: 10)
+  expect rendered(edit stack) == [2]
+}
+
 test "several small results aren't given up for a large one that's worth less" {
   sizes = [(10, 1), (10, 1), (10, 1), (10, 1), (4, 4)]
   steps =
