@@ -60,13 +60,13 @@ All of them, while they fit. After that, a result is valued by the cost that it 
 The bookkeeping for a render grows with the steps run times the results retained. It takes about 0.1 ms for 100 steps, and under a second for 10,000.
 
 ## What's proved
-- After any series of edits, budget changes and renders, including ones that fail, a render's result is that of running the enabled steps in order on the original. It fails only if doing that would.
+- After any series of edits, budget changes and renders, including ones that fail, a render's result is that of running the enabled steps in order on the original. It fails just when doing that would.
 - Nothing in a full-quality result was made by a preview, and rendering one quality leaves the other's results alone.
 - The original never changes, and each edit changes the list of steps just as it says.
 - The sizes that `run` reported for the retained results never add up to more than the budget.
 - `set_budget` drops a result only if it wouldn't fit beside those that stay, and drops none of a quality whose budget isn't smaller.
 - A render that succeeds, with room for all its results, retains them all. Any render drops a result only if, just after some step, it wouldn't fit beside those that stay then. A later step may free room, and it doesn't come back.
-- A render starts from the latest retained result, and one that succeeds runs as many steps as are enabled after it. An edit keeps all the results in front of it. One that only changes or removes a disabled step, or moves no enabled step past another, keeps them all.
+- `resume_point` gives the result of the enabled steps in front of its position. A render starts from the latest retained result, and one that succeeds runs as many steps as are enabled after it. An edit keeps all the results in front of it. One that only changes or removes a disabled step, or moves no enabled step past another, keeps them all.
 
 The first two, and what's said of a render, are proved for values that record every step that made them (proved.stet). The package can't look inside steps or values, so it treats yours the same way.
 

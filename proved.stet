@@ -2,7 +2,7 @@
 // line, so the package's users can't import it.
 
 import ./recipe { enabled_steps }
-import ./stepstack { Budget, Output, Quality, Retained, Stack, leads_to, replay }
+import ./stepstack { Budget, Output, Quality, ResumePoint, Retained, Stack, leads_to, replay }
 
 pub data Step { id: Int, cost: Size, full_size: Size, preview_size: Size, is_broken: Bool }
 
@@ -42,24 +42,41 @@ fn stack_after(steps: List<Step>, budget: Budget, actions: [Action]) -> Stack<St
   stack
 }
 
-// Renders at the end of a session.
+// Renders at the end of a session. There's no trail if the render failed.
 pub fn render_after(
   steps: List<Step>,
   budget: Budget,
   actions: [Action],
   quality: Quality,
-) -> (Stack<Step, Trail>, Trail) fails Broken {
-  claim if succeeds { records(result.1, enabled_steps(result.0.entries), quality) }
-  claim if succeeds and quality is :full { not owes_anything_to_a_preview(result.1) }
+) -> (Stack<Step, Trail>, Trail?) {
+  claim (result.1 is none) == has_broken_step(enabled_steps(result.0.entries))
+  claim if result.1 is some(trail) { records(trail, enabled_steps(result.0.entries), quality) }
+  claim if result.1 is some(trail) and quality is :full { not owes_anything_to_a_preview(trail) }
 
   var stack = stack_after(steps, budget, actions)
-  spec entries = stack.entries
-  trail = stack.render(quality, leave_mark).value
-
-  // Naming the steps from before the render saves the prover a long search.
-  prove identical(stack.entries, entries) and stack.original.value is :original
-  proof replay_leaves_marks(enabled_steps(entries), quality, trail)
+  proof replay_fails_if_broken(stack.original.value, enabled_steps(stack.entries), quality)
+  trail = stack.render(quality, leave_mark).value catch _ { return (stack, none) }
+  proof replay_leaves_marks(stack.original.value, enabled_steps(stack.entries), quality, trail)
   (stack, trail)
+}
+
+// Asks where work would resume at the end of a session.
+pub fn resume_point_after(
+  steps: List<Step>,
+  budget: Budget,
+  actions: [Action],
+  quality: Quality,
+) -> (Stack<Step, Trail>, ResumePoint<Trail>) {
+  claim result.1.position <= result.0.entries.size
+    and records(result.1.input.value, enabled_steps(result.0.entries[..result.1.position]), quality)
+
+  stack = stack_after(steps, budget, actions)
+  point = stack.resume_point(quality)
+  spec done = enabled_steps(stack.entries[..point.position])
+  proof recipe.edit_keeps_start(stack.entries, stack.entries[..point.position], point.position)
+  prove identical(done, enabled_steps(stack.entries)[..done.size])
+  proof replay_leaves_marks(stack.original.value, done, quality, point.input.value)
+  (stack, point)
 }
 
 // Lists what's retained at the end of a session.
@@ -130,13 +147,25 @@ spec fn owes_anything_to_a_preview(trail: Trail) -> Bool {
     and (quality is :preview or owes_anything_to_a_preview(input.value))
 }
 
-proof fn replay_leaves_marks(steps: [Step], quality: Quality, trail: Trail) {
-  require leads_to(Trail.original, steps, quality, leave_mark, trail)
+spec fn has_broken_step(steps: [Step]) -> Bool {
+  any step in steps { step.is_broken }
+}
+
+proof fn replay_fails_if_broken(original: Trail, steps: [Step], quality: Quality) {
+  claim (replay(original, steps, quality, leave_mark) fails) == has_broken_step(steps)
+
+  if steps.size > 0 {
+    replay_fails_if_broken(original, steps[..steps.size - 1], quality)
+  }
+}
+
+proof fn replay_leaves_marks(original: Trail, steps: [Step], quality: Quality, trail: Trail) {
+  require original is :original, leads_to(original, steps, quality, leave_mark, trail)
   claim records(trail, steps, quality)
   claim if quality is :full { not owes_anything_to_a_preview(trail) }
 
   if steps.size > 0 {
     earlier = steps[..steps.size - 1]
-    replay_leaves_marks(earlier, quality, replay(Trail.original, earlier, quality, leave_mark))
+    replay_leaves_marks(original, earlier, quality, replay(original, earlier, quality, leave_mark))
   }
 }
