@@ -67,6 +67,7 @@ The bookkeeping for a render grows with the steps run times the results retained
 - `set_budget` drops a result only if it wouldn't fit beside those that stay, and drops none of a quality whose budget isn't smaller.
 - A render that succeeds, with room for all its results, retains them all. Any render drops a result only if, just after some step, it wouldn't fit beside those that stay then. A later step may free room, and it doesn't come back.
 - `resume_point` gives the result of the enabled steps in front of its position. A render starts from the latest retained result, and one that succeeds runs as many steps as are enabled after it. An edit keeps all the results in front of it. One that only changes or removes a disabled step, or moves no enabled step past another, keeps them all.
+- Each call changes the counts of recent edits just as NOTES.md says, and a step's count stays with it. How fast they fade is only tested.
 
 The first two, and what's said of a render, are proved for values that record every step that made them (proved.stet). The package can't look inside steps or values, so it treats yours the same way.
 

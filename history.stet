@@ -15,6 +15,7 @@ pub fn EditHistory.new(step_count: Size) -> EditHistory {
 
 pub fn EditHistory.record_edit(edit self, position: Size) {
   require position < @counts.size
+  claim identical(@counts[..], after_edit(old @counts, position))
 
   for edit count in @counts { count *= fading }
   @counts[position] += 1.0
@@ -46,4 +47,19 @@ pub fn EditHistory.forget_step(edit self, position: Size) {
 // they all share one more edit. A fixed amount for each would drown the real edits in a long stack.
 pub fn EditHistory.weights(self) -> List<F64> {
   @counts.map(count => count + 1.0 / F64(@counts.size))
+}
+
+// The claims are written in terms of these definitions.
+
+// Every count has faded, and then one of them has grown by a whole edit.
+pub spec fn after_edit(counts: [F64], position: Int) -> [F64] {
+  require 0 <= position < counts.size
+
+  counts.map(count => count * fading).with_item_at(position, counts[position] * fading + 1.0)
+}
+
+pub spec fn with_count_inserted(counts: [F64], position: Int, count: F64) -> [F64] {
+  require 0 <= position <= counts.size
+
+  counts[..position] + [count] + counts[position..]
 }

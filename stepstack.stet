@@ -8,7 +8,7 @@ must only panic explicitly
 part proofs/stepstack
 
 import ./cache { Cache }
-import ./history { EditHistory }
+import ./history { EditHistory, after_edit, with_count_inserted }
 import ./recipe {
   depth_at, enabled_count, enabled_steps, position_at, reorders_enabled_steps, start_alike,
   survival_by_depth,
@@ -54,6 +54,9 @@ pub type Stack<Step: Owned, Value: Owned> {
     if fails { identical(self, old self) }
   }
   claim every pub method except [render] { @retains_only_valid_results_of(old self) }
+  claim every pub method except [push, insert, change, set_enabled, move, remove] {
+    identical(@history, old @history)
+  }
 
 // There's no step at a position, or no place for one. Positions count from 0.
 pub data BadPosition { position: Int, step_count: Size }
@@ -73,6 +76,7 @@ pub fn Stack.new(
   claim identical(result.original.value, old original) and result.budget() == budget
   claim identical(result.entries, (old steps).map(step => Entry { step, is_enabled: true }))
   claim every quality: Quality { result.checkpoints(quality).is_empty() }
+  claim every count in result.history.counts { count == 0.0 }
 
   var entries = List<Entry<Step>>()
   for step in take steps { entries.push(Entry { step, is_enabled: true }) }
@@ -255,6 +259,7 @@ pub fn Stack.set_budget(edit self, budget: Budget) {
 pub fn Stack.push(edit self, take step: Step) {
   claim identical(@entries, old @entries + [Entry { step: old step, is_enabled: true }])
   claim @retains_all_of(old self)
+  claim @counts_an_insertion_at(old @entries.size, old self)
 
   @history.record_insert(@entries.size)
   @entries.push(Entry { step, is_enabled: true })
@@ -270,6 +275,8 @@ pub fn Stack.insert(edit self, position: Int, take step: Step) fails BadPosition
       before[..position] + [Entry { step: old step, is_enabled: true }] + before[position..],
     ) and @retains_before(position, old self)
   }
+
+  claim if succeeds { @counts_an_insertion_at(position, old self) }
 
   if position != @entries.size { @check_position(position) }
   @forget_from(position)
@@ -287,6 +294,8 @@ pub fn Stack.change(edit self, position: Int, take step: Step) fails BadPosition
       and if is_enabled { @retains_before(position, old self) } else { @retains_all_of(old self) }
   }
 
+  claim if succeeds { @has_edit_counts(after_edit(old @history.counts, position)) }
+
   @check_position(position)
   if @entries[position].is_enabled { @forget_from(position) }
   @entries[position].step = step
@@ -301,6 +310,12 @@ pub fn Stack.set_enabled(edit self, position: Int, is_enabled: Bool) fails BadPo
     is_change = is_enabled != before[position].is_enabled
     identical(@entries, before.with_item_at(position, Entry { ..before[position], is_enabled }))
       and if is_change { @retains_before(position, old self) } else { @retains_all_of(old self) }
+  }
+
+  claim if succeeds {
+    counts = old @history.counts[..]
+    is_change = is_enabled != before[position].is_enabled
+    @has_edit_counts(if is_change { after_edit(counts, position) } else { counts })
   }
 
   @check_position(position)
@@ -327,6 +342,12 @@ pub fn Stack.move(edit self, from: Int, to: Int) fails BadPosition {
       }
   }
 
+  claim if succeeds {
+    counts = old @history.counts[..]
+    moved = with_count_inserted(counts.without(from), to, counts[from])
+    @has_edit_counts(if from == to { counts } else { after_edit(moved, to) })
+  }
+
   @check_position(from)
   @check_position(to)
   if from == to { return }
@@ -350,6 +371,8 @@ pub fn Stack.remove(edit self, position: Int) -> Step fails BadPosition {
         @retains_all_of(old self)
       }
   }
+
+  claim if succeeds { @has_edit_counts((old @history.counts).without(position)) }
 
   @check_position(position)
   if @entries[position].is_enabled { @forget_from(position) }
@@ -513,4 +536,16 @@ pub spec fn Stack.retains_before(self, position: Int, before: Stack<Step, Value>
       before.checkpoints(quality).filter(kept => kept.depth <= depth),
     )
   }
+}
+
+spec fn Stack.has_edit_counts(self, counts: [F64]) -> Bool {
+  identical(@history.counts[..], counts)
+}
+
+// A new step has no edits of its own, and counts as an edit of the place just after it.
+spec fn Stack.counts_an_insertion_at(self, position: Int, before: Stack<Step, Value>) -> Bool {
+  require 0 <= position <= before.entries.size
+
+  counts = with_count_inserted(before.history.counts, position, 0.0)
+  @has_edit_counts(after_edit(counts, position + 1))
 }
