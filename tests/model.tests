@@ -8,6 +8,15 @@ type Small = Int where 0 <= it <= 7
 // A step's serial number is never used twice, so a stale result can't look like a valid one.
 data Step { serial: Int, size: Small }
 
+// Costs and sizes differ between the qualities, so that neither's can stand in for the other's.
+fn Step.cost_at(self, quality: Quality) -> Size {
+  if quality is :full { @serial % 4 } else { @serial * 3 % 7 }
+}
+
+fn Step.size_at(self, quality: Quality) -> Size {
+  if quality is :full { @size } else { (@size + @serial) % 8 }
+}
+
 // A value lists all that was done to make it.
 type Trail = List<(Step, Quality)>
 
@@ -27,11 +36,21 @@ data Canceled {}
 // The model.
 data Row { step: Step, is_enabled: Bool = true }
 
+// A step is named by its serial number, so its edits stay with it wherever it goes.
+type Place = step(Int) | end
+
 fn trail_of(rows: [Row], quality: Quality) -> Trail {
   rows.filter(row => row.is_enabled).map(row => (row.step, quality))
 }
 
-type Session { stack: Stack<Step, Trail>, rows: List<Row>, budget: Budget, serial: Int }
+type Session {
+  stack: Stack<Step, Trail>,
+  rows: List<Row>,
+  budget: Budget,
+  serial: Int,
+  // Where each edit was made, oldest first.
+  edits: List<Place> = [],
+}
 
 fn Session.new(sizes: [Small], budget: Budget) -> Session {
   steps = List.filled_by(sizes.size, serial => Step { serial, size: sizes[serial] })
@@ -49,6 +68,12 @@ fn Session.retained_trails(self, quality: Quality) -> List<Trail> {
   @stack.retained(quality).map(retained => trail_of(@rows[..=retained.position], quality))
 }
 
+fn Session.place_at(self, position: Int) -> Place {
+  if @rows.get(position) is some(row) { :step(row.step.serial) } else { :end }
+}
+
+fn Session.log_edit(edit self, position: Int) { @edits.push(@place_at(position)) }
+
 fn Session.act(edit self, action: Action) {
   count = @rows.size
   match action {
@@ -56,25 +81,32 @@ fn Session.act(edit self, action: Action) {
       step = @new_step(size)
       @stack.push(step)
       @rows.push(Row { step })
+      @log_edit(count + 1)
     }
     :insert(pick, size) => {
       step = @new_step(size)
       @stack.insert(pick % (count + 1), step)
       @rows.insert(pick % (count + 1), Row { step })
+      @log_edit(pick % (count + 1) + 1)
     }
     :change(pick, size) => if count > 0 {
       step = @new_step(size)
       @stack.change(pick % count, step)
+      replaced = @place_at(pick % count)
       @rows[pick % count].step = step
+      @edits = @edits.map(place => if place == replaced { :step(step.serial) } else { place })
+      @log_edit(pick % count)
     }
     :set_enabled(pick, is_enabled) => if count > 0 {
       @stack.set_enabled(pick % count, is_enabled)
+      if @rows[pick % count].is_enabled != is_enabled { @log_edit(pick % count) }
       @rows[pick % count].is_enabled = is_enabled
     }
     :move(from, to) => if count > 0 {
       @stack.move(from % count, to % count)
       row = @rows.remove(from % count)
       @rows.insert(to % count, row)
+      if from % count != to % count { @log_edit(to % count) }
     }
     :remove(pick) => if count > 0 {
       expect @stack.remove(pick % count) == @rows.remove(pick % count).step
@@ -96,7 +128,7 @@ fn Session.render(edit self, quality: Quality, limit: Int) {
   result = @stack.render(quality, (step, input, asked) => {
     if ran.size == limit { fail Canceled {} }
     ran.push((step, asked))
-    Output { value: input + [(step, asked)], cost: step.serial % 4, size: step.size }
+    Output { value: input + [(step, asked)], cost: step.cost_at(asked), size: step.size_at(asked) }
   }) catch _ {
     expect limit < to_run.size and ran == to_run[..limit]
     return
@@ -105,16 +137,20 @@ fn Session.render(edit self, quality: Quality, limit: Int) {
   expect result.value == whole and ran == to_run
 }
 
+fn Session.room(self, quality: Quality) -> Int {
+  if quality is :full { @budget.full } else { @budget.preview }
+}
+
 fn Session.expect_consistent(self, quality: Quality) {
   expect @stack.original.value.is_empty() and @stack.budget() == @budget
   expect @stack.entries.map(entry => Row { step: entry.step, is_enabled: entry.is_enabled })
     == @rows
 
   retained = @stack.retained(quality)
-  budget = if quality is :full { @budget.full } else { @budget.preview }
-  expect retained.sum(result => result.size) <= budget
+  expect retained.sum(result => result.size) <= @room(quality)
   for result in retained {
-    expect @rows[result.position].is_enabled and @rows[result.position].step.size == result.size
+    expect @rows[result.position].is_enabled
+      and @rows[result.position].step.size_at(quality) == result.size
   }
 
   point = @stack.resume_point(quality)
@@ -156,4 +192,79 @@ test "a stack agrees with a plain list" (
   play(edit session, [:render(:full), :render(:preview)])
   play(edit session, actions)
   play(edit session, [:render(:preview), :render(:full)])
+}
+
+fn Session.retained_positions(self, quality: Quality) -> List<Size> {
+  @stack.retained(quality).map(retained => retained.position)
+}
+
+fn Session.fits(self, positions: [Size], quality: Quality) -> Bool {
+  positions.sum(position => @rows[position].step.size_at(quality)) <= @room(quality)
+}
+
+// Tries the next edit at each place, and adds up the work that these results would save then. A
+// place weighs as much as its faded edits, plus an equal share of one more.
+fn Session.saving(self, positions: [Size], quality: Quality) -> F64 {
+  var saving = 0.0
+  for edited in 0..=@rows.size {
+    latest = positions.last_where(position => position < edited) else continue
+    var weight = 1.0 / F64(@rows.size + 1)
+    for age, place in @edits.reversed() {
+      if place == @place_at(edited) { weight += (0.95).pow(F64(age)) }
+    }
+
+    work = @rows[..=latest].filter(row => row.is_enabled).sum(row => row.step.cost_at(quality))
+    saving += weight * F64(work)
+  }
+
+  saving
+}
+
+// Judges what's retained now, given the results that there were to choose from.
+fn Session.expect_good_choice(self, offered: [Size], quality: Quality) {
+  kept = @retained_positions(quality)
+  expect kept.all(position => offered.has(position)) and @fits(kept, quality)
+  saving = @saving(kept, quality)
+  for position in offered {
+    expect kept.has(position) or not @fits(kept + [position], quality)
+
+    // The choice is greedy, but it's never worse than making room by dropping just one result.
+    others = offered.filter(other => other != position)
+    if @fits(others, quality) { expect saving >= @saving(others, quality) - 1e-9 }
+  }
+}
+
+// A render chooses after each step, so this cancels copies of one after each step in turn.
+fn Session.expect_good_choice_after_each_step(self, quality: Quality) {
+  var held = @retained_positions(quality), step_count = 0
+  start = @stack.resume_point(quality).position
+  for position in start..@rows.size {
+    if not @rows[position].is_enabled { continue }
+    step_count += 1
+    var stopped = copy self
+    stopped.render(quality, step_count)
+    stopped.expect_good_choice(held + [position], quality)
+    held = stopped.retained_positions(quality)
+  }
+}
+
+// Judging a choice is slow, so these sessions are shorter than those above.
+type FewSizes = List<Small> where it.size <= 12
+type FewActions = List<Action> where it.size <= 40
+
+test "each choice of what to retain follows the costs, the sizes and the recent edits" (
+  sizes: FewSizes,
+  full: Small,
+  preview: Small,
+  actions: FewActions,
+) {
+  var session = Session.new(sizes, Budget { full: full * 3, preview })
+  for action in actions {
+    for quality in Quality.all { session.expect_good_choice_after_each_step(quality) }
+    before = Quality.all.map(quality => session.retained_positions(quality))
+    session.act(action)
+    if action is :set_budget(_, _) {
+      for index, quality in Quality.all { session.expect_good_choice(before[index], quality) }
+    }
+  }
 }
