@@ -216,3 +216,23 @@ test "results are weighed by what they save for their size" {
   line.set_budget(4)
   expect line.retained() == [1, 2, 3]
 }
+
+// Retains every result, given the cost and size of each, and then cuts the budget.
+fn left_after_cut(figures: [(Size, Size)], budget: Size) -> List<Size> {
+  var line = pipeline(figures.map(((cost, size)) => Step { cost, size }), budget: 100)
+  expect rendered(edit line).size == figures.size
+  line.set_budget(budget)
+  line.retained()
+}
+
+test "room that a large result leaves goes to the better of the small ones" {
+  expect left_after_cut([(1, 2), (10, 2), (60, 5), (1000, 5)], budget: 7) == [1, 3]
+}
+
+test "a large result isn't given up for the last bit of room, if a lesser one will do" {
+  expect left_after_cut([(1, 6), (20, 1), (60, 6)], budget: 6) == [2]
+}
+
+test "a result that can no longer fit passes its worth to the next one" {
+  expect left_after_cut([(10, 2), (100, 9), (1, 2)], budget: 2) == [2]
+}
