@@ -69,6 +69,17 @@ The bookkeeping for a render grows with the steps run times the results retained
 - `resume_point` gives the result of the enabled steps in front of its position. A render starts from the latest retained result, and one that succeeds runs as many steps as are enabled after it. An edit keeps all the results in front of it. One that only changes or removes a disabled step, or moves no enabled step past another, keeps them all.
 - Each call changes the counts of recent edits just as NOTES.md says, and a step's count stays with it. How fast they fade is only tested.
 
-The first two, and what's said of a render, are proved for values that record every step that made them (proved.stet). The package can't look inside steps or values, so it treats yours the same way.
+### Where the proofs stop
+- What's said of a render, of the resume point and of sizes is proved for values that record every step that made them (proved.stet), with a `run` that's repeatable. The package can't look inside steps or values, so it treats yours the same way.
+- The steps that a render runs are counted at one helper. That `run` is called once for each, and nowhere else, is only tested.
+- The budget is proved for the results that a stack lists. That the others are really freed is only tested, by a script that makes gigabytes of them under a memory limit (test/memory.stet).
 
-Which results are favored is only tested, on examples and against a search of every subset. The tests also compare generated sessions with a plain list that's run from the start each time. Nothing checks that `run` is repeatable, or that the sizes that it reports are true.
+## What's only tested
+Which results are favored is only tested, from the costs that `run` reports to the choice itself:
+- by examples, each at both qualities (tests/choices.tests)
+- against a search of every subset, for the figures above (retention.tests)
+- in generated sessions, beside a plain log of the edits. There each choice, after a step or a new budget, has to save at least as much as making room by dropping any one result (tests/model.tests).
+
+The tests also compare generated sessions with a plain list that's run from the start each time. The times above were measured by hand.
+
+Nothing checks that `run` is repeatable, or that the sizes and costs that it reports are true.
