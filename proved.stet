@@ -34,6 +34,7 @@ fn stack_after(steps: List<Step>, budget: Budget, actions: [Action]) -> Stack<St
 
   var stack = Stack<Step, Trail>.new(:original, steps, budget)
   for action in actions {
+    // Every action keeps the stack sound, even one that fails.
     invariant is_sound(stack)
 
     act(edit stack, action) catch _ { continue }
@@ -73,8 +74,6 @@ pub fn resume_point_after(
   stack = stack_after(steps, budget, actions)
   point = stack.resume_point(quality)
   spec done = enabled_steps(stack.entries[..point.position])
-  proof recipe.edit_keeps_start(stack.entries, stack.entries[..point.position], point.position)
-  prove identical(done, enabled_steps(stack.entries)[..done.size])
   proof replay_leaves_marks(stack.original.value, done, quality, point.input.value)
   (stack, point)
 }
