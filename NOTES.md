@@ -14,7 +14,7 @@
 ## Other rules
 - A result that fits when it's made is retained. One that doesn't is weighed against those that are there when it's made, with no guess about the steps that haven't run yet.
 - Changing, moving, enabling or disabling a step counts as an edit of that step, and the count moves with it. Adding a step counts as an edit of the place just after it. The steps that a stack starts with, and removals, don't count.
-- A removed step's count goes with it. Editing a disabled step counts like any other edit.
+- A removed step's count is forgotten. Editing a disabled step counts like any other edit.
 - An edit counts half as much after about 14 more have been made.
 - An edit drops the results after it at once, at both qualities. Undoing the edit doesn't bring them back.
 - Steps aren't compared, so changing one to an equal step is an edit like any other. Moving a step to where it is, or enabling one that's enabled, isn't an edit.
