@@ -1,6 +1,7 @@
 // Checks that choosing what to retain stays quick in long stacks. The limits are on CPU time, and
 // are more than ten times what the work should take.
 
+import random
 import stepstack { Budget, Output, Quality, Stack }
 import tasks
 
@@ -19,7 +20,54 @@ fn render_large_results_after_small_ones() {
   if stack.retained(:full).size != 9_900 { panic("small results were given up") }
 }
 
+// Draws a number whose count of binary digits is evenly spread, so that all scales are likely.
+fn any_scale(edit rng: random.Rng, digits: Int) -> Size {
+  1 + rng.below(1 << rng.below(digits + 1))
+}
+
+// Returns a stack that has retained many results, and has no room for more.
+fn full_stack(edit rng: random.Rng, cost_digits: Int, size_digits: Int) -> Stack<Step, Int> {
+  var steps = List<Step>()
+  for _ in 0..20_000 {
+    steps.push(Step {
+      cost: any_scale(edit rng, cost_digits),
+      size: any_scale(edit rng, size_digits),
+    })
+  }
+
+  budget = Budget { full: steps.sum(step => step.size), preview: 0 }
+  var stack = Stack<Step, Int>.new(0, steps, budget)
+  _ = stack.render(:full, run)
+  stack
+}
+
+// Room is made after a step, or for a new budget. Either should take time that's about in
+// proportion to the results that are retained, however many of them go, and whatever their worth.
+fn make_room_in_drawn_cases(seed: Int, cost_digits: Int, size_digits: Int) {
+  var rng = random.new(seed)
+  stack = full_stack(edit rng, cost_digits, size_digits)
+  room = stack.budget().full
+  for _ in 0..20 {
+    step = Step { cost: any_scale(edit rng, 50), size: 1 + rng.below(room) }
+    tasks.isolated(limits: tasks.Limits { cpu: :total(300ms) }, () => {
+      var longer = copy stack
+      longer.push(step)
+      _ = longer.render(:full, run)
+    })
+
+    budget = Budget { full: rng.below(room), preview: 0 }
+    tasks.isolated(limits: tasks.Limits { cpu: :total(300ms) }, () => {
+      var tighter = copy stack
+      tighter.set_budget(budget)
+    })
+  }
+}
+
 fn main() {
+  for seed, (cost_digits, size_digits) in [(0, 0), (20, 0), (0, 20), (20, 20)] {
+    make_room_in_drawn_cases(seed, cost_digits, size_digits)
+  }
+
   tasks.isolated(
     limits: tasks.Limits { cpu: :total(20s) },
     () => render_large_results_after_small_ones(),
