@@ -78,3 +78,62 @@ test "results of mixed sizes save nearly as much as the best choice, on average"
   expect_shares([3, 5, 8, 12, 15, 20], mean: 0.97, worst: 0.7)
   expect_shares([1, 2, 5, 20, 40], mean: 0.97, worst: 0.7)
 }
+
+// Makes the same greedy choice the slow way, by working out every saving afresh for each drop.
+fn plain_select(case: Case) -> List<Plain> {
+  fitting = case.offered.filter(checkpoint => checkpoint.size <= case.budget)
+  var kept = copy fitting, dropped = List<Plain>()
+  while plain_size(kept) > case.budget {
+    excess = plain_size(kept) - case.budget
+    cheapest = kept.filter(checkpoint => checkpoint.size > 0).min_by(checkpoint => {
+      loss =
+        plain_saving(kept, case.weights) - plain_saving(all_but(kept, checkpoint), case.weights)
+      loss / F64(min(checkpoint.size, excess))
+    }) else panic("results that are over the budget take some room")
+
+    dropped.push(cheapest)
+    kept = all_but(kept, cheapest)
+  }
+
+  for checkpoint in reverse dropped {
+    if plain_size(kept) + checkpoint.size <= case.budget { kept.push(checkpoint) }
+  }
+
+  kept.sort_by(checkpoint => checkpoint.depth)
+  for checkpoint in fitting {
+    others = all_but(fitting, checkpoint)
+    if plain_size(others) <= case.budget
+        and plain_saving(others, case.weights) > plain_saving(kept, case.weights) {
+      kept = others
+    }
+  }
+
+  kept
+}
+
+fn plain_size(checkpoints: [Plain]) -> Int { checkpoints.sum(checkpoint => checkpoint.size) }
+
+fn all_but(checkpoints: [Plain], unwanted: Plain) -> List<Plain> {
+  checkpoints.filter(checkpoint => checkpoint.depth != unwanted.depth)
+}
+
+// The numbers are small and whole, so the arithmetic is exact, and ties and zeros are common.
+type Digit = Int where 0 <= it <= 9
+data Figures { cost: Digit, size: Digit, weight: Digit }
+type FewFigures = List<Figures> where it.size <= 20
+
+test "the choice is the same as if every result were priced again after each drop" (
+  figures: FewFigures,
+  tenths: Digit,
+) {
+  var offered = List<Plain>(), total_cost = 0.0
+  for index, step in figures {
+    total_cost += F64(step.cost)
+    offered.push(Plain { depth: index + 1, size: step.size, total_cost, value: Frozen.of(0) })
+  }
+
+  weights = [1.0] + figures.map(step => F64(step.weight))
+  survival = List.filled_by(weights.size, depth => weights[depth..].sum())
+  case = Case { offered, weights, budget: plain_size(offered) * tenths / 10 }
+  expect select(offered, case.budget, survival) == plain_select(case)
+}
