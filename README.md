@@ -57,7 +57,7 @@ Positions count from 0. An edit at one that doesn't exist fails with `BadPositio
 ## Which results are retained
 All of them, while they fit. After that, a result is valued by the cost that it saves since the previous retained one, times how often recent edits would have resumed from it. Those that are worth least for their size go first. This is a greedy choice. In the tests, on ten steps, it saves on average at least 97% of what the best possible choice would, and at worst 70%.
 
-The bookkeeping for a render grows with the steps run times the results retained. It takes about 0.1 ms for 100 steps, and under a second for 10,000.
+The bookkeeping for a render grows a little faster than the steps run times the results retained. It usually takes about 0.1 ms for 100 steps, and half a second for 10,000. The slowest case that's known, in which each large result is weighed against thousands of small ones, takes 20 times as long at that size.
 
 ## What's proved
 - After any series of edits, budget changes and renders, including ones that fail, a render's result is that of running the enabled steps in order on the original. It fails just when doing that would.
@@ -77,9 +77,9 @@ The bookkeeping for a render grows with the steps run times the results retained
 ## What's only tested
 Which results are favored is only tested, from the costs that `run` reports to the choice itself:
 - by examples, each at both qualities (tests/choices.tests)
-- against a search of every subset, for the figures above (retention.tests)
+- against a search of every subset, for the figures above, and against a slow, plain version of the greedy choice (retention.tests)
 - in generated sessions, beside a plain log of the edits. There each choice, after a step or a new budget, has to save at least as much as making room by dropping any one result (tests/model.tests).
 
-The tests also compare generated sessions with a plain list that's run from the start each time. The times above were measured by hand.
+The tests also compare generated sessions with a plain list that's run from the start each time. The times above were measured by hand, and test/speed.stet holds long stacks to looser limits.
 
 Nothing checks that `run` is repeatable, or that the sizes and costs that it reports are true.

@@ -9,6 +9,8 @@
 
 must only panic explicitly
 
+import ./eviction { Candidate, drop_order }
+
 // A retained result. Its depth is the number of enabled steps that were run to make it, so it
 // doesn't depend on where the disabled steps are.
 pub data Checkpoint<Value: Owned> {
@@ -36,11 +38,16 @@ pub fn select<Value: Owned>(
   excess = total_size(candidates) - budget
   if excess <= 0 { return candidates }
 
+  single = cheapest_to_drop(candidates, excess, survival, min_size: excess)
+    else return drop_until_fit(candidates, budget, survival)
+  var direct = copy candidates
+  _ = direct.remove(single)
+
+  // Usually the cheapest of all frees enough by itself, and there's no need to rank the others.
+  if cheapest_to_drop(candidates, excess, survival, min_size: 1) == single { return direct }
+
   // Dropping the cheapest first can lose more in all than dropping one that frees enough by itself.
   gradual = drop_until_fit(candidates, budget, survival)
-  single = cheapest_to_drop(candidates, excess, survival, min_size: excess) else return gradual
-  var direct = candidates
-  _ = direct.remove(single)
   if expected_saving(direct, survival) > expected_saving(gradual, survival) {
     direct
   } else {
@@ -49,56 +56,63 @@ pub fn select<Value: Owned>(
 }
 
 fn drop_until_fit<Value: Owned>(
-  take kept: List<Checkpoint<Value>>,
+  offered: [Checkpoint<Value>],
   budget: Size,
   survival: [F64],
 ) -> List<Checkpoint<Value>> {
-  spec offered = old kept
   proved require is_in_order(offered), has_survival(offered, survival)
   proved require size_of(offered) <= Int.max_value()
   claim is_selection(result, offered, budget)
 
-  var dropped = List<Checkpoint<Value>>()
-  while total_size(kept) > budget {
-    decreases kept.size
-    invariant size_of(kept) <= size_of(offered)
-    invariant is_in_order(kept), is_subset(kept, offered), is_subset(dropped, offered)
-    invariant every checkpoint in offered {
-      includes(kept, checkpoint) or includes(dropped, checkpoint)
-    }
+  candidates = List.filled_by(offered.size, index => candidate_at(offered, index, survival))
+  dropped = drop_order(candidates, total_size(offered) - budget)
+  var is_dropped = List.filled(offered.size, false)
+  for index in dropped {
+    invariant every other in 0..offered.size { not is_dropped[other] or dropped.has(other) }
 
-    invariant every a in kept {
-      every b in dropped { a.depth != b.depth }
-    }
+    is_dropped[index] = true
+  }
 
-    invariant every i in 0..dropped.size {
-      every j in 0..i { dropped[i].depth != dropped[j].depth }
-    }
+  var turns = List<Size>()
+  for index in 0..offered.size {
+    invariant every earlier in 0..index { turns.has(earlier) or dropped.has(earlier) }
 
-    index = cheapest_to_drop(kept, total_size(kept) - budget, survival, min_size: 1)
-      else panic("results that are over the budget take some room")
-    dropped.push(kept.remove(index))
+    if not is_dropped[index] { turns.push(index) }
   }
 
   // A large one may have freed enough room for smaller ones that were dropped before it.
-  for waiting, checkpoint in reverse dropped {
-    invariant size_of(kept) <= budget, is_in_order(kept), is_subset(kept, offered)
-    invariant every a in kept {
-      every j in 0..waiting { a.depth != dropped[j].depth }
+  fill(offered, budget, turns + dropped.reversed())
+}
+
+data Choice<Value: Owned> { checkpoint: Checkpoint<Value>, is_kept: Bool = false }
+
+// Takes the checkpoints in turn, by their indexes, and keeps each one that there's still room for.
+fn fill<Value: Owned>(
+  offered: [Checkpoint<Value>],
+  budget: Size,
+  turns: [Size],
+) -> List<Checkpoint<Value>> {
+  proved require is_in_order(offered)
+  proved require every index in turns { index < offered.size }
+  proved require every index in 0..offered.size { turns.has(index) }
+  claim is_selection(result, offered, budget)
+
+  var choices = offered.map(checkpoint => Choice { checkpoint }), room = Int(budget)
+  for done, index in turns {
+    invariant identical(choices.map(choice => choice.checkpoint)[..], offered)
+    invariant room >= 0
+    invariant room
+      == budget - choices.sum(choice => if choice.is_kept { choice.checkpoint.size } else { 0 })
+    invariant every earlier in turns[..done] {
+      choices[earlier].is_kept or offered[earlier].size > room
     }
 
-    invariant every other in offered {
-      includes(kept, other)
-        or includes(dropped[..waiting], other)
-        or size_of(kept) + other.size > budget
-    }
-
-    if checkpoint.size <= budget - total_size(kept) {
-      kept.insert(kept.partition_point(other => other.depth < checkpoint.depth), checkpoint)
-    }
+    if choices[index].is_kept or offered[index].size > room { continue }
+    choices[index].is_kept = true
+    room -= offered[index].size
   }
 
-  kept
+  choices.filter(choice => choice.is_kept).map(choice => choice.checkpoint)
 }
 
 // Returns the index of the checkpoint whose loss costs least for each unit of room that it frees.
@@ -121,7 +135,7 @@ fn cheapest_to_drop<Value: Owned>(
   var cheapest: Size? = none, lowest_price = 0.0
   for index, checkpoint in checkpoints {
     if checkpoint.size < min_size { continue }
-    price = saving_lost_without(checkpoints, index, survival) / F64(min(checkpoint.size, excess))
+    price = candidate_at(checkpoints, index, survival).worth() / F64(min(checkpoint.size, excess))
     if cheapest is none or price < lowest_price {
       cheapest = index
       lowest_price = price
@@ -151,15 +165,19 @@ fn total_size<Value: Owned>(checkpoints: [Checkpoint<Value>]) -> Int {
 
 // A checkpoint is only used if an edit leaves it valid, but not the next one. Without it, work
 // would resume from the previous one.
-fn saving_lost_without<Value: Owned>(
+fn candidate_at<Value: Owned>(
   checkpoints: [Checkpoint<Value>],
   index: Size,
   survival: [F64],
-) -> F64 {
+) -> Candidate {
   proved require index < checkpoints.size, has_survival(checkpoints, survival)
 
   next_survival = if checkpoints.get(index + 1) is some(next) { survival[next.depth] } else { 0.0 }
-  cost_since_previous(checkpoints, index) * (survival[checkpoints[index].depth] - next_survival)
+  Candidate {
+    size: checkpoints[index].size,
+    cost: cost_since_previous(checkpoints, index),
+    chance: survival[checkpoints[index].depth] - next_survival,
+  }
 }
 
 fn cost_since_previous<Value: Owned>(checkpoints: [Checkpoint<Value>], index: Size) -> F64 {
