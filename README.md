@@ -72,7 +72,7 @@ The bookkeeping for a render grows a little faster than the steps run times the 
 ### Where the proofs stop
 - What's said of a render, of the resume point and of sizes is proved for values that record every step that made them (proved.stet), with a `run` that's repeatable. The package can't look inside steps or values, so it treats yours the same way.
 - The steps that a render runs are counted at one helper. That `run` is called once for each, and nowhere else, is only tested.
-- The budget is proved for the results that a stack lists. That the others are really freed is only tested, by a script that makes gigabytes of them under a memory limit (test/memory.stet).
+- The budget is proved for the results that a stack lists. That the others are really freed is only tested, by a script that counts the values in memory during a session, and makes gigabytes of them under a memory limit (test/memory.stet).
 
 ## What's only tested
 Which results are favored is only tested, from the costs that `run` reports to the choice itself:

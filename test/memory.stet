@@ -1,6 +1,8 @@
 // The proofs are about the results that a stack lists. This script checks that it holds on to no
-// others: it makes gigabytes of them, and is stopped if it uses too much memory at once.
+// others: it makes gigabytes of them, and is stopped if it uses too much memory at once. That
+// limit is a loose one, so it also counts the values in memory during a short session.
 
+import runtime
 import stepstack { Budget, Output, Quality, Stack }
 import tasks
 
@@ -24,7 +26,46 @@ fn edit_and_render() {
   }
 }
 
+// The runtime's figure is a sample, so this waits for a fresh one. Nothing is freed meanwhile.
+fn check_values_in_memory(most: Int) {
+  for _ in 0..50 {
+    _ = tasks.sleep(30ms)
+    bytes = runtime.read(:memory) else panic("the runtime reports its memory")
+    if bytes / value_size <= most { return }
+  }
+
+  panic("a value that was dropped is still in memory")
+}
+
+// Beside those that are retained, there's the original, and the input of a step that's running.
+fn count_values_after_each_call() {
+  budget = Budget { full: 2 * value_size, preview: 2 * value_size }
+  var stack = Stack<Size, List<u8>>.new(List.filled(value_size, u8(0)), [1, 1], budget)
+  for quality in Quality.all { _ = stack.render(quality, run) }
+
+  // These push out both results, even the one that work resumes from.
+  for cost in [1_000, 1_000_000, 0, 0] { stack.push(cost) }
+  for quality in Quality.all {
+    _ = stack.render(quality, (cost, input, asked) => {
+      check_values_in_memory(most: 4 + 2)
+      run(cost, input, asked)
+    })
+
+    check_values_in_memory(most: 4 + 1)
+  }
+
+  stack.change(3, 1)
+  check_values_in_memory(most: 2 + 1)
+  stack.set_budget(Budget { full: value_size, preview: 0 })
+  check_values_in_memory(most: 1 + 1)
+
+  // This use also keeps the stack itself from being freed before the last count.
+  if stack.resume_point(:full).position != 3 { panic("the wrong result was retained") }
+}
+
 fn main() {
+  count_values_after_each_call()
+
   // The budget is six values, beside the original and a step's input and output. The rest is
   // headroom, since the limit is a loose one. It isn't enforced on main itself.
   tasks.set_process_memory_limit(24 * value_size)
