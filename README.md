@@ -53,9 +53,10 @@ Positions count from 0. An edit at one that doesn't exist fails with `BadPositio
 - **`run` has to give the same value for the same step, input and quality,** in every render of a stack, so put each setting that it depends on in the step. Its cost may vary, so it can time itself.
 - **`run` may fail,** for a bad step or to cancel. The failure passes through `render`, and the next render resumes from what was retained by then.
 - **The budget covers retained results,** by the sizes that you report. It doesn't cover the original, the input and output of the step that's running, or a result that you still hold.
+- **A value can't have a `cleanup`,** since results are shared. A stack of such values, as for temporary files, doesn't compile.
 
 ## Which results are retained
-All of them, while they fit. After that, a result is valued by the cost that it saves since the previous retained one, times how often recent edits would have resumed from it. Those that are worth least for their size go first. This is a greedy choice. In the tests, on ten steps, it saves on average at least 97% of what the best possible choice would, and at worst 70%.
+All of them, while they fit. After that, a result is valued by the cost that it saves since the previous retained one, times the chance that the next edit resumes from it. That chance is a guess from which steps were edited lately (NOTES.md). Those that are worth least for their size go first. This is a greedy choice. In the tests, on ten steps, it saves on average at least 97% of what the best possible choice would. There's no guarantee for a single stack: the worst of 60,000 random ones saved 54%.
 
 The bookkeeping for a render grows a little faster than the steps run times the results retained. It usually takes about 0.1 ms for 100 steps, and half a second for 10,000. The slowest case that's known, in which each large result is weighed against thousands of small ones, takes 20 times as long at that size.
 

@@ -79,6 +79,22 @@ test "results of mixed sizes save nearly as much as the best choice, on average"
   expect_shares([1, 2, 5, 20, 40], mean: 0.97, worst: 0.7)
 }
 
+// The tests above draw the same 200 cases each time. This was the worst of 60,000 others. The third
+// result takes nearly all the room, and is worth more than any one of those that come after it.
+test "one large result can keep out several that would save almost twice as much together" {
+  sizes: List<Size> = [20, 20, 20, 5, 5, 15, 3, 8, 12, 8]
+  total_costs = [1.0, 2.0, 22.0, 23.0, 25.0, 26.0, 27.0, 127.0, 147.0, 247.0]
+  offered = List.filled_by(10, index => Plain {
+    depth: index + 1,
+    size: sizes[index],
+    total_cost: total_costs[index],
+    value: Frozen.of(0),
+  })
+
+  weights: List<F64> = [1.0, 1.0, 50.0, 50.0, 1.0, 10.0, 1.0, 50.0, 10.0, 1.0, 10.0]
+  expect 0.54 < share_of_best(Case { offered, weights, budget: 21 }) < 0.55
+}
+
 // Makes the same greedy choice the slow way, by working out every saving afresh for each drop.
 fn plain_select(case: Case) -> List<Plain> {
   fitting = case.offered.filter(checkpoint => checkpoint.size <= case.budget)
