@@ -294,12 +294,19 @@ pub fn Stack.change(edit self, position: Int, take step: Step) fails BadPosition
       and if is_enabled { @retains_before(position, old self) } else { @retains_all_of(old self) }
   }
 
-  claim if succeeds { @has_edit_counts(after_edit(old @history.counts, position)) }
+  claim if succeeds {
+    counts = old @history.counts[..]
+    is_enabled = before[position].is_enabled
+    @has_edit_counts(if is_enabled { after_edit(counts, position) } else { counts })
+  }
 
   @check_position(position)
-  if @entries[position].is_enabled { @forget_from(position) }
+  if @entries[position].is_enabled {
+    @forget_from(position)
+    @history.record_edit(position)
+  }
+
   @entries[position].step = step
-  @history.record_edit(position)
 }
 
 // Turns a step on or off. A disabled step keeps its position, and is skipped.

@@ -27,16 +27,21 @@ fn Pipeline.retained(self) -> List<Size> {
   @stack.retained(@quality).map(retained => retained.position)
 }
 
-// Renders, and returns what's retained then.
-fn rendered(edit line: Pipeline) -> List<Size> {
-  _ = line.stack.render(line.quality, (step, input, _) => Output {
-    value: input + 1,
-    cost: step.cost,
-    size: step.size,
+data Outcome { steps_run: Int, retained: List<Size> }
+
+// Renders, and returns how many steps that ran, and what's retained then.
+fn outcome(edit line: Pipeline) -> Outcome {
+  var steps_run = 0
+  _ = line.stack.render(line.quality, (step, input, _) => {
+    steps_run += 1
+    Output { value: input + 1, cost: step.cost, size: step.size }
   })
 
-  line.retained()
+  Outcome { steps_run, retained: line.retained() }
 }
+
+// Renders, and returns what's retained then.
+fn rendered(edit line: Pipeline) -> List<Size> { outcome(edit line).retained }
 
 test "the results of expensive steps are favored" {
   var line = pipeline(costing([1, 90, 1, 1, 1, 70, 1, 1]), budget: 2)
@@ -235,4 +240,34 @@ test "a large result isn't given up for the last bit of room, if a lesser one wi
 
 test "a result that can no longer fit passes its worth to the next one" {
   expect left_after_cut([(10, 2), (100, 9), (1, 2)], budget: 2) == [2]
+}
+
+// Has twelve equal steps and room for one result, and has been rendered once.
+fn tight_pipeline() -> Pipeline {
+  var line = twelve_alike(budget: 1)
+  _ = rendered(edit line)
+  line
+}
+
+// The step at 10 is disabled, and the one at 6 is being adjusted.
+fn pipeline_with_disabled_step() -> Pipeline {
+  var line = tight_pipeline()
+  line.stack.set_enabled(10, false)
+  _ = rendered(edit line)
+  adjust(edit line, 6, times: 3)
+  expect line.retained() == [5]
+  line
+}
+
+fn expect_adjusting_stays_cheap(edit line: Pipeline) {
+  for _ in 0..3 {
+    line.stack.change(6, Step {})
+    expect outcome(edit line) == Outcome { steps_run: 5, retained: [5] }
+  }
+}
+
+test "changing a disabled step doesn't draw the result away from the step that's in use" {
+  var line = pipeline_with_disabled_step()
+  for _ in 0..40 { line.stack.change(10, Step {}) }
+  expect_adjusting_stays_cheap(edit line)
 }

@@ -48,7 +48,7 @@ type Session {
   rows: List<Row>,
   budget: Budget,
   serial: Int,
-  // Where each edit was made, oldest first.
+  // The place that each edit counted for, oldest first.
   edits: List<Place> = [],
 }
 
@@ -95,7 +95,7 @@ fn Session.act(edit self, action: Action) {
       replaced = @place_at(pick % count)
       @rows[pick % count].step = step
       @edits = @edits.map(place => if place == replaced { :step(step.serial) } else { place })
-      @log_edit(pick % count)
+      if @rows[pick % count].is_enabled { @log_edit(pick % count) }
     }
     :set_enabled(pick, is_enabled) => if count > 0 {
       @stack.set_enabled(pick % count, is_enabled)
