@@ -21,12 +21,14 @@ pub fn EditHistory.record_edit(edit self, position: Size) {
   @counts[position] += 1.0
 }
 
-// Steps tend to be added one after another, so the edit counts for the place after the new one.
+// A step that's added in front of another makes work resume there, so the edit counts for the new
+// step. At the end, steps tend to be added one after another, so it counts for the end.
 pub fn EditHistory.record_insert(edit self, position: Size) {
   require position < @counts.size
 
+  is_at_end = position == @counts.size - 1
   @counts.insert(position, 0.0)
-  @record_edit(position + 1)
+  @record_edit(if is_at_end { position + 1 } else { position })
 }
 
 pub fn EditHistory.record_move(edit self, from: Size, to: Size) {

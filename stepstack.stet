@@ -549,10 +549,12 @@ spec fn Stack.has_edit_counts(self, counts: [F64]) -> Bool {
   identical(@history.counts[..], counts)
 }
 
-// A new step has no edits of its own, and counts as an edit of the place just after it.
+// A new step has no earlier edits. Adding it in front of another counts as an edit of the new step,
+// and adding it at the end counts for the end.
 spec fn Stack.counts_an_insertion_at(self, position: Int, before: Stack<Step, Value>) -> Bool {
   require 0 <= position <= before.entries.size
 
   counts = with_count_inserted(before.history.counts, position, 0.0)
-  @has_edit_counts(after_edit(counts, position + 1))
+  counted = if position < before.entries.size { position } else { counts.size - 1 }
+  @has_edit_counts(after_edit(counts, counted))
 }

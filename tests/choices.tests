@@ -271,3 +271,52 @@ test "changing a disabled step doesn't draw the result away from the step that's
   for _ in 0..40 { line.stack.change(10, Step {}) }
   expect_adjusting_stays_cheap(edit line)
 }
+
+test "a step that's added in the middle can be adjusted without starting over" {
+  var line = tight_pipeline()
+  line.stack.insert(9, Step {})
+  expect rendered(edit line) == [8]
+  line.stack.change(9, Step {})
+  expect outcome(edit line) == Outcome { steps_run: 4, retained: [8] }
+}
+
+test "a step can be tried in the middle and taken out again without starting over" {
+  var line = tight_pipeline()
+  for round in 0..3 {
+    line.stack.insert(9, Step {})
+    inserted = outcome(edit line)
+    expect inserted.retained == [8]
+    if round > 0 { expect inserted.steps_run == 4 }
+    _ = line.stack.remove(9)
+    expect outcome(edit line) == Outcome { steps_run: 3, retained: [8] }
+  }
+}
+
+test "a step that's added in front of a disabled last step isn't added at the end" {
+  var line = tight_pipeline()
+  line.stack.set_enabled(11, false)
+  line.stack.insert(11, Step {})
+  expect rendered(edit line) == [10]
+}
+
+test "a step that's added at the end counts for the end, whichever call adds it" {
+  is_pushed = each(false, true)
+  var line = tight_pipeline()
+  for last in 12..=15 {
+    if is_pushed { line.stack.push(Step {}) } else { line.stack.insert(last, Step {}) }
+    added = outcome(edit line)
+    expect added.retained == [last]
+    if last > 12 { expect added.steps_run == 1 }
+  }
+}
+
+// README.md gives this as a limit of the guess.
+test "adding a step at the end and then changing it reruns everything, once" {
+  var line = tight_pipeline()
+  line.stack.push(Step {})
+  expect rendered(edit line) == [12]
+  for steps_run in [13, 1, 1] {
+    line.stack.change(12, Step {})
+    expect outcome(edit line) == Outcome { steps_run, retained: [11] }
+  }
+}

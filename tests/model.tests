@@ -81,13 +81,13 @@ fn Session.act(edit self, action: Action) {
       step = @new_step(size)
       @stack.push(step)
       @rows.push(Row { step })
-      @log_edit(count + 1)
+      @edits.push(:end)
     }
     :insert(pick, size) => {
       step = @new_step(size)
       @stack.insert(pick % (count + 1), step)
       @rows.insert(pick % (count + 1), Row { step })
-      @log_edit(pick % (count + 1) + 1)
+      @edits.push(if pick % (count + 1) < count { :step(step.serial) } else { :end })
     }
     :change(pick, size) => if count > 0 {
       step = @new_step(size)
