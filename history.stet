@@ -31,12 +31,12 @@ pub fn EditHistory.record_insert(edit self, position: Size) {
   @record_edit(if is_at_end { position + 1 } else { position })
 }
 
-pub fn EditHistory.record_move(edit self, from: Size, to: Size) {
+// A step's count goes with it, whether or not the move counts as an edit.
+pub fn EditHistory.move_step(edit self, from: Size, to: Size) {
   require from < @counts.size, to < @counts.size
 
   count = @counts.remove(from)
   @counts.insert(to, count)
-  @record_edit(to)
 }
 
 pub fn EditHistory.forget_step(edit self, position: Size) {

@@ -32,6 +32,14 @@ pub fn position_at<Step: Owned>(entries: [Entry<Step>], depth: Size) -> Size {
   entries.size
 }
 
+// Returns the position of the first enabled step at or after `start`, or the number of entries if
+// there's no such step.
+pub fn first_enabled_from<Step: Owned>(entries: [Entry<Step>], start: Size) -> Size {
+  require start <= entries.size
+
+  start + position_at(entries[start..], 0)
+}
+
 // Says whether a move would take one enabled step past another.
 pub fn reorders_enabled_steps<Step: Owned>(entries: [Entry<Step>], from: Size, to: Size) -> Bool {
   require from < entries.size, to < entries.size

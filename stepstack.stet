@@ -10,8 +10,8 @@ part proofs/stepstack
 import ./cache { Cache }
 import ./history { EditHistory, after_edit, with_count_inserted }
 import ./recipe {
-  depth_at, enabled_count, enabled_steps, position_at, reorders_enabled_steps, start_alike,
-  survival_by_depth,
+  depth_at, enabled_count, enabled_steps, first_enabled_from, position_at, reorders_enabled_steps,
+  start_alike, survival_by_depth,
 }
 import ./retention { Checkpoint, is_selection, is_subset, size_of }
 
@@ -349,20 +349,34 @@ pub fn Stack.move(edit self, from: Int, to: Int) fails BadPosition {
       }
   }
 
+  // The step's count goes with it. If it passed an enabled step while enabled itself, the move
+  // then counts once, for the first step that has to run again.
   claim if succeeds {
     counts = old @history.counts[..]
     moved = with_count_inserted(counts.without(from), to, counts[from])
-    @has_edit_counts(if from == to { counts } else { after_edit(moved, to) })
+    if reorders_enabled_steps(before, from, to) {
+      any first in min(from, to)..@entries.size {
+        @entries[first].is_enabled
+          and enabled_count(@entries[min(from, to)..first]) == 0
+          and @has_edit_counts(after_edit(moved, first))
+      }
+    } else {
+      @has_edit_counts(moved)
+    }
   }
 
   @check_position(from)
   @check_position(to)
   if from == to { return }
-  if reorders_enabled_steps(@entries, from, to) { @forget_from(min(from, to)) }
+  is_reordering = reorders_enabled_steps(@entries, from, to)
+  if is_reordering { @forget_from(min(from, to)) }
   entry = @entries.remove(from)
   @entries.insert(to, entry)
   proof recipe.move_keeps_start(before, @entries, from, to)
-  @history.record_move(from, to)
+  @history.move_step(from, to)
+  if is_reordering {
+    @history.record_edit(first_enabled_from(@entries, min(from, to)))
+  }
 }
 
 // Takes a step out and returns it.

@@ -168,3 +168,28 @@ test "a new budget drops only what no longer fits, at each quality" {
     expect (stack.retained(:full).size, stack.retained(:preview).size) == counts
   }
 }
+
+test "a move counts for the first enabled step at or after the smaller of its positions" {
+  for (from, to, counted) in [(0, 3, 1), (0, 2, 1), (2, 3, 2), (3, 0, 0), (3, 1, 1)] {
+    var stack = stack_of("axbc")
+    stack.set_enabled(1, false)
+    stack.history = EditHistory.new(4)
+    stack.move(from, to)
+    expect stack.history.counts
+      == List.filled_by(5, place => if place == counted { 1.0 } else { 0.0 })
+  }
+}
+
+test "an edit that doesn't count makes nothing fade, and counts still go with their steps" {
+  var stack = stack_of("axb")
+  stack.set_enabled(1, false)
+  stack.change(0, 'A')
+  expect stack.history.counts == [1.0, 0.95, 0.0, 0.0]
+  stack.change(1, 'y')
+  stack.move(0, 0)
+  expect stack.history.counts == [1.0, 0.95, 0.0, 0.0]
+  stack.move(0, 1)  // This only passes the disabled step.
+  expect stack.history.counts == [0.95, 1.0, 0.0, 0.0]
+  stack.move(0, 2)
+  expect stack.history.counts == [1.0, 0.0, 0.95, 0.0]
+}

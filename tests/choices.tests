@@ -204,7 +204,7 @@ test "a larger budget is filled by the next steps that are run" {
   expect rendered(edit line).size == 12
 }
 
-test "moving a step counts as editing it" {
+test "moves count as edits, even with no render between them" {
   var line = twelve_alike(budget: 1)
   for _ in 0..3 {
     line.stack.move(9, 10)
@@ -319,4 +319,38 @@ test "adding a step at the end and then changing it reruns everything, once" {
     line.stack.change(12, Step {})
     expect outcome(edit line) == Outcome { steps_run, retained: [11] }
   }
+}
+
+test "two steps can be swapped back and forth without starting over" {
+  var line = tight_pipeline()
+  for turn in 0..6 {
+    if turn % 2 == 0 { line.stack.move(9, 10) } else { line.stack.move(10, 9) }
+    swapped = outcome(edit line)
+    expect swapped.retained == [8]
+    if turn > 0 { expect swapped.steps_run == 3 }
+  }
+}
+
+test "a move either way favors the result just before the first step that runs again" {
+  (from, to) = each((4, 9), (9, 4))
+  var line = tight_pipeline()
+  line.stack.move(from, to)
+  expect outcome(edit line) == Outcome { steps_run: 12, retained: [3] }
+}
+
+test "a step's many edits go with it, and outweigh the move" {
+  var line = tight_pipeline()
+  adjust(edit line, 4, times: 20)
+  line.stack.move(4, 9)
+  expect outcome(edit line) == Outcome { steps_run: 8, retained: [8] }
+}
+
+test "moving a disabled step doesn't draw the result away from the step that's in use" {
+  var line = pipeline_with_disabled_step()
+  for _ in 0..20 {
+    line.stack.move(10, 11)
+    line.stack.move(11, 10)
+  }
+
+  expect_adjusting_stays_cheap(edit line)
 }

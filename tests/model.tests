@@ -104,9 +104,16 @@ fn Session.act(edit self, action: Action) {
     }
     :move(from, to) => if count > 0 {
       @stack.move(from % count, to % count)
+      before = trail_of(@rows, :full)
       row = @rows.remove(from % count)
       @rows.insert(to % count, row)
-      if from % count != to % count { @log_edit(to % count) }
+
+      // The first step that has to run again is where the two orders of enabled steps differ.
+      for index, (step, _) in trail_of(@rows, :full) {
+        if step == before[index].0 { continue }
+        @edits.push(:step(step.serial))
+        break
+      }
     }
     :remove(pick) => if count > 0 {
       expect @stack.remove(pick % count) == @rows.remove(pick % count).step
