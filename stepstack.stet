@@ -365,6 +365,12 @@ pub fn Stack.move(edit self, from: Int, to: Int) fails BadPosition {
     }
   }
 
+  // Moving a disabled step never makes any step look more or less often edited.
+  claim if succeeds and not before[from].is_enabled {
+    identical(@history.counts[to], old @history.counts[from])
+      and identical(@history.counts.without(to), (old @history.counts).without(from))
+  }
+
   @check_position(from)
   @check_position(to)
   if from == to { return }
