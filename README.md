@@ -53,12 +53,31 @@ Positions count from 0. An edit at one that doesn't exist fails with `BadPositio
 - **`run` has to give the same value for the same step, input and quality,** in every render of a stack, so put each setting that it depends on in the step. Its cost may vary, so it can time itself.
 - **`run` may fail,** for a bad step or to cancel. The failure passes through `render`, and the next render resumes from what was retained by then.
 - **The budget covers retained results,** by the sizes that you report. It doesn't cover the original, the input and output of the step that's running, or a result that you still hold.
+- **The budget has two parts,** one for each quality, and their sum is all that the stack retains. Neither borrows from the other, so full-quality results can't push out the previews. With 50 for each, a result of size 60 is never retained.
+- **Reversing an edit doesn't bring its results back.** Turning a step off and on again reruns it and all those after it, even with room to spare.
 - **A value can't have a `cleanup`,** since results are shared. A stack of such values, as for temporary files, doesn't compile.
 
 ## Which results are retained
-All of them, while they fit. After that, a result is valued by the cost that it saves since the previous retained one, times the chance that the next edit resumes from it. That chance is a guess from which steps were edited lately (NOTES.md). Those that are worth least for their size go first. This is a greedy choice. In the tests, on ten steps, it saves on average at least 97% of what the best possible choice would. There's no guarantee for a single stack: the worst of 60,000 random ones saved 54%.
+All of them, while they fit. After that, a result is valued by the cost that it saves since the previous retained one, times the chance that the next edit resumes from it. That chance is a guess from where recent edits made work resume. Those that are worth least for their size go first. This is a greedy choice, made one step at a time. In the tests, on ten steps, it saves on average at least 97% of what the best possible choice would. There's no guarantee for a single stack: the worst of 60,000 random ones saved 54%.
 
 The bookkeeping for a render grows a little faster than the steps run times the results retained. It usually takes about 0.1 ms for 100 steps, and half a second for 10,000. The slowest case that's known, in which each large result is weighed against thousands of small ones, takes 20 times as long at that size.
+
+### How edits count
+Each step has a count of recent edits, and so does the end of the stack. Both qualities use the same counts.
+
+| Edit | Counts for |
+|-|-|
+| Changing an enabled step, enabling one or disabling one | That step |
+| Moving an enabled step past another enabled one | The first step that has to run again. That's the first enabled one, in the new order, at or after the smaller of the two positions. It's the moved step only if that went toward the start. |
+| Adding a step in front of another, enabled or not | The new step |
+| Adding a step at the end, by `push` or `insert` | The end, so that adding one after another stays cheap |
+| Changing a disabled step, any other move, or a removal | Nothing |
+
+An edit that counts makes the earlier ones fade, and no other does. A step's count goes with it in every move, and is forgotten when it's removed.
+
+This is still a guess about the next edit. With room for one result:
+- Adding a step at the end and then changing it can rerun everything once.
+- Swapping two steps back and forth gives each about half of the count. So if each costs about as much as all the steps before them, or more, the result between the two can win, and then each swap reruns everything.
 
 ## What's proved
 - After any series of edits, budget changes and renders, including ones that fail, a render's result is that of running the enabled steps in order on the original. It fails just when doing that would.
@@ -68,7 +87,7 @@ The bookkeeping for a render grows a little faster than the steps run times the 
 - `set_budget` drops a result only if it wouldn't fit beside those that stay, and drops none of a quality whose budget isn't smaller.
 - A render that succeeds, with room for all its results, retains them all. Any render drops a result only if, just after some step, it wouldn't fit beside those that stay then. A later step may free room, and it doesn't come back.
 - `resume_point` gives the result of the enabled steps in front of its position. A render starts from the latest retained result, and one that succeeds runs as many steps as are enabled after it. An edit keeps all the results in front of it. One that only changes or removes a disabled step, or moves no enabled step past another, keeps them all.
-- Each call changes the counts of recent edits just as NOTES.md says, and a step's count stays with it. How fast they fade is only tested.
+- Each call changes the counts of recent edits just as "How edits count" says, and a step's count stays with it. Changing or moving a disabled step leaves every step's count as it was. How fast they fade is only tested.
 
 ### Where the proofs stop
 - What's said of a render, of the resume point and of sizes is proved for values that record every step that made them (proved.stet), with a `run` that's repeatable. The package can't look inside steps or values, so it treats yours the same way.

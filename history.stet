@@ -1,4 +1,4 @@
-// Remembers where recent edits were made, to guess where the next one will be.
+// Remembers where recent edits made work resume, to guess where the next one will.
 
 must only panic explicitly
 

@@ -331,6 +331,17 @@ test "two steps can be swapped back and forth without starting over" {
   }
 }
 
+// README.md gives this as a limit of the guess.
+test "swapping two steps that each cost more than all before them can rerun everything" {
+  var line = pipeline(costing([1, 1, 1, 1, 1, 1, 1, 1, 1, 20, 20, 1]), budget: 1)
+  _ = rendered(edit line)
+  for turn in 0..6 {
+    if turn % 2 == 0 { line.stack.move(9, 10) } else { line.stack.move(10, 9) }
+    swapped = outcome(edit line)
+    if turn >= 2 { expect swapped == Outcome { steps_run: 12, retained: [9] } }
+  }
+}
+
 test "a move either way favors the result just before the first step that runs again" {
   (from, to) = each((4, 9), (9, 4))
   var line = tight_pipeline()
