@@ -2,6 +2,8 @@
 
 must only panic explicitly
 
+import ./operation { Operation, move_item }
+
 // Each edit counts this much of what it did before the latest one, so it takes about 14 edits to
 // halve. Without that, a step that was tuned an hour ago would outrank the one that's in use now.
 const fading = 0.95
@@ -21,28 +23,15 @@ pub fn EditHistory.record_edit(edit self, position: Size) {
   @counts[position] += 1.0
 }
 
-// A step that's added in front of another makes work resume there, so the edit counts for the new
-// step. At the end, steps tend to be added one after another, so it counts for the end.
-pub fn EditHistory.record_insert(edit self, position: Size) {
-  require position < @counts.size
-
-  is_at_end = position == @counts.size - 1
-  @counts.insert(position, 0.0)
-  @record_edit(if is_at_end { position + 1 } else { position })
-}
-
-// A step's count goes with it, whether or not the move counts as an edit.
-pub fn EditHistory.move_step(edit self, from: Size, to: Size) {
-  require from < @counts.size, to < @counts.size
-
-  count = @counts.remove(from)
-  @counts.insert(to, count)
-}
-
-pub fn EditHistory.forget_step(edit self, position: Size) {
-  require position < @counts.size
-
-  _ = @counts.remove(position)
+// A step's count goes with it, whether or not the operation counts as an edit. A step that comes
+// into the list has none.
+pub fn EditHistory.follow<Step: Owned>(edit self, operation: Operation<Step>) {
+  match operation {
+    :insert(position, _) => @counts.insert(position, 0.0)
+    :remove(position) => _ = @counts.remove(position)
+    :move(from, to) => move_item(edit @counts, from, to)
+    :change(_, _) | :set_enabled(_, _) => {}
+  }
 }
 
 // Returns how likely each place is to be edited next, relative to the others. Any place may be, so

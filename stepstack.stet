@@ -9,11 +9,13 @@ part proofs/stepstack
 
 import ./cache { Cache }
 import ./history { EditHistory, after_edit, with_count_inserted }
+import ./operation { Operation }
 import ./recipe {
   depth_at, enabled_count, enabled_steps, first_enabled_from, position_at, reorders_enabled_steps,
   start_alike, survival_by_depth,
 }
 import ./retention { Checkpoint, is_selection, is_subset, size_of }
+import ./undo_log { Direction, UndoLog }
 
 pub type Entry<Step: Owned> = recipe.Entry<Step>
 
@@ -41,6 +43,7 @@ pub type Stack<Step: Owned, Value: Owned> {
   full: Cache<Value>,
   previews: Cache<Value>,
   history: EditHistory,
+  log: UndoLog<Step>,
 }
   claim every checkpoint in @full.checkpoints { 1 <= checkpoint.depth <= enabled_count(@entries) }
   claim every checkpoint in @previews.checkpoints {
@@ -54,9 +57,17 @@ pub type Stack<Step: Owned, Value: Owned> {
     if fails { identical(self, old self) }
   }
   claim every pub method except [render] { @retains_only_valid_results_of(old self) }
-  claim every pub method except [push, insert, change, set_enabled, move, remove] {
-    identical(@history, old @history)
-  }
+  claim every pub method except [
+    push,
+    insert,
+    change,
+    set_enabled,
+    move,
+    remove,
+    discard,
+    undo,
+    redo,
+  ] { identical(@history, old @history) }
 
 // There's no step at a position, or no place for one. Positions count from 0.
 pub data BadPosition { position: Int, step_count: Size }
@@ -86,6 +97,7 @@ pub fn Stack.new(
     entries,
     full: Cache.new(budget.full),
     previews: Cache.new(budget.preview),
+    log: UndoLog.new(),
   }
 }
 
@@ -261,8 +273,7 @@ pub fn Stack.push(edit self, take step: Step) {
   claim @retains_all_of(old self)
   claim @counts_an_insertion_at(old @entries.size, old self)
 
-  @history.record_insert(@entries.size)
-  @entries.push(Entry { step, is_enabled: true })
+  @add(@entries.size, step)
 }
 
 // Adds an enabled step in front of the one at a position, or at the end.
@@ -279,9 +290,17 @@ pub fn Stack.insert(edit self, position: Int, take step: Step) fails BadPosition
   claim if succeeds { @counts_an_insertion_at(position, old self) }
 
   if position != @entries.size { @check_position(position) }
-  @forget_from(position)
-  @entries.insert(position, Entry { step, is_enabled: true })
-  @history.record_insert(position)
+  @add(position, step)
+}
+
+// A step that's added in front of another makes work resume there, so the edit counts for the new
+// step. At the end, steps tend to be added one after another, so it counts for the end.
+fn Stack.add(edit self, position: Size, take step: Step) {
+  require position <= @entries.size
+
+  is_at_end = position == @entries.size
+  @perform(:insert(position, Entry { step, is_enabled: true }))
+  @history.record_edit(if is_at_end { position + 1 } else { position })
 }
 
 // Replaces a step. A disabled step stays disabled.
@@ -301,12 +320,8 @@ pub fn Stack.change(edit self, position: Int, take step: Step) fails BadPosition
   }
 
   @check_position(position)
-  if @entries[position].is_enabled {
-    @forget_from(position)
-    @history.record_edit(position)
-  }
-
-  @entries[position].step = step
+  @perform(:change(position, step))
+  if @entries[position].is_enabled { @history.record_edit(position) }
 }
 
 // Turns a step on or off. A disabled step keeps its position, and is skipped.
@@ -327,8 +342,7 @@ pub fn Stack.set_enabled(edit self, position: Int, is_enabled: Bool) fails BadPo
 
   @check_position(position)
   if @entries[position].is_enabled == is_enabled { return }
-  @forget_from(position)
-  @entries[position].is_enabled = is_enabled
+  @perform(:set_enabled(position, is_enabled))
   @history.record_edit(position)
 
   // The results that are left come from steps that are still the first to be run.
@@ -375,36 +389,74 @@ pub fn Stack.move(edit self, from: Int, to: Int) fails BadPosition {
   @check_position(to)
   if from == to { return }
   is_reordering = reorders_enabled_steps(@entries, from, to)
-  if is_reordering { @forget_from(min(from, to)) }
-  entry = @entries.remove(from)
-  @entries.insert(to, entry)
+  @perform(:move(from, to))
   proof recipe.move_keeps_start(before, @entries, from, to)
-  @history.move_step(from, to)
   if is_reordering {
     @history.record_edit(first_enabled_from(@entries, min(from, to)))
   }
 }
 
-// Takes a step out and returns it.
-pub fn Stack.remove(edit self, position: Int) -> Step fails BadPosition {
-  spec before = old @entries
-  claim succeeds == (0 <= position < before.size)
+// Takes a step out and returns it. The stack keeps it too, for undo, so the caller gets a copy. To
+// share a step instead, use a Frozen as the type of the steps.
+pub fn Stack.remove<Step: Owned + Copy, Value: Owned>(edit self, position: Int) -> Step
+    fails BadPosition {
+  claim succeeds == (0 <= position < old @entries.size)
   claim if succeeds {
-    identical(result, before[position].step)
-      and identical(@entries, before.without(position))
-      and if before[position].is_enabled {
-        @retains_before(position, old self)
-      } else {
-        @retains_all_of(old self)
-      }
+    identical(result, old @entries[position].step) and @is_after_removal_at(position, old self)
   }
 
-  claim if succeeds { @has_edit_counts((old @history.counts).without(position)) }
+  @check_position(position)
+  step = copy @entries[position].step
+  @discard(position)
+  step
+}
+
+// Removes a step without returning it, so it also works for steps that can't be copied.
+pub fn Stack.discard(edit self, position: Int) fails BadPosition {
+  claim succeeds == (0 <= position < old @entries.size)
+  claim if succeeds { @is_after_removal_at(position, old self) }
 
   @check_position(position)
-  if @entries[position].is_enabled { @forget_from(position) }
-  @history.forget_step(position)
-  @entries.remove(position).step
+  @perform(:remove(position))
+}
+
+// Takes back the latest edit, and says whether there was one.
+pub fn Stack.undo(edit self) -> Bool { @travel(:back) }
+
+// Makes the latest undone edit again, and says whether there was one.
+pub fn Stack.redo(edit self) -> Bool { @travel(:forward) }
+
+// How many edits can be undone, one after another. It's at most 100.
+pub fn Stack.undo_count(self) -> Size { @log.count(:back) }
+
+// How many undone edits can be made again.
+pub fn Stack.redo_count(self) -> Size { @log.count(:forward) }
+
+// Makes a new edit. It's up to the caller to count it.
+fn Stack.perform(edit self, take operation: Operation<Step>) {
+  inverse = @carry_out(operation)
+  @log.record(inverse)
+}
+
+fn Stack.travel(edit self, direction: Direction) -> Bool {
+  operation = @log.pop(direction) else return false
+  inverse = @carry_out(operation)
+  @log.push(direction.opposite(), inverse)
+  true
+}
+
+// Returns the operation that reverses this one.
+fn Stack.carry_out(edit self, take operation: Operation<Step>) -> Operation<Step> {
+  affects_results = match operation {
+    :insert(_, entry) => entry.is_enabled
+    :remove(position) | :change(position, _) => @entries[position].is_enabled
+    :set_enabled(_, _) => true
+    :move(from, to) => reorders_enabled_steps(@entries, from, to)
+  }
+
+  if affects_results { @forget_from(operation.first_position()) }
+  @history.follow(operation)
+  operation.apply(edit @entries)
 }
 
 fn Stack.cache(self, quality: Quality) -> edit Cache<Value> {
@@ -577,4 +629,17 @@ spec fn Stack.counts_an_insertion_at(self, position: Int, before: Stack<Step, Va
   counts = with_count_inserted(before.history.counts, position, 0.0)
   counted = if position < before.entries.size { position } else { counts.size - 1 }
   @has_edit_counts(after_edit(counts, counted))
+}
+
+// The step is gone, and so is its count.
+spec fn Stack.is_after_removal_at(self, position: Int, before: Stack<Step, Value>) -> Bool {
+  require 0 <= position < before.entries.size
+
+  identical(@entries, before.entries.without(position))
+    and @has_edit_counts(before.history.counts.without(position))
+    and if before.entries[position].is_enabled {
+      @retains_before(position, before)
+    } else {
+      @retains_all_of(before)
+    }
 }

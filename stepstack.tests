@@ -77,6 +77,7 @@ test "an edit outside the stack is refused, and changes nothing" {
   expect stack.move(position, 0) fails refusal
   expect stack.move(0, position) fails refusal
   expect stack.remove(position) fails refusal
+  expect stack.discard(position) fails refusal
   expect stack.change(2, 'x') fails BadPosition { position: 2, step_count: 2 }
   expect spelled(edit stack) == ">ab"
 }
@@ -192,4 +193,76 @@ test "an edit that doesn't count makes nothing fade, and counts still go with th
   expect stack.history.counts == [0.95, 1.0, 0.0, 0.0]
   stack.move(0, 2)
   expect stack.history.counts == [1.0, 0.0, 0.95, 0.0]
+}
+
+test "each kind of edit can be undone and redone, for a disabled step too" {
+  var stack = stack_of("abc")
+  is_enabled = each(true, false)
+  stack.set_enabled(1, is_enabled)
+  before = stack.entries
+  text_before = spelled(edit stack)
+  match each(0..6) {
+    0 => stack.push('x')
+    1 => stack.insert(1, 'x')
+    2 => stack.change(1, 'x')
+    3 => stack.set_enabled(1, not is_enabled)
+    4 => stack.move(1, 2)
+    else => expect stack.remove(1) == 'b'
+  }
+
+  after = stack.entries
+  text_after = spelled(edit stack)
+  expect after != before
+  expect stack.undo() and stack.entries == before and spelled(edit stack) == text_before
+  expect stack.redo() and stack.entries == after and spelled(edit stack) == text_after
+  expect not stack.redo()
+}
+
+test "a new edit discards what could be redone" {
+  var stack = stack_of("")
+  expect not stack.undo() and not stack.redo()
+  for letter in "abc".chars { stack.push(letter) }
+  expect stack.undo() and stack.undo() and (stack.undo_count(), stack.redo_count()) == (1, 2)
+  stack.push('x')
+  expect (stack.undo_count(), stack.redo_count()) == (2, 0)
+  expect not stack.redo() and spelled(edit stack) == ">ax"
+}
+
+test "only the latest 100 edits can be undone" {
+  var stack = stack_of("")
+  for _ in 0..103 { stack.push('a') }
+  for _ in 0..100 { expect stack.undo() }
+  expect not stack.undo() and spelled(edit stack) == ">aaa" and stack.redo_count() == 100
+}
+
+test "undo and redo take counts along with their steps, and a removed step comes back with none" {
+  var stack = stack_of("abc")
+  stack.change(0, 'A')
+  stack.move(0, 2)
+  expect stack.history.counts == [1.0, 0.0, 0.95, 0.0]
+  expect stack.undo() and stack.undo() and stack.history.counts == [0.95, 1.0, 0.0, 0.0]
+  expect stack.redo() and stack.redo() and stack.history.counts == [1.0, 0.0, 0.95, 0.0]
+  stack.discard(0)
+  expect stack.undo() and stack.history.counts == [0.0, 0.0, 0.95, 0.0]
+}
+
+unique type Brush { width: Int } cleanup put_away(width)
+
+fn put_away(_width: Int) {}
+
+test "a step that can't be copied can be changed, removed and brought back" {
+  var stack = Stack<Brush, Int>.new(0, [Brush { width: 1 }], Budget { full: 1, preview: 1 })
+  stack.change(0, Brush { width: 2 })
+  stack.discard(0)
+  expect stack.undo() and stack.entries[0].step.width == 2
+  expect stack.undo() and stack.entries[0].step.width == 1
+}
+
+unique type Mask { area: Int }
+
+test "a removal shares a step that's a Frozen" {
+  var stack = Stack<Frozen<Mask>, Int>.new(0, [], Budget { full: 1, preview: 1 })
+  stack.push(Frozen.of(Mask { area: 7 }))
+  removed = stack.remove(0)
+  expect stack.undo() and stack.entries[0].step.area == 7 and removed.area == 7
 }

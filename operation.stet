@@ -1,0 +1,49 @@
+// Each way to change the list of steps, as data. Carrying one out gives the one that reverses it.
+// Steps move between the list and the operations, and are never copied.
+
+must only panic explicitly
+
+import ./recipe { Entry }
+
+pub type Operation<Step: Owned> =
+  | insert(Size, Entry<Step>)
+  | remove(Size)
+  | change(Size, Step)
+  | set_enabled(Size, Bool)
+  | move(Size, Size)
+
+// Carries out the operation, and returns the one that reverses it.
+pub fn Operation.apply(take self, edit entries: List<Entry<Step>>) -> Operation<Step> {
+  match take self {
+    :insert(position, entry) => {
+      entries.insert(position, entry)
+      :remove(position)
+    }
+    :remove(position) => :insert(position, entries.remove(position))
+    :change(position, step) => :change(position, replace(edit entries[position].step, step))
+    :set_enabled(position, is_enabled) => {
+      :set_enabled(position, replace(edit entries[position].is_enabled, is_enabled))
+    }
+    :move(from, to) => {
+      move_item(edit entries, from, to)
+      :move(to, from)
+    }
+  }
+}
+
+// The operation leaves the steps in front of this position alone.
+pub fn Operation.first_position(self) -> Size {
+  match self {
+    :insert(position, _) | :remove(position) => position
+    :change(position, _) | :set_enabled(position, _) => position
+    :move(from, to) => min(from, to)
+  }
+}
+
+// Moves an item so that it ends up at the index `to`. The others stay in order.
+pub fn move_item<Item: Owned>(edit items: List<Item>, from: Size, to: Size) {
+  require from < items.size, to < items.size
+
+  item = items.remove(from)
+  items.insert(to, item)
+}
