@@ -15,7 +15,7 @@ import ./recipe {
   start_alike, survival_by_depth,
 }
 import ./retention { Checkpoint, is_selection, is_subset, size_of }
-import ./undo_log { Direction, UndoLog }
+import ./undo_log { Direction, Jump, UndoLog }
 
 pub type Entry<Step: Owned> = recipe.Entry<Step>
 
@@ -432,6 +432,16 @@ pub fn Stack.undo_count(self) -> Size { @log.count(:back) }
 // How many undone edits can be made again.
 pub fn Stack.redo_count(self) -> Size { @log.count(:forward) }
 
+// Makes the edits that follow into one for undo and redo, as for the ticks of a drag. Groups don't
+// nest: this first closes any that's open, and so do undo and redo.
+pub fn Stack.open_group(edit self) {
+  @close_group()
+  @log.open_group()
+}
+
+// Closes the open group, if there is one.
+pub fn Stack.close_group(edit self) { @log.close_group() }
+
 // Makes a new edit. It's up to the caller to count it.
 fn Stack.perform(edit self, take operation: Operation<Step>) {
   inverse = @carry_out(operation)
@@ -439,9 +449,11 @@ fn Stack.perform(edit self, take operation: Operation<Step>) {
 }
 
 fn Stack.travel(edit self, direction: Direction) -> Bool {
-  operation = @log.pop(direction) else return false
-  inverse = @carry_out(operation)
-  @log.push(direction.opposite(), inverse)
+  @close_group()
+  var jump = @log.pop(direction) else return false
+  var inverses = List<Operation<Step>>()
+  while jump.operations.pop() is some(operation) { inverses.push(@carry_out(operation)) }
+  @log.push(direction.opposite(), Jump { operations: inverses })
   true
 }
 

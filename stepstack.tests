@@ -266,3 +266,45 @@ test "a removal shares a step that's a Frozen" {
   removed = stack.remove(0)
   expect stack.undo() and stack.entries[0].step.area == 7 and removed.area == 7
 }
+
+test "a group is one edit, from its first edit on" {
+  var stack = stack_of("ab")
+  stack.push('c')
+  expect stack.undo()
+  stack.open_group()
+  expect (stack.undo_count(), stack.redo_count()) == (0, 1)
+  for _ in 0..101 {
+    stack.move(0, 1)
+    expect (stack.undo_count(), stack.redo_count()) == (1, 0)
+  }
+
+  stack.insert(1, 'x')
+  expect spelled(edit stack) == ">bxa"
+  stack.close_group()
+  stack.close_group()
+  for _ in 0..99 { stack.push('y') }
+  for _ in 0..100 { expect stack.undo() }
+  expect spelled(edit stack) == ">ab"
+  expect stack.redo() and spelled(edit stack) == ">bxa"
+}
+
+test "opening a group closes the one that's open" {
+  var stack = stack_of("")
+  for letters in ["ab", "cd"] {
+    stack.open_group()
+    for letter in letters.chars { stack.push(letter) }
+  }
+
+  stack.close_group()
+  stack.push('e')
+  for text in [">abcd", ">ab", ">"] { expect stack.undo() and spelled(edit stack) == text }
+}
+
+test "undo and redo close a group, even if that's all that they do" {
+  var stack = stack_of("")
+  stack.open_group()
+  expect not if each(true, false) { stack.undo() } else { stack.redo() }
+  stack.push('a')
+  stack.push('b')
+  expect stack.undo_count() == 2
+}
