@@ -8,28 +8,49 @@ import ./operation { Operation, move_item }
 // halve. Without that, a step that was tuned an hour ago would outrank the one that's in use now.
 const fading = 0.95
 
-// There's a count for each step, and a last one for the end of the stack, where steps are added.
-pub type EditHistory { pub readonly counts: List<F64> }
+pub type EditHistory {
+  // There's a count for each step, and a last one for the end of the stack, where steps are added.
+  pub readonly counts: List<F64>,
+  // For each of those, whether an edit in the open group has counted for it.
+  pub readonly is_counted: List<Bool>,
+}
+  claim @is_counted.size == @counts.size
 
 pub fn EditHistory.new(step_count: Size) -> EditHistory {
-  EditHistory { counts: List.filled(step_count + 1, 0.0) }
+  EditHistory {
+    counts: List.filled(step_count + 1, 0.0),
+    is_counted: List.filled(step_count + 1, false),
+  }
 }
 
-pub fn EditHistory.record_edit(edit self, position: Size) {
+// A group counts once for each place, or the ticks of one drag would make all the rest fade away.
+pub fn EditHistory.record_edit(edit self, position: Size, is_in_group: Bool = false) {
   require position < @counts.size
-  claim identical(@counts[..], after_edit(old @counts, position))
 
+  if @is_counted[position] { return }
+  @is_counted[position] = is_in_group
   for edit count in @counts { count *= fading }
   @counts[position] += 1.0
 }
+
+pub fn EditHistory.close_group(edit self) { @is_counted = List.filled(@counts.size, false) }
 
 // A step's count goes with it, whether or not the operation counts as an edit. A step that comes
 // into the list has none.
 pub fn EditHistory.follow<Step: Owned>(edit self, operation: Operation<Step>) {
   match operation {
-    :insert(position, _) => @counts.insert(position, 0.0)
-    :remove(position) => _ = @counts.remove(position)
-    :move(from, to) => move_item(edit @counts, from, to)
+    :insert(position, _) => {
+      @counts.insert(position, 0.0)
+      @is_counted.insert(position, false)
+    }
+    :remove(position) => {
+      _ = @counts.remove(position)
+      _ = @is_counted.remove(position)
+    }
+    :move(from, to) => {
+      move_item(edit @counts, from, to)
+      move_item(edit @is_counted, from, to)
+    }
     :change(_, _) | :set_enabled(_, _) => {}
   }
 }

@@ -300,7 +300,7 @@ fn Stack.add(edit self, position: Size, take step: Step) {
 
   is_at_end = position == @entries.size
   @perform(:insert(position, Entry { step, is_enabled: true }))
-  @history.record_edit(if is_at_end { position + 1 } else { position })
+  @count_edit(if is_at_end { position + 1 } else { position })
 }
 
 // Replaces a step. A disabled step stays disabled.
@@ -321,7 +321,7 @@ pub fn Stack.change(edit self, position: Int, take step: Step) fails BadPosition
 
   @check_position(position)
   @perform(:change(position, step))
-  if @entries[position].is_enabled { @history.record_edit(position) }
+  if @entries[position].is_enabled { @count_edit(position) }
 }
 
 // Turns a step on or off. A disabled step keeps its position, and is skipped.
@@ -343,7 +343,7 @@ pub fn Stack.set_enabled(edit self, position: Int, is_enabled: Bool) fails BadPo
   @check_position(position)
   if @entries[position].is_enabled == is_enabled { return }
   @perform(:set_enabled(position, is_enabled))
-  @history.record_edit(position)
+  @count_edit(position)
 
   // The results that are left come from steps that are still the first to be run.
   proof recipe.edit_keeps_start(before, @entries, position)
@@ -391,9 +391,7 @@ pub fn Stack.move(edit self, from: Int, to: Int) fails BadPosition {
   is_reordering = reorders_enabled_steps(@entries, from, to)
   @perform(:move(from, to))
   proof recipe.move_keeps_start(before, @entries, from, to)
-  if is_reordering {
-    @history.record_edit(first_enabled_from(@entries, min(from, to)))
-  }
+  if is_reordering { @count_edit(first_enabled_from(@entries, min(from, to))) }
 }
 
 // Takes a step out and returns it. The stack keeps it too, for undo, so the caller gets a copy. To
@@ -440,12 +438,21 @@ pub fn Stack.open_group(edit self) {
 }
 
 // Closes the open group, if there is one.
-pub fn Stack.close_group(edit self) { @log.close_group() }
+pub fn Stack.close_group(edit self) {
+  @log.close_group()
+  @history.close_group()
+}
 
 // Makes a new edit. It's up to the caller to count it.
 fn Stack.perform(edit self, take operation: Operation<Step>) {
   inverse = @carry_out(operation)
   @log.record(inverse)
+}
+
+fn Stack.count_edit(edit self, position: Size) {
+  require position <= @entries.size
+
+  @history.record_edit(position, is_in_group: @log.has_open_group())
 }
 
 fn Stack.travel(edit self, direction: Direction) -> Bool {

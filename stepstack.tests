@@ -308,3 +308,19 @@ test "undo and redo close a group, even if that's all that they do" {
   stack.push('b')
   expect stack.undo_count() == 2
 }
+
+test "a group counts once for each step, wherever that goes, and once for the end" {
+  var stack = stack_of("ab")
+  stack.open_group()
+  stack.change(1, 'B')
+  stack.move(1, 0)
+  stack.set_enabled(0, false)
+  expect stack.history.counts == [1.0, 0.0, 0.0]
+  stack.push('c')
+  stack.insert(3, 'd')
+  expect stack.history.counts == [0.95, 0.0, 0.0, 0.0, 1.0]
+
+  stack.open_group()
+  stack.push('e')
+  expect stack.history.counts == [0.95 * 0.95, 0.0, 0.0, 0.0, 0.0, 1.95]
+}

@@ -25,6 +25,8 @@ pub fn UndoLog.new() -> UndoLog<Step> { UndoLog { past: [], future: [], group: :
 
 pub fn UndoLog.count(self, direction: Direction) -> Size { @side(direction).size }
 
+pub fn UndoLog.has_open_group(self) -> Bool { @group is not :closed }
+
 pub fn UndoLog.open_group(edit self) { @group = :empty }
 
 pub fn UndoLog.close_group(edit self) { @group = :closed }

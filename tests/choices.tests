@@ -365,3 +365,15 @@ test "moving a disabled step doesn't draw the result away from the step that's i
 
   expect_adjusting_stays_cheap(edit line)
 }
+
+test "a drag in a group counts once, so it doesn't wipe out the earlier edits" {
+  (is_grouped, favored, rerun) = each((true, 8, 3), (false, 2, 9))
+  var line = tight_pipeline()
+  adjust(edit line, 9, times: 10)
+  if is_grouped { line.stack.open_group() }
+  for _ in 0..60 { line.stack.change(3, Step {}) }
+  line.stack.close_group()
+  expect outcome(edit line) == Outcome { steps_run: 12, retained: [favored] }
+  line.stack.change(9, Step {})
+  expect outcome(edit line).steps_run == rerun
+}
