@@ -2,17 +2,22 @@
 
 must only panic explicitly
 
+import ./recipe { Version }
 import ./retention { Checkpoint, has_survival, is_in_order, is_selection, size_of }
 
 pub type Cache<Value: Owned> {
   pub readonly budget: Size,
   pub readonly checkpoints: List<Checkpoint<Value>>,
+  // The versions of the enabled steps, in order.
+  path: List<Version>,
 }
   // The retained results never exceed the budget.
   claim size_of(@checkpoints) <= @budget
   claim is_in_order(@checkpoints)
 
-pub fn Cache.new(budget: Size) -> Cache<Value> { Cache { budget, checkpoints: [] } }
+pub fn Cache.new(budget: Size, take path: List<Version>) -> Cache<Value> {
+  Cache { budget, checkpoints: [], path }
+}
 
 // Retains a result if there's room, or if it's worth more than those that it would replace. It has
 // to be deeper than all the others.
@@ -38,10 +43,13 @@ pub fn Cache.set_budget(edit self, budget: Size, survival: [F64]) {
   @budget = budget
 }
 
-// Drops each result that was made by more than this many steps.
-pub fn Cache.forget_deeper_than(edit self, depth: Size) {
-  claim identical(@checkpoints, (old @checkpoints).filter(checkpoint => checkpoint.depth <= depth))
-  claim @budget == old @budget
+// Notes that the enabled steps after the first `depth` of them are now `later`. A result stays
+// valid if the steps that made it are still the first.
+pub fn Cache.follow(edit self, depth: Size, later: [Version]) {
+  require depth <= @path.size
 
-  @checkpoints.retain(checkpoint => checkpoint.depth <= depth)
+  shared = @path[depth..].common_prefix(later).size
+  @checkpoints.retain(checkpoint => checkpoint.depth <= depth + shared)
+  @path.truncate(depth)
+  @path.extend(later)
 }

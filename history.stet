@@ -39,7 +39,7 @@ pub fn EditHistory.close_group(edit self) { @is_counted = List.filled(@counts.si
 // into the list has none.
 pub fn EditHistory.follow<Step: Owned>(edit self, operation: Operation<Step>) {
   match operation {
-    :insert(position, _) => {
+    :insert(position, _, _) => {
       @counts.insert(position, 0.0)
       @is_counted.insert(position, false)
     }
@@ -51,7 +51,7 @@ pub fn EditHistory.follow<Step: Owned>(edit self, operation: Operation<Step>) {
       move_item(edit @counts, from, to)
       move_item(edit @is_counted, from, to)
     }
-    :change(_, _) | :set_enabled(_, _) => {}
+    :change(_, _, _) | :set_enabled(_, _) => {}
   }
 }
 

@@ -3,29 +3,39 @@
 
 must only panic explicitly
 
-import ./recipe { Entry }
+import ./recipe { Entry, Version }
 
 pub type Operation<Step: Owned> =
-  | insert(Size, Entry<Step>)
+  | insert(Size, Entry<Step>, Version)
   | remove(Size)
-  | change(Size, Step)
+  | change(Size, Step, Version)
   | set_enabled(Size, Bool)
   | move(Size, Size)
 
 // Carries out the operation, and returns the one that reverses it.
-pub fn Operation.apply(take self, edit entries: List<Entry<Step>>) -> Operation<Step> {
+pub fn Operation.apply(
+  take self,
+  edit entries: List<Entry<Step>>,
+  edit versions: List<Version>,
+) -> Operation<Step> {
   match take self {
-    :insert(position, entry) => {
+    :insert(position, entry, version) => {
       entries.insert(position, entry)
+      versions.insert(position, version)
       :remove(position)
     }
-    :remove(position) => :insert(position, entries.remove(position))
-    :change(position, step) => :change(position, replace(edit entries[position].step, step))
+    :remove(position) => :insert(position, entries.remove(position), versions.remove(position))
+    :change(position, step, version) => :change(
+      position,
+      replace(edit entries[position].step, step),
+      replace(edit versions[position], version),
+    )
     :set_enabled(position, is_enabled) => {
       :set_enabled(position, replace(edit entries[position].is_enabled, is_enabled))
     }
     :move(from, to) => {
       move_item(edit entries, from, to)
+      move_item(edit versions, from, to)
       :move(to, from)
     }
   }
@@ -34,8 +44,8 @@ pub fn Operation.apply(take self, edit entries: List<Entry<Step>>) -> Operation<
 // The operation leaves the steps in front of this position alone.
 pub fn Operation.first_position(self) -> Size {
   match self {
-    :insert(position, _) | :remove(position) => position
-    :change(position, _) | :set_enabled(position, _) => position
+    :insert(position, _, _) | :remove(position) => position
+    :change(position, _, _) | :set_enabled(position, _) => position
     :move(from, to) => min(from, to)
   }
 }

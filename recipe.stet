@@ -7,6 +7,22 @@ part proofs/recipe
 
 pub data Entry<Step: Owned> { step: Step, is_enabled: Bool }
 
+// Steps aren't compared. Each one that's added or changed gets a number that's never used again.
+pub type Version = Int
+
+// Takes a version for each entry, and returns those of the enabled ones.
+pub fn enabled_versions<Step: Owned>(entries: [Entry<Step>], versions: [Version]) -> List<Version> {
+  require versions.size == entries.size
+
+  var enabled = List<Version>()
+  enabled.reserve(entries.size)
+  for position, entry in entries {
+    if entry.is_enabled { enabled.push(versions[position]) }
+  }
+
+  enabled
+}
+
 // Returns how many enabled steps come before a position.
 pub fn depth_at<Step: Owned>(entries: [Entry<Step>], position: Size) -> Size {
   require position <= entries.size

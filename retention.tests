@@ -50,7 +50,7 @@ fn best_saving(case: Case) -> F64 {
 fn share_of_best(case: Case) -> F64 {
   var survival = copy case.weights
   for depth in reverse 0..10 { survival[depth] += survival[depth + 1] }
-  var kept = cache.Cache<Int>.new(case.budget)
+  var kept = cache.Cache<Int>.new(case.budget, List.filled_by(10, version => version))
   for checkpoint in case.offered { kept.offer(checkpoint, survival) }
 
   saving = plain_saving(kept.checkpoints, case.weights)

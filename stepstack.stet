@@ -11,8 +11,8 @@ import ./cache { Cache }
 import ./history { EditHistory, after_edit, with_count_inserted }
 import ./operation { Operation }
 import ./recipe {
-  depth_at, enabled_count, enabled_steps, first_enabled_from, position_at, reorders_enabled_steps,
-  start_alike, survival_by_depth,
+  Version, depth_at, enabled_count, enabled_steps, enabled_versions, first_enabled_from,
+  position_at, reorders_enabled_steps, start_alike, survival_by_depth,
 }
 import ./retention { Checkpoint, is_selection, is_subset, size_of }
 import ./undo_log { Direction, Jump, UndoLog }
@@ -40,6 +40,9 @@ pub data ResumePoint<Value: Owned> { position: Size, input: Frozen<Value> }
 pub type Stack<Step: Owned, Value: Owned> {
   pub readonly original: Frozen<Value>,
   pub readonly entries: List<Entry<Step>>,
+  // The version of each entry's step, and how many versions there have been.
+  versions: List<Version>,
+  version_count: Int,
   full: Cache<Value>,
   previews: Cache<Value>,
   history: EditHistory,
@@ -91,12 +94,15 @@ pub fn Stack.new(
 
   var entries = List<Entry<Step>>()
   for step in take steps { entries.push(Entry { step, is_enabled: true }) }
+  versions: List<Version> = List.filled_by(entries.size, position => position)
   Stack {
     original: Frozen.of(original),
     history: EditHistory.new(entries.size),
+    full: Cache.new(budget.full, versions),
+    previews: Cache.new(budget.preview, versions),
+    version_count: entries.size,
     entries,
-    full: Cache.new(budget.full),
-    previews: Cache.new(budget.preview),
+    versions,
     log: UndoLog.new(),
   }
 }
@@ -299,7 +305,8 @@ fn Stack.add(edit self, position: Size, take step: Step) {
   require position <= @entries.size
 
   is_at_end = position == @entries.size
-  @perform(:insert(position, Entry { step, is_enabled: true }))
+  version = @new_version()
+  @perform(:insert(position, Entry { step, is_enabled: true }, version))
   @count_edit(if is_at_end { position + 1 } else { position })
 }
 
@@ -320,7 +327,8 @@ pub fn Stack.change(edit self, position: Int, take step: Step) fails BadPosition
   }
 
   @check_position(position)
-  @perform(:change(position, step))
+  version = @new_version()
+  @perform(:change(position, step, version))
   if @entries[position].is_enabled { @count_edit(position) }
 }
 
@@ -445,7 +453,10 @@ pub fn Stack.close_group(edit self) {
 
 // Makes a new edit. It's up to the caller to count it.
 fn Stack.perform(edit self, take operation: Operation<Step>) {
-  inverse = @carry_out(operation)
+  start = operation.first_position()
+  @history.follow(operation)
+  inverse = operation.apply(edit @entries, edit @versions)
+  follow_steps(edit @full, edit @previews, @entries, @versions, start)
   @log.record(inverse)
 }
 
@@ -458,24 +469,22 @@ fn Stack.count_edit(edit self, position: Size) {
 fn Stack.travel(edit self, direction: Direction) -> Bool {
   @close_group()
   var jump = @log.pop(direction) else return false
-  var inverses = List<Operation<Step>>()
-  while jump.operations.pop() is some(operation) { inverses.push(@carry_out(operation)) }
+  var inverses = List<Operation<Step>>(), start = @entries.size
+  while jump.operations.pop() is some(operation) {
+    start = min(start, operation.first_position())
+    @history.follow(operation)
+    inverses.push(operation.apply(edit @entries, edit @versions))
+  }
+
+  // The caches never see the lists that a group passes through on the way.
+  follow_steps(edit @full, edit @previews, @entries, @versions, start)
   @log.push(direction.opposite(), Jump { operations: inverses })
   true
 }
 
-// Returns the operation that reverses this one.
-fn Stack.carry_out(edit self, take operation: Operation<Step>) -> Operation<Step> {
-  affects_results = match operation {
-    :insert(_, entry) => entry.is_enabled
-    :remove(position) | :change(position, _) => @entries[position].is_enabled
-    :set_enabled(_, _) => true
-    :move(from, to) => reorders_enabled_steps(@entries, from, to)
-  }
-
-  if affects_results { @forget_from(operation.first_position()) }
-  @history.follow(operation)
-  operation.apply(edit @entries)
+fn Stack.new_version(edit self) -> Version {
+  @version_count += 1
+  @version_count - 1
 }
 
 fn Stack.cache(self, quality: Quality) -> edit Cache<Value> {
@@ -491,13 +500,20 @@ fn Stack.check_position(self, position: Int) fails BadPosition {
   if not 0 <= position < @entries.size { fail BadPosition { position, step_count: @entries.size } }
 }
 
-// Drops the results of the step at a position, and of all those after it.
-fn Stack.forget_from(edit self, position: Size) {
-  require position <= @entries.size
+// Tells both caches what the steps from a position on have become.
+fn follow_steps<Step: Owned, Value: Owned>(
+  edit full: Cache<Value>,
+  edit previews: Cache<Value>,
+  entries: [Entry<Step>],
+  versions: [Version],
+  start: Size,
+) {
+  require start <= entries.size, versions.size == entries.size
 
-  depth = depth_at(@entries, position)
-  @full.forget_deeper_than(depth)
-  @previews.forget_deeper_than(depth)
+  depth = depth_at(entries, start)
+  later = enabled_versions(entries[start..], versions[start..])
+  full.follow(depth, later)
+  previews.follow(depth, later)
 }
 
 // The claims are written in terms of these definitions.

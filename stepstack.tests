@@ -324,3 +324,22 @@ test "a group counts once for each step, wherever that goes, and once for the en
   stack.push('e')
   expect stack.history.counts == [0.95 * 0.95, 0.0, 0.0, 0.0, 0.0, 1.95]
 }
+
+test "undoing a group whose edits cancel out loses nothing" {
+  var stack = stack_of("abc")
+  stack.open_group()
+  stack.move(0, 2)
+  stack.move(2, 0)
+  expect steps_run(edit stack) == "abc"
+  expect stack.undo() and steps_run(edit stack) == ""
+}
+
+test "a change to an equal step makes a new version" {
+  var stack = stack_of("abc")
+  expect steps_run(edit stack) == "abc"
+  stack.change(1, 'x')
+  stack.change(1, 'b')
+  expect steps_run(edit stack) == "bc"
+  stack.push(stack.remove(2))
+  expect steps_run(edit stack) == "c"
+}
