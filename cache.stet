@@ -3,20 +3,21 @@
 must only panic explicitly
 
 import ./recipe { Version }
-import ./retention { Checkpoint, has_survival, is_in_order, is_selection, size_of }
+import ./retention { Checkpoint, has_survival, is_in_order, is_selection, size_of, total_size }
+import ./spares { Spares }
 
 pub type Cache<Value: Owned> {
   pub readonly budget: Size,
   pub readonly checkpoints: List<Checkpoint<Value>>,
-  // The versions of the enabled steps, in order.
-  path: List<Version>,
+  // These only get the room that the valid results leave.
+  pub readonly spares: Spares<Value>,
 }
   // The retained results never exceed the budget.
   claim size_of(@checkpoints) <= @budget
   claim is_in_order(@checkpoints)
 
 pub fn Cache.new(budget: Size, take path: List<Version>) -> Cache<Value> {
-  Cache { budget, checkpoints: [], path }
+  Cache { budget, checkpoints: [], spares: Spares.new(path) }
 }
 
 // Retains a result if there's room, or if it's worth more than those that it would replace. It has
@@ -32,6 +33,7 @@ pub fn Cache.offer(edit self, take checkpoint: Checkpoint<Value>, survival: [F64
   claim @budget == old @budget
 
   @checkpoints = retention.select(@checkpoints + [checkpoint], @budget, survival)
+  if @spares.size > 0 { @spares.fit(@budget - total_size(@checkpoints)) }
 }
 
 pub fn Cache.set_budget(edit self, budget: Size, survival: [F64]) {
@@ -40,16 +42,18 @@ pub fn Cache.set_budget(edit self, budget: Size, survival: [F64]) {
   claim if size_of(old @checkpoints) <= budget { identical(@checkpoints, old @checkpoints) }
 
   @checkpoints = retention.select(@checkpoints, budget, survival)
+  @spares.fit(budget - total_size(@checkpoints))
   @budget = budget
 }
 
-// Notes that the enabled steps after the first `depth` of them are now `later`. A result stays
-// valid if the steps that made it are still the first.
+// Notes that the enabled steps after the first `depth` of them are now `later`. The results that
+// stop being valid become spare, and the spares that are valid again are retained.
 pub fn Cache.follow(edit self, depth: Size, later: [Version]) {
-  require depth <= @path.size
+  require depth <= @spares.path.size
 
-  shared = @path[depth..].common_prefix(later).size
-  @checkpoints.retain(checkpoint => checkpoint.depth <= depth + shared)
-  @path.truncate(depth)
-  @path.extend(later)
+  shared = @spares.path[depth..].common_prefix(later).size
+  kept = depth + shared
+  count = @checkpoints.partition_point(checkpoint => checkpoint.depth <= kept)
+  stale = @checkpoints.split_off(count)
+  @checkpoints.append(@spares.follow(kept, later[shared..], stale))
 }

@@ -157,7 +157,7 @@ fn expected_saving<Value: Owned>(checkpoints: [Checkpoint<Value>], survival: [F6
   saving
 }
 
-fn total_size<Value: Owned>(checkpoints: [Checkpoint<Value>]) -> Int {
+pub fn total_size<Value: Owned>(checkpoints: [Checkpoint<Value>]) -> Int {
   proved require size_of(checkpoints) <= Int.max_value()
 
   checkpoints.sum(checkpoint => checkpoint.size)

@@ -230,7 +230,7 @@ pub fn Stack.resume_point(self, quality: Quality) -> ResumePoint<Value> {
   ResumePoint { position: position_at(@entries, latest.depth), input: latest.value }
 }
 
-// Lists the results that are being retained, in order of position.
+// Lists the valid results that are being retained, in order of position.
 pub fn Stack.retained(self, quality: Quality) -> List<Retained> {
   claim result.size == @checkpoints(quality).size
   claim every index, checkpoint in @checkpoints(quality) {
@@ -249,6 +249,9 @@ pub fn Stack.retained(self, quality: Quality) -> List<Retained> {
     size: checkpoint.size,
   })
 }
+
+// The total size of the results that aren't valid now, but are kept in case their steps come back.
+pub fn Stack.spare_size(self, quality: Quality) -> Size { @cache(quality).spares.size }
 
 pub fn Stack.budget(self) -> Budget { Budget { full: @full.budget, preview: @previews.budget } }
 

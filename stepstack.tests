@@ -99,7 +99,9 @@ test "work resumes just before the step that was edited" {
   expect steps_run(edit stack) == "f"
   stack.move(5, 3)
   expect steps_run(edit stack) == "fde"
-  stack.set_enabled(3, false)
+  stack.set_enabled(3, false)  // This brings back the results from before f was added.
+  expect steps_run(edit stack) == ""
+  stack.change(4, 'd')
   expect stack.resume_point(:full).position == 4
   expect steps_run(edit stack) == "de"
   _ = stack.remove(5)

@@ -54,8 +54,9 @@ fn count_values_after_each_call() {
     check_values_in_memory(most: 4 + 1)
   }
 
+  // Each quality gets a spare, and the smaller budget frees both of those and one valid result.
   stack.change(3, 1)
-  check_values_in_memory(most: 2 + 1)
+  check_values_in_memory(most: 4 + 1)
   stack.set_budget(Budget { full: value_size, preview: 0 })
   check_values_in_memory(most: 1 + 1)
 

@@ -148,13 +148,17 @@ fn Session.room(self, quality: Quality) -> Int {
   if quality is :full { @budget.full } else { @budget.preview }
 }
 
+fn Session.held_size(self, quality: Quality) -> Int {
+  @stack.retained(quality).sum(result => result.size) + @stack.spare_size(quality)
+}
+
 fn Session.expect_consistent(self, quality: Quality) {
   expect @stack.original.value.is_empty() and @stack.budget() == @budget
   expect @stack.entries.map(entry => Row { step: entry.step, is_enabled: entry.is_enabled })
     == @rows
 
   retained = @stack.retained(quality)
-  expect retained.sum(result => result.size) <= @room(quality)
+  expect @held_size(quality) <= @room(quality)
   for result in retained {
     expect @rows[result.position].is_enabled
       and @rows[result.position].step.size_at(quality) == result.size
@@ -169,6 +173,7 @@ fn Session.expect_consistent(self, quality: Quality) {
 fn play(edit session: Session, actions: [Action]) {
   for action in actions {
     before = Quality.all.map(quality => session.retained_trails(quality))
+    sizes_before = Quality.all.map(quality => session.held_size(quality))
     session.act(action)
     for index, quality in Quality.all {
       session.expect_consistent(quality)
@@ -181,10 +186,11 @@ fn play(edit session: Session, actions: [Action]) {
         continue
       }
 
-      // Anything else keeps exactly the results that are still valid.
+      // Anything else keeps the results that are still valid, and only trades others with spares.
       whole = trail_of(session.rows, quality)
       still_valid = before[index].filter(trail => trail == whole.first_items(trail.size))
-      expect session.retained_trails(quality) == still_valid
+      expect session.retained_trails(quality).first_items(still_valid.size) == still_valid
+      expect session.held_size(quality) == sizes_before[index]
     }
   }
 }
