@@ -57,3 +57,6 @@ pub fn Cache.follow(edit self, depth: Size, later: [Version]) {
   stale = @checkpoints.split_off(count)
   @checkpoints.append(@spares.follow(kept, later[shared..], stale))
 }
+
+// Frees each spare that can't come back, now that these versions are gone for good.
+pub fn Cache.forget(edit self, lost: Set<Version>) { @spares.forget(lost) }

@@ -50,6 +50,14 @@ pub fn Operation.first_position(self) -> Size {
   }
 }
 
+// The version that the operation would put in the list, if any.
+pub fn Operation.version(self) -> Version? {
+  match self {
+    :insert(_, _, version) | :change(_, _, version) => version
+    :remove(_) | :set_enabled(_, _) | :move(_, _) => none
+  }
+}
+
 // Moves an item so that it ends up at the index `to`. The others stay in order.
 pub fn move_item<Item: Owned>(edit items: List<Item>, from: Size, to: Size) {
   require from < items.size, to < items.size

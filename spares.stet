@@ -67,6 +67,13 @@ pub fn Spares.fit(edit self, room: Size) {
   @branches.retain(branch => not branch.checkpoints.is_empty())
 }
 
+// Frees each spare that one of these versions helped to make. None of them is on the path.
+pub fn Spares.forget(edit self, lost: Set<Version>) {
+  if lost.is_empty() { return }
+  for edit branch in @branches { @size -= branch.forget(lost) }
+  @branches.retain(branch => not branch.checkpoints.is_empty())
+}
+
 // Finds where the branch leaves a new path, which is `path[..kept] + added`.
 fn Branch.move_fork(edit self, path: [Version], kept: Size, added: [Version]) {
   if @fork > kept {
@@ -99,4 +106,11 @@ fn Branch.fit(edit self, room: Size) -> Size {
   kept.reverse()
   @checkpoints = kept
   used
+}
+
+// Drops the results that a lost version helped to make, and returns their size.
+fn Branch.forget(edit self, lost: Set<Version>) -> Size {
+  intact = @tail.find_where(version => lost.has(version)) else return 0
+  count = @checkpoints.partition_point(checkpoint => checkpoint.depth <= @fork + intact)
+  total_size(@checkpoints.split_off(count))
 }

@@ -445,7 +445,7 @@ pub fn Stack.redo_count(self) -> Size { @log.count(:forward) }
 // nest: this first closes any that's open, and so do undo and redo.
 pub fn Stack.open_group(edit self) {
   @close_group()
-  @log.open_group()
+  @log.open_group(@version_count)
 }
 
 // Closes the open group, if there is one.
@@ -460,7 +460,9 @@ fn Stack.perform(edit self, take operation: Operation<Step>) {
   @history.follow(operation)
   inverse = operation.apply(edit @entries, edit @versions)
   follow_steps(edit @full, edit @previews, @entries, @versions, start)
-  @log.record(inverse)
+  lost = @log.record(inverse)
+  @full.forget(lost)
+  @previews.forget(lost)
 }
 
 fn Stack.count_edit(edit self, position: Size) {

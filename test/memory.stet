@@ -64,8 +64,24 @@ fn count_values_after_each_call() {
   if stack.resume_point(:full).position != 3 { panic("the wrong result was retained") }
 }
 
+// Here each step is as large as a result, and there's room for every result.
+fn count_values_during_a_drag() {
+  budget = Budget { full: 100 * value_size, preview: 0 }
+  var stack = Stack<List<u8>, List<u8>>.new([0], [List.filled(value_size, u8(1))], budget)
+  stack.open_group()
+  for tick in 2..30 {
+    _ = stack.render(:full, (_, input, quality) => run(1, input, quality))
+    stack.change(0, List.filled(value_size, u8(tick)))
+  }
+
+  // There's just the first step and its result, for undo, and the last step.
+  check_values_in_memory(most: 3)
+  if not stack.undo() or stack.retained(:full).size != 1 { panic("the first result was lost") }
+}
+
 fn main() {
   count_values_after_each_call()
+  count_values_during_a_drag()
 
   // The budget is six values, beside the original and a step's input and output. The rest is
   // headroom, since the limit is a loose one. It isn't enforced on main itself.

@@ -1,6 +1,6 @@
 // Results that become spare and come back. Each test runs once at each quality.
 
-import stepstack { Budget, Output, Quality, Stack }
+import stepstack { BadPosition, Budget, Output, Quality, Stack }
 
 // A value lists the steps that made it.
 type Editor { stack: Stack<Int, List<Int>>, quality: Quality }
@@ -97,4 +97,67 @@ test "one undo takes back a group of different edits, and brings its results bac
   expect editor.stack.undo() and editor.stack.entries == before and editor.render() == 0
   expect (editor.stack.undo_count(), editor.stack.redo_count()) == (1, 1)
   expect editor.stack.redo() and editor.stack.entries == after and editor.render() == 12
+}
+
+test "undo and redo bring results back, until a new edit discards the redo" {
+  var editor = editor_with(budget: 30)
+  editor.stack.change(2, 100)
+  expect editor.render() == 10 and editor.spare_size() == 10
+  expect editor.stack.undo() and editor.retained() == twelve and editor.render() == 0
+  expect editor.stack.redo() and editor.render() == 0
+  expect editor.stack.undo()
+
+  // None of these is an edit.
+  editor.stack.move(3, 3)
+  editor.stack.set_enabled(3, true)
+  expect editor.stack.remove(99) fails BadPosition { .. }
+  editor.set_budget(40)
+  editor.stack.open_group()
+  editor.stack.close_group()
+  expect (editor.stack.undo_count(), editor.stack.redo_count()) == (0, 1)
+
+  editor.stack.change(9, 101)
+  expect not editor.stack.redo() and editor.spare_size() == 3
+}
+
+test "the middle ticks of a drag leave no spares" {
+  var editor = editor_with(budget: 22)
+  editor.stack.open_group()
+  for tick in 1..=60 {
+    editor.stack.change(2, 100 + tick)
+    expect editor.render() == 10 and editor.spare_size() == 10
+  }
+
+  expect editor.stack.undo_count() == 1
+  expect editor.stack.undo() and editor.stack.entries.map(entry => entry.step) == twelve
+  expect editor.render() == 0
+  expect editor.stack.redo() and editor.stack.entries[2].step == 160 and editor.render() == 0
+}
+
+test "a step that's added and removed inside a group leaves no spares" {
+  var editor = editor_with(budget: 30)
+  editor.stack.open_group()
+  editor.stack.insert(10, 100)
+  expect editor.render() == 3 and editor.spare_size() == 2
+  editor.stack.discard(10)
+  expect editor.retained() == twelve and editor.spare_size() == 0
+}
+
+test "spares are freed when the edit that could restore their step is forgotten" {
+  var editor = editor_with(budget: 30)
+  for change in 1..=100 { editor.stack.change(2, 100 + change) }
+  expect editor.spare_size() == 10
+  editor.stack.change(2, 201)
+  expect editor.spare_size() == 0
+  for _ in 0..100 { expect editor.stack.undo() }
+  expect not editor.stack.undo()
+  expect editor.stack.entries[2].step == 101 and editor.render() == 10
+}
+
+test "a disabled step's spares outlast the edit that disabled it" {
+  var editor = editor_with(budget: 30)
+  editor.stack.set_enabled(2, false)
+  for step in 100..=200 { editor.stack.push(step) }
+  editor.stack.set_enabled(2, true)
+  expect editor.retained() == twelve
 }
