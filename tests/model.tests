@@ -1,7 +1,8 @@
 // Drives a stack through generated sessions, beside a plain list that's run from the start each
 // time. It uses only what a user of the package can.
 
-import stepstack { Budget, Output, Quality, Stack }
+import random
+import stepstack { Budget, Output, Quality, Retained, Stack }
 
 type Small = Int where 0 <= it <= 7
 
@@ -27,6 +28,10 @@ type Action =
   | set_enabled(Small, Bool)
   | move(Small, Small)
   | remove(Small)
+  | undo
+  | redo
+  | open_group
+  | close_group
   | set_budget(Small, Small)
   | render(Quality)
   | render_at_most(Quality, Small)
@@ -34,27 +39,45 @@ type Action =
 data Canceled {}
 
 // The model.
-data Row { step: Step, is_enabled: Bool = true }
 
-// A step is named by its serial number, so its edits stay with it wherever it goes.
-type Place = step(Int) | end
+// A row's id stays when its step is changed, so its edits stay with it wherever it goes.
+data Row { id: Int, step: Step, is_enabled: Bool = true }
+
+fn Row.new(step: Step) -> Row { Row { id: step.serial, step } }
+
+// An edit of a step that has since been removed still made the earlier ones fade.
+type Place = step(Int) | end | removed
+
+data Spare { trail: Trail, quality: Quality, valid_until: Int }
+
+fn Spare.size(self) -> Size { @trail[@trail.size - 1].0.size_at(@quality) }
 
 fn trail_of(rows: [Row], quality: Quality) -> Trail {
   rows.filter(row => row.is_enabled).map(row => (row.step, quality))
 }
+
+data Group { has_edits: Bool = false, counted: List<Place> = [] }
 
 type Session {
   stack: Stack<Step, Trail>,
   rows: List<Row>,
   budget: Budget,
   serial: Int,
+  // What each new budget is multiplied by.
+  scale: Size = 1,
   // The place that each edit counted for, oldest first.
   edits: List<Place> = [],
+  // Whole copies of the list, for undo and redo.
+  past: List<List<Row>> = [],
+  future: List<List<Row>> = [],
+  group: Group? = none,
+  spares: List<Spare> = [],
+  time: Int = 0,
 }
 
 fn Session.new(sizes: [Small], budget: Budget) -> Session {
   steps = List.filled_by(sizes.size, serial => Step { serial, size: sizes[serial] })
-  rows = steps.map(step => Row { step })
+  rows = steps.map(step => Row(step))
   Session { stack: Stack<Step, Trail>.new([], steps, budget), rows, budget, serial: sizes.size }
 }
 
@@ -69,62 +92,159 @@ fn Session.retained_trails(self, quality: Quality) -> List<Trail> {
 }
 
 fn Session.place_at(self, position: Int) -> Place {
-  if @rows.get(position) is some(row) { :step(row.step.serial) } else { :end }
+  if @rows.get(position) is some(row) { :step(row.id) } else { :end }
 }
 
-fn Session.log_edit(edit self, position: Int) { @edits.push(@place_at(position)) }
+fn Session.log_edit(edit self, place: Place) {
+  if edit @group is some(group) {
+    if group.counted.has(place) { return }
+    group.counted.push(place)
+  }
+
+  @edits.push(place)
+}
 
 fn Session.act(edit self, action: Action) {
+  rows_before = @rows
+  retained_before = Quality.all.map(quality => @retained_trails(quality))
+  @call(action)
+  if @rows != rows_before and action is not :undo | :redo { @remember(rows_before) }
+  for row in rows_before {
+    if @rows.any(other => other.id == row.id) { continue }
+    @edits = @edits.map(place => if place == :step(row.id) { :removed } else { place })
+  }
+
+  @time += 1
+  for index, quality in Quality.all {
+    before = retained_before[index]
+    match action {
+      :render(rendered) | :render_at_most(rendered, _) if rendered == quality => {}
+      :set_budget(_, _) => expect @retained_trails(quality).all(trail => before.has(trail))
+      else => @expect_just_the_valid_results(before, quality)
+    }
+  }
+
+  var restorable = Set<Step>()
+  for rows in @past + [@rows] + @future { restorable.extend(rows.map(row => row.step)) }
+  @spares.retain(spare => spare.trail.all(((step, _)) => restorable.has(step)))
+}
+
+fn Session.remember(edit self, rows: List<Row>) {
+  if edit @group is some(group) {
+    if group.has_edits { return }
+    group.has_edits = true
+  }
+
+  @past.push(rows)
+  if @past.size > 100 { _ = @past.remove(0) }
+  @future = []
+}
+
+// Of the results that were retained or spare, the valid ones are retained now and the rest are
+// spare.
+fn Session.expect_just_the_valid_results(edit self, retained_before: [Trail], quality: Quality) {
+  for trail in retained_before { @spares.push(Spare { trail, quality, valid_until: @time }) }
+  whole = trail_of(@rows, quality)
+  valid = @spares.map(spare => spare.trail).filter(trail => trail == whole.first_items(trail.size))
+  expect @retained_trails(quality) == valid.sorted_by(trail => trail.size)
+  @spares.retain(spare => not valid.has(spare.trail))
+}
+
+// Gives the spares, in turn, the room that some retained results leave.
+fn Session.fit_spares(edit self, retained: [Retained], quality: Quality) {
+  var room = @room(quality) - retained.sum(result => result.size)
+  turns = @spares
+    .filter(spare => spare.quality == quality)
+    .sorted_by(spare => (-spare.valid_until, -spare.trail.size))
+  @spares.retain(spare => spare.quality != quality)
+  for spare in turns {
+    if spare.size() > room { continue }
+    room -= spare.size()
+    @spares.push(spare)
+  }
+}
+
+// Makes the call, and changes the rows to match.
+fn Session.call(edit self, action: Action) {
   count = @rows.size
   match action {
     :push(size) => {
       step = @new_step(size)
       @stack.push(step)
-      @rows.push(Row { step })
-      @edits.push(:end)
+      @rows.push(Row(step))
+      @log_edit(:end)
     }
     :insert(pick, size) => {
       step = @new_step(size)
       @stack.insert(pick % (count + 1), step)
-      @rows.insert(pick % (count + 1), Row { step })
-      @edits.push(if pick % (count + 1) < count { :step(step.serial) } else { :end })
+      @rows.insert(pick % (count + 1), Row(step))
+      @log_edit(if pick % (count + 1) < count { :step(step.serial) } else { :end })
     }
     :change(pick, size) => if count > 0 {
       step = @new_step(size)
       @stack.change(pick % count, step)
-      replaced = @place_at(pick % count)
       @rows[pick % count].step = step
-      @edits = @edits.map(place => if place == replaced { :step(step.serial) } else { place })
-      if @rows[pick % count].is_enabled { @log_edit(pick % count) }
+      if @rows[pick % count].is_enabled { @log_edit(@place_at(pick % count)) }
     }
     :set_enabled(pick, is_enabled) => if count > 0 {
       @stack.set_enabled(pick % count, is_enabled)
-      if @rows[pick % count].is_enabled != is_enabled { @log_edit(pick % count) }
+      if @rows[pick % count].is_enabled != is_enabled { @log_edit(@place_at(pick % count)) }
       @rows[pick % count].is_enabled = is_enabled
     }
     :move(from, to) => if count > 0 {
       @stack.move(from % count, to % count)
-      before = trail_of(@rows, :full)
-      row = @rows.remove(from % count)
-      @rows.insert(to % count, row)
+      before = @rows.filter(row => row.is_enabled)
+      moved = @rows.remove(from % count)
+      @rows.insert(to % count, moved)
 
       // The first step that has to run again is where the two orders of enabled steps differ.
-      for index, (step, _) in trail_of(@rows, :full) {
-        if step == before[index].0 { continue }
-        @edits.push(:step(step.serial))
+      for index, row in @rows.filter(each => each.is_enabled) {
+        if row == before[index] { continue }
+        @log_edit(:step(row.id))
         break
       }
     }
     :remove(pick) => if count > 0 {
       expect @stack.remove(pick % count) == @rows.remove(pick % count).step
     }
-    :set_budget(full, preview) => {
-      @budget = Budget { full: full * 3, preview }
-      @stack.set_budget(@budget)
+    :undo => {
+      @group = none
+      expect @stack.undo() == not @past.is_empty()
+      if @past.pop() is some(rows) { @future.push(replace(edit @rows, rows)) }
     }
-    :render(quality) => @render(quality, count)
-    :render_at_most(quality, limit) => @render(quality, limit)
+    :redo => {
+      @group = none
+      expect @stack.redo() == not @future.is_empty()
+      if @future.pop() is some(rows) { @past.push(replace(edit @rows, rows)) }
+    }
+    :open_group => {
+      @stack.open_group()
+      @group = Group {}
+    }
+    :close_group => {
+      @stack.close_group()
+      @group = none
+    }
+    :set_budget(full, preview) => {
+      @budget = Budget { full: full * 3 * @scale, preview: preview * @scale }
+      @stack.set_budget(@budget)
+      for quality in Quality.all { @fit_spares(@stack.retained(quality), quality) }
+    }
+    :render(quality) => @render_and_fit_spares(quality, count)
+    :render_at_most(quality, limit) => @render_and_fit_spares(quality, limit)
   }
+}
+
+// To see what's retained after each step, this cancels copies of the render there.
+fn Session.render_and_fit_spares(edit self, quality: Quality, limit: Int) {
+  for step_count in 1..=limit {
+    if @spare_size(quality) == 0 { break }
+    var stopped = Session { stack: @stack, rows: @rows, budget: @budget, serial: @serial }
+    stopped.render(quality, step_count)
+    @fit_spares(stopped.stack.retained(quality), quality)
+  }
+
+  @render(quality, limit)
 }
 
 // Renders, and cancels if that takes more than `limit` steps.
@@ -148,17 +268,19 @@ fn Session.room(self, quality: Quality) -> Int {
   if quality is :full { @budget.full } else { @budget.preview }
 }
 
-fn Session.held_size(self, quality: Quality) -> Int {
-  @stack.retained(quality).sum(result => result.size) + @stack.spare_size(quality)
+fn Session.spare_size(self, quality: Quality) -> Int {
+  @spares.sum(spare => if spare.quality == quality { spare.size() } else { 0 })
 }
 
 fn Session.expect_consistent(self, quality: Quality) {
   expect @stack.original.value.is_empty() and @stack.budget() == @budget
-  expect @stack.entries.map(entry => Row { step: entry.step, is_enabled: entry.is_enabled })
-    == @rows
+  expect @stack.entries.map(entry => (entry.step, entry.is_enabled))
+    == @rows.map(row => (row.step, row.is_enabled))
+  expect @stack.undo_count() == @past.size and @stack.redo_count() == @future.size
+  expect @stack.spare_size(quality) == @spare_size(quality)
 
   retained = @stack.retained(quality)
-  expect @held_size(quality) <= @room(quality)
+  expect retained.sum(result => result.size) + @stack.spare_size(quality) <= @room(quality)
   for result in retained {
     expect @rows[result.position].is_enabled
       and @rows[result.position].step.size_at(quality) == result.size
@@ -172,26 +294,8 @@ fn Session.expect_consistent(self, quality: Quality) {
 
 fn play(edit session: Session, actions: [Action]) {
   for action in actions {
-    before = Quality.all.map(quality => session.retained_trails(quality))
-    sizes_before = Quality.all.map(quality => session.held_size(quality))
     session.act(action)
-    for index, quality in Quality.all {
-      session.expect_consistent(quality)
-      if action is :render(rendered) | :render_at_most(rendered, _) and rendered == quality {
-        continue
-      }
-
-      if action is :set_budget(_, _) {
-        expect session.retained_trails(quality).all(trail => before[index].has(trail))
-        continue
-      }
-
-      // Anything else keeps the results that are still valid, and only trades others with spares.
-      whole = trail_of(session.rows, quality)
-      still_valid = before[index].filter(trail => trail == whole.first_items(trail.size))
-      expect session.retained_trails(quality).first_items(still_valid.size) == still_valid
-      expect session.held_size(quality) == sizes_before[index]
-    }
+    for quality in Quality.all { session.expect_consistent(quality) }
   }
 }
 
@@ -205,6 +309,35 @@ test "a stack agrees with a plain list" (
   play(edit session, [:render(:full), :render(:preview)])
   play(edit session, actions)
   play(edit session, [:render(:preview), :render(:full)])
+}
+
+fn draw_action(edit rng: random.Rng) -> Action {
+  (a, b) = (rng.below(8), rng.below(8))
+  match rng.below(40) {
+    0 => :push(a)
+    1 => :insert(a, b)
+    2..=3 => :remove(a)
+    4..=8 => :change(a, b)
+    9..=14 => :set_enabled(a, b > 2)
+    15..=18 => :move(a, b)
+    19..=23 => :undo
+    24..=26 => :redo
+    27..=28 => :open_group
+    29 => :close_group
+    30 => :set_budget(a, b)
+    31 => :render_at_most(Quality.all[a % 2], b)
+    else => :render(Quality.all[a % 2])
+  }
+}
+
+// Generated sessions seldom have many spares, or reach the limit of 100 edits.
+test "long sessions with room for spares agree with a plain list" {
+  var rng = random.new(each(0..10))
+  var session = Session.new([1, 2, 3, 4, 5], Budget { full: 100, preview: 40 })
+  session.scale = 8
+  while session.past.size < 100 { play(edit session, [draw_action(edit rng)]) }
+  for _ in 0..400 { play(edit session, [draw_action(edit rng)]) }
+  play(edit session, List.filled(101, Action.undo) + List.filled(101, Action.redo))
 }
 
 fn Session.retained_positions(self, quality: Quality) -> List<Size> {
