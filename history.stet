@@ -38,6 +38,9 @@ pub fn EditHistory.close_group(edit self) { @is_counted = List.filled(@counts.si
 // A step's count goes with it, whether or not the operation counts as an edit. A step that comes
 // into the list has none.
 pub fn EditHistory.follow<Step: Owned>(edit self, operation: Operation<Step>) {
+  proved require operation.fits(@counts.size - 1)
+  claim if (old self).is_outside_group() { @is_outside_group() }
+
   match operation {
     :insert(position, _, _) => {
       @counts.insert(position, 0.0)
@@ -62,6 +65,10 @@ pub fn EditHistory.weights(self) -> List<F64> {
 }
 
 // The claims are written in terms of these definitions.
+
+pub spec fn EditHistory.is_outside_group(self) -> Bool {
+  every is_counted in @is_counted { not is_counted }
+}
 
 // Every count has faded, and then one of them has grown by a whole edit.
 pub spec fn after_edit(counts: [F64], position: Int) -> [F64] {

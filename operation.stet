@@ -3,7 +3,7 @@
 
 must only panic explicitly
 
-import ./recipe { Entry, Version }
+import ./recipe { Entry, Lineup, Version }
 
 pub type Operation<Step: Owned> =
   | insert(Size, Entry<Step>, Version)
@@ -18,6 +18,11 @@ pub fn Operation.apply(
   edit entries: List<Entry<Step>>,
   edit versions: List<Version>,
 ) -> Operation<Step> {
+  proved require @fits(entries.size), versions.size == entries.size
+  spec before = Lineup { entries: old entries, versions: old versions }
+  claim (old self).takes(before, Lineup { entries, versions })
+  claim result.takes(Lineup { entries, versions }, before)
+
   match take self {
     :insert(position, entry, version) => {
       entries.insert(position, entry)
@@ -64,4 +69,72 @@ pub fn move_item<Item: Owned>(edit items: List<Item>, from: Size, to: Size) {
 
   item = items.remove(from)
   items.insert(to, item)
+}
+
+// The claims are written in terms of these definitions.
+
+// The operation's positions exist in a list of this size.
+pub spec fn Operation.fits(self, size: Int) -> Bool {
+  match self {
+    :insert(position, _, _) => position <= size
+    :remove(position) | :change(position, _, _) | :set_enabled(position, _) => position < size
+    :move(from, to) => from < size and to < size
+  }
+}
+
+// Any step that the operation would put in the list is the one that its version stands for.
+pub spec fn Operation.agrees_with(self, catalog: [Step]) -> Bool {
+  match self {
+    :insert(_, Entry { step, .. }, version) | :change(_, step, version) => {
+      0 <= version < catalog.size and identical(step, catalog[version])
+    }
+    :remove(_) | :set_enabled(_, _) | :move(_, _) => true
+  }
+}
+
+// The operation turns one list into the other.
+pub spec fn Operation.takes(self, from: Lineup<Step>, to: Lineup<Step>) -> Bool {
+  from.versions.size == from.entries.size
+    and @fits(from.entries.size)
+    and identical(@applied_to(from), to)
+}
+
+pub spec fn Operation.applied_to(self, lineup: Lineup<Step>) -> Lineup<Step> {
+  require @fits(lineup.entries.size), lineup.versions.size == lineup.entries.size
+
+  Lineup { entries, versions } = lineup
+  match self {
+    :insert(position, entry, version) => Lineup {
+      entries: with_inserted(entries, position, entry),
+      versions: with_inserted(versions, position, version),
+    }
+    :remove(position) => Lineup {
+      entries: entries.without(position),
+      versions: versions.without(position),
+    }
+    :change(position, step, version) => Lineup {
+      entries: entries.with_item_at(position, Entry { ..entries[position], step }),
+      versions: versions.with_item_at(position, version),
+    }
+    :set_enabled(position, is_enabled) => Lineup {
+      entries: entries.with_item_at(position, Entry { ..entries[position], is_enabled }),
+      versions,
+    }
+    :move(from, to) => Lineup {
+      entries: with_moved(entries, from, to),
+      versions: with_moved(versions, from, to),
+    }
+  }
+}
+
+pub spec fn with_inserted<Item: Exact>(items: [Item], index: Int, item: Item) -> [Item] {
+  require 0 <= index <= items.size
+
+  items[..index] + [item] + items[index..]
+}
+
+pub spec fn with_moved<Item: Exact>(items: [Item], from: Int, to: Int) -> [Item] {
+  require 0 <= from < items.size, 0 <= to < items.size
+
+  with_inserted(items.without(from), to, items[from])
 }

@@ -96,3 +96,17 @@ pub spec fn enabled_steps<Step: Owned>(entries: [Entry<Step>]) -> [Step] {
 pub spec fn start_alike<Step: Owned>(a: [Step], b: [Step], count: Int) -> Bool {
   0 <= count <= min(a.size, b.size) and identical(a[..count], b[..count])
 }
+
+// The list as it is at some moment, with the version of each entry's step.
+pub spec data Lineup<Step: Owned> { entries: List<Entry<Step>>, versions: List<Version> }
+
+// Each entry has the step that its version stands for. A catalog lists the steps by version.
+pub spec fn Lineup.agrees_with(self, catalog: [Step]) -> Bool {
+  @versions.size == @entries.size and every position, version in @versions {
+    0 <= version < catalog.size and identical(@entries[position].step, catalog[version])
+  }
+}
+
+pub spec fn Lineup.is_older_than(self, first_new: Int) -> Bool {
+  every version in @versions { version < first_new }
+}

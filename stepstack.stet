@@ -11,11 +11,11 @@ import ./cache { Cache }
 import ./history { EditHistory, after_edit, with_count_inserted }
 import ./operation { Operation }
 import ./recipe {
-  Version, depth_at, enabled_count, enabled_steps, enabled_versions, first_enabled_from,
+  Lineup, Version, depth_at, enabled_count, enabled_steps, enabled_versions, first_enabled_from,
   position_at, reorders_enabled_steps, start_alike, survival_by_depth,
 }
 import ./retention { Checkpoint, is_selection, is_subset, size_of }
-import ./undo_log { Direction, Jump, UndoLog }
+import ./undo_log { Direction, UndoLog }
 
 pub type Entry<Step: Owned> = recipe.Entry<Step>
 
@@ -40,9 +40,8 @@ pub data ResumePoint<Value: Owned> { position: Size, input: Frozen<Value> }
 pub type Stack<Step: Owned, Value: Owned> {
   pub readonly original: Frozen<Value>,
   pub readonly entries: List<Entry<Step>>,
-  // The version of each entry's step, and how many versions there have been.
+  // The version of each entry's step.
   versions: List<Version>,
-  version_count: Int,
   full: Cache<Value>,
   previews: Cache<Value>,
   history: EditHistory,
@@ -53,6 +52,8 @@ pub type Stack<Step: Owned, Value: Owned> {
     1 <= checkpoint.depth <= enabled_count(@entries)
   }
   claim @history.counts.size == @entries.size + 1
+  claim @log.has_open_group() or @history.is_outside_group()
+  claim identical(@log.now, Lineup { entries: @entries, versions: @versions })
 
   claim every pub method { identical(@original, old @original) }
   claim every pub method except [set_budget] { @budget() == (old self).budget() }
@@ -91,6 +92,7 @@ pub fn Stack.new(
   claim identical(result.entries, (old steps).map(step => Entry { step, is_enabled: true }))
   claim every quality: Quality { result.checkpoints(quality).is_empty() }
   claim every count in result.history.counts { count == 0.0 }
+  claim result.undo_count() == 0 and result.redo_count() == 0 and not result.log.has_open_group()
 
   var entries = List<Entry<Step>>()
   for step in take steps { entries.push(Entry { step, is_enabled: true }) }
@@ -100,10 +102,9 @@ pub fn Stack.new(
     history: EditHistory.new(entries.size),
     full: Cache.new(budget.full, versions),
     previews: Cache.new(budget.preview, versions),
-    version_count: entries.size,
+    log: UndoLog.new(entries, versions),
     entries,
     versions,
-    log: UndoLog.new(),
   }
 }
 
@@ -159,7 +160,7 @@ pub fn Stack.render<Step: Owned, Value: Owned, E>(
       }
   }
 
-  claim identical(@entries, old @entries)
+  claim identical(@entries, old @entries) and identical(@log, old @log)
   claim every other: Quality {
     other == quality or identical(@checkpoints(other), (old self).checkpoints(other))
   }
@@ -257,7 +258,7 @@ pub fn Stack.budget(self) -> Budget { Budget { full: @full.budget, preview: @pre
 
 // Changes the budget. If the retained results no longer fit, the least useful are dropped at once.
 pub fn Stack.set_budget(edit self, budget: Budget) {
-  claim @budget() == budget and identical(@entries, old @entries)
+  claim @budget() == budget and identical(@entries, old @entries) and identical(@log, old @log)
 
   // At each quality, a result is only dropped if it wouldn't fit beside those that stay.
   claim every quality: Quality {
@@ -281,6 +282,7 @@ pub fn Stack.push(edit self, take step: Step) {
   claim identical(@entries, old @entries + [Entry { step: old step, is_enabled: true }])
   claim @retains_all_of(old self)
   claim @counts_an_insertion_at(old @entries.size, old self)
+  claim @log.has_one_more_edit_than(old @log)
 
   @add(@entries.size, step)
 }
@@ -297,6 +299,7 @@ pub fn Stack.insert(edit self, position: Int, take step: Step) fails BadPosition
   }
 
   claim if succeeds { @counts_an_insertion_at(position, old self) }
+  claim if succeeds { @log.has_one_more_edit_than(old @log) }
 
   if position != @entries.size { @check_position(position) }
   @add(position, step)
@@ -308,7 +311,7 @@ fn Stack.add(edit self, position: Size, take step: Step) {
   require position <= @entries.size
 
   is_at_end = position == @entries.size
-  version = @new_version()
+  version = @log.new_version(proof_only(step))
   @perform(:insert(position, Entry { step, is_enabled: true }, version))
   @count_edit(if is_at_end { position + 1 } else { position })
 }
@@ -329,8 +332,10 @@ pub fn Stack.change(edit self, position: Int, take step: Step) fails BadPosition
     @has_edit_counts(if is_enabled { after_edit(counts, position) } else { counts })
   }
 
+  claim if succeeds { @log.has_one_more_edit_than(old @log) }
+
   @check_position(position)
-  version = @new_version()
+  version = @log.new_version(proof_only(step))
   @perform(:change(position, step, version))
   if @entries[position].is_enabled { @count_edit(position) }
 }
@@ -349,6 +354,11 @@ pub fn Stack.set_enabled(edit self, position: Int, is_enabled: Bool) fails BadPo
     counts = old @history.counts[..]
     is_change = is_enabled != before[position].is_enabled
     @has_edit_counts(if is_change { after_edit(counts, position) } else { counts })
+  }
+
+  claim if succeeds {
+    is_change = is_enabled != before[position].is_enabled
+    if is_change { @log.has_one_more_edit_than(old @log) } else { identical(self, old self) }
   }
 
   @check_position(position)
@@ -396,6 +406,10 @@ pub fn Stack.move(edit self, from: Int, to: Int) fails BadPosition {
       and identical(@history.counts.without(to), (old @history.counts).without(from))
   }
 
+  claim if succeeds {
+    if from != to { @log.has_one_more_edit_than(old @log) } else { identical(self, old self) }
+  }
+
   @check_position(from)
   @check_position(to)
   if from == to { return }
@@ -430,37 +444,59 @@ pub fn Stack.discard(edit self, position: Int) fails BadPosition {
 }
 
 // Takes back the latest edit, and says whether there was one.
-pub fn Stack.undo(edit self) -> Bool { @travel(:back) }
+pub fn Stack.undo(edit self) -> Bool {
+  claim result == ((old self).undo_count() > 0) and @log.has_traveled(:back, old @log)
+
+  @travel(:back)
+}
 
 // Makes the latest undone edit again, and says whether there was one.
-pub fn Stack.redo(edit self) -> Bool { @travel(:forward) }
+pub fn Stack.redo(edit self) -> Bool {
+  claim result == ((old self).redo_count() > 0) and @log.has_traveled(:forward, old @log)
 
-// How many edits can be undone, one after another. It's at most 100.
-pub fn Stack.undo_count(self) -> Size { @log.count(:back) }
+  @travel(:forward)
+}
+
+// How many edits can be undone, one after another.
+pub fn Stack.undo_count(self) -> Size {
+  claim result == @log.lists(:back).size and result <= 100
+
+  @log.count(:back)
+}
 
 // How many undone edits can be made again.
-pub fn Stack.redo_count(self) -> Size { @log.count(:forward) }
+pub fn Stack.redo_count(self) -> Size {
+  claim result == @log.lists(:forward).size
+
+  @log.count(:forward)
+}
 
 // Makes the edits that follow into one for undo and redo, as for the ticks of a drag. Groups don't
 // nest: this first closes any that's open, and so do undo and redo.
 pub fn Stack.open_group(edit self) {
+  claim @log.has_open_group() and @only_ended_a_group_of(old self)
+
   @close_group()
-  @log.open_group(@version_count)
+  @log.open_group()
 }
 
 // Closes the open group, if there is one.
 pub fn Stack.close_group(edit self) {
+  claim not @log.has_open_group() and @only_ended_a_group_of(old self)
+
   @log.close_group()
   @history.close_group()
 }
 
 // Makes a new edit. It's up to the caller to count it.
 fn Stack.perform(edit self, take operation: Operation<Step>) {
+  proved require operation.fits(@entries.size), operation.agrees_with(@log.catalog)
+
   start = operation.first_position()
   @history.follow(operation)
   inverse = operation.apply(edit @entries, edit @versions)
   follow_steps(edit @full, edit @previews, @entries, @versions, start)
-  lost = @log.record(inverse)
+  lost = @log.record(inverse, proof_only(Lineup { entries: @entries, versions: @versions }))
   @full.forget(lost)
   @previews.forget(lost)
 }
@@ -473,23 +509,11 @@ fn Stack.count_edit(edit self, position: Size) {
 
 fn Stack.travel(edit self, direction: Direction) -> Bool {
   @close_group()
-  var jump = @log.pop(direction) else return false
-  var inverses = List<Operation<Step>>(), start = @entries.size
-  while jump.operations.pop() is some(operation) {
-    start = min(start, operation.first_position())
-    @history.follow(operation)
-    inverses.push(operation.apply(edit @entries, edit @versions))
-  }
+  if not @log.travel(direction, edit @entries, edit @versions, edit @history) { return false }
 
   // The caches never see the lists that a group passes through on the way.
-  follow_steps(edit @full, edit @previews, @entries, @versions, start)
-  @log.push(direction.opposite(), Jump { operations: inverses })
+  follow_steps(edit @full, edit @previews, @entries, @versions, 0)
   true
-}
-
-fn Stack.new_version(edit self) -> Version {
-  @version_count += 1
-  @version_count - 1
 }
 
 fn Stack.cache(self, quality: Quality) -> edit Cache<Value> {
@@ -676,10 +700,24 @@ spec fn Stack.is_after_removal_at(self, position: Int, before: Stack<Step, Value
   require 0 <= position < before.entries.size
 
   identical(@entries, before.entries.without(position))
+    and @log.has_one_more_edit_than(before.log)
     and @has_edit_counts(before.history.counts.without(position))
     and if before.entries[position].is_enabled {
       @retains_before(position, before)
     } else {
       @retains_all_of(before)
+    }
+}
+
+// The next edit won't join an earlier one, and nothing else has changed.
+spec fn Stack.only_ended_a_group_of(self, before: Stack<Step, Value>) -> Bool {
+  not @log.has_started_group()
+    and @history.is_outside_group()
+    and identical(@history.counts, before.history.counts)
+    and identical(@entries, before.entries)
+    and identical(@full, before.full)
+    and identical(@previews, before.previews)
+    and every direction: Direction {
+      identical(@log.lists(direction), before.log.lists(direction))
     }
 }

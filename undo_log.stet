@@ -2,8 +2,11 @@
 
 must only panic explicitly
 
+part proofs/undo_log
+
+import ./history { EditHistory }
 import ./operation { Operation }
-import ./recipe { Version }
+import ./recipe { Entry, Lineup, Version }
 
 const max_undos = 100
 
@@ -14,7 +17,7 @@ pub fn Direction.opposite(self) -> Direction {
 }
 
 // What it takes to undo or redo one edit or group. The operations are carried out last to first.
-pub data Jump<Step: Owned> { operations: List<Operation<Step>> }
+data Jump<Step: Owned> { operations: List<Operation<Step>>, target: ProofOnly<Lineup<Step>> }
 
 fn Jump.versions(self) -> List<Version> { @operations.filter_map(operation => operation.version()) }
 
@@ -22,32 +25,89 @@ fn Jump.versions(self) -> List<Version> { @operations.filter_map(operation => op
 // that's made inside it.
 type Group = closed | empty(Version) | started(Version)
 
-// In each list, the last jump is the one to make next.
-pub type UndoLog<Step: Owned> { past: List<Jump<Step>>, future: List<Jump<Step>>, group: Group }
+pub type UndoLog<Step: Owned> {
+  // In each of these, the last jump is the one to make next.
+  past: List<Jump<Step>>,
+  future: List<Jump<Step>>,
+  group: Group,
+  pub readonly version_count: Int,
+  // The list as it is now, and the step that each version stands for.
+  pub readonly now: ProofOnly<Lineup<Step>>,
+  pub readonly catalog: ProofOnly<List<Step>>,
+}
+  claim @past.size + @future.size <= max_undos
+  claim is_chain(@past, @now) and is_chain(@future, @now)
+  claim @catalog.size == @version_count and @now.agrees_with(@catalog)
+  claim targets_agree_with(@past, @catalog) and targets_agree_with(@future, @catalog)
+  claim match @group {
+    :closed => true
+    :empty(first_version) => @now.is_older_than(first_version)
+    :started(first_version) => {
+      @future.is_empty() and @past.last() is some(jump) and jump.target.is_older_than(first_version)
+    }
+  }
 
-pub fn UndoLog.new() -> UndoLog<Step> { UndoLog { past: [], future: [], group: :closed } }
+pub fn UndoLog.new(entries: [Entry<Step>], versions: [Version]) -> UndoLog<Step> {
+  proved require versions.size == entries.size
+  proved require every position, version in versions { version == position }
+  claim identical(result.now, Lineup { entries, versions })
+
+  UndoLog {
+    past: [],
+    future: [],
+    group: :closed,
+    version_count: versions.size,
+    now: proof_only(Lineup { entries, versions }),
+    catalog: proof_only(entries.map(entry => entry.step)),
+  }
+}
 
 pub fn UndoLog.count(self, direction: Direction) -> Size { @side(direction).size }
 
 pub fn UndoLog.has_open_group(self) -> Bool { @group is not :closed }
 
-pub fn UndoLog.open_group(edit self, next_version: Version) { @group = :empty(next_version) }
+pub fn UndoLog.open_group(edit self) { @group = :empty(@version_count) }
 
 pub fn UndoLog.close_group(edit self) { @group = :closed }
+
+pub fn UndoLog.new_version(edit self, step: ProofOnly<Step>) -> Version {
+  claim result == old @version_count and identical(@catalog, old @catalog + [step])
+
+  @catalog = proof_only(@catalog + [step])
+  @version_count += 1
+  @version_count - 1
+}
 
 // Records a new edit, by the operation that reverses it. Returns the versions that no undoing or
 // redoing can restore any more. A version is either in the list or in one operation, so it's lost
 // when that operation is.
-pub fn UndoLog.record(edit self, take inverse: Operation<Step>) -> Set<Version> {
+pub fn UndoLog.record(
+  edit self,
+  take inverse: Operation<Step>,
+  edited: ProofOnly<Lineup<Step>>,
+) -> Set<Version> {
+  proved require edited.agrees_with(@catalog), inverse.takes(edited, @now)
+  claim identical(@now, edited) and identical(@catalog, old @catalog)
+  claim @has_one_more_edit_than(old self)
+
+  spec before = @now
+  @now = edited
   var lost = Set<Version>()
   if @group is :started(first_version) {
+    spec jump = @past[@past.size - 1]
     if inverse.version() is some(version) and version >= first_version {
       // This version has come and gone inside the group. Undoing the edit that made it will take
       // out its replacement instead, so the middle ticks of a drag needn't be kept at all.
       lost.add(version)
-      if inverse is :change(_, _, _) { return lost }
+      if inverse is :change(_, _, _) {
+        proof new_versions_leave_no_trace(
+          jump.operations, before, edited, jump.target, first_version,
+        )
+        return lost
+      }
     }
 
+    proof one_more_operation(jump.operations, inverse, edited, before, jump.target)
     @past[@past.size - 1].operations.push(inverse)
     return lost
   }
@@ -56,14 +116,45 @@ pub fn UndoLog.record(edit self, take inverse: Operation<Step>) -> Set<Version> 
   for jump in @future { lost.extend(jump.versions()) }
   @future.clear()
   if @past.size == max_undos { lost.extend(@past.remove(0).versions()) }
-  @past.push(Jump { operations: [inverse] })
+  proof one_more_operation([], inverse, edited, before, before)
+  @past.push(Jump { operations: [inverse], target: proof_only(before) })
   lost
 }
 
-pub fn UndoLog.pop(edit self, direction: Direction) -> Jump<Step>? { @side(direction).pop() }
+// Undoes or redoes one edit or group, and says whether there was one.
+pub fn UndoLog.travel(
+  edit self,
+  direction: Direction,
+  edit entries: List<Entry<Step>>,
+  edit versions: List<Version>,
+  edit history: EditHistory,
+) -> Bool {
+  proved require not @has_open_group(), identical(@now, Lineup { entries, versions })
+  proved require history.counts.size == entries.size + 1, history.is_outside_group()
+  claim identical(@now, Lineup { entries, versions })
+  claim history.counts.size == entries.size + 1 and history.is_outside_group()
+  claim identical(@catalog, old @catalog)
+  claim result == ((old self).count(direction) > 0) and @has_traveled(direction, old self)
+  claim result or identical(self, old self)
 
-pub fn UndoLog.push(edit self, direction: Direction, take jump: Jump<Step>) {
-  @side(direction).push(jump)
+  var jump = @side(direction).pop() else return false
+  spec start = @now
+  var inverses = List<Operation<Step>>()
+  while jump.operations.pop() is some(operation) {
+    invariant reaches(jump.operations, Lineup { entries, versions }, jump.target)
+    invariant reaches(inverses, Lineup { entries, versions }, start)
+    invariant history.counts.size == entries.size + 1 and history.is_outside_group()
+
+    spec before = Lineup { entries, versions }
+    history.follow(operation)
+    inverse = operation.apply(edit entries, edit versions)
+    proof one_more_operation(inverses, inverse, Lineup { entries, versions }, before, start)
+    inverses.push(inverse)
+  }
+
+  @now = jump.target
+  @side(direction.opposite()).push(Jump { operations: inverses, target: proof_only(start) })
+  true
 }
 
 fn UndoLog.side(self, direction: Direction) -> edit List<Jump<Step>> {
@@ -71,4 +162,71 @@ fn UndoLog.side(self, direction: Direction) -> edit List<Jump<Step>> {
     :back => @past
     :forward => @future
   }
+}
+
+// The claims are written in terms of these definitions.
+
+// The lists that undoing, or redoing, again and again would give. The nearest is last.
+pub spec fn UndoLog.lists(self, direction: Direction) -> [List<Entry<Step>>] {
+  match direction {
+    :back => @past.map(jump => jump.target.entries)
+    :forward => @future.map(jump => jump.target.entries)
+  }
+}
+
+// An open group has had an edit, so the next one joins it.
+pub spec fn UndoLog.has_started_group(self) -> Bool { @group is :started(_) }
+
+// The list from before an edit is the next to go back to, unless the edit joined a group. Only the
+// latest 100 are kept, and there's nothing to redo.
+pub spec fn UndoLog.has_one_more_edit_than(self, before: UndoLog<Step>) -> Bool {
+  earlier = before.lists(:back)
+  latest = earlier[max(0, earlier.size - 99)..] + [before.now.entries]
+  identical(@lists(:back), if before.has_started_group() { earlier } else { latest })
+    and @lists(:forward).size == 0
+    and @has_open_group() == before.has_open_group()
+    and @has_started_group() == before.has_open_group()
+}
+
+// The list is the nearest one in that direction, if there was any, and the one that it replaced is
+// the nearest in the other. No group is open.
+pub spec fn UndoLog.has_traveled(self, direction: Direction, before: UndoLog<Step>) -> Bool {
+  (ahead, behind) = (before.lists(direction), before.lists(direction.opposite()))
+  not @has_open_group()
+    and if ahead.size > 0 {
+      identical(@now.entries, ahead[ahead.size - 1])
+        and identical(@lists(direction), ahead[..ahead.size - 1])
+        and identical(@lists(direction.opposite()), behind + [before.now.entries])
+    } else {
+      identical(@now.entries, before.now.entries)
+        and identical(@lists(direction), ahead)
+        and identical(@lists(direction.opposite()), behind)
+    }
+}
+
+// Carrying out the operations, last to first, turns one list into the other.
+spec fn reaches<Step: Owned>(
+  operations: [Operation<Step>],
+  from: Lineup<Step>,
+  to: Lineup<Step>,
+) -> Bool {
+  if operations.size == 0 { return identical(from, to) }
+  next = operations[operations.size - 1]
+  from.versions.size == from.entries.size
+    and next.fits(from.entries.size)
+    and reaches(operations[..operations.size - 1], next.applied_to(from), to)
+}
+
+// Making the jumps, last to first, reaches each one's target in turn.
+spec fn is_chain<Step: Owned>(jumps: [Jump<Step>], start: Lineup<Step>) -> Bool {
+  opaque
+  every index, jump in jumps {
+    from = if index + 1 < jumps.size { jumps[index + 1].target } else { start }
+    reaches(jump.operations, from, jump.target)
+  }
+}
+
+spec fn targets_agree_with<Step: Owned>(jumps: [Jump<Step>], catalog: [Step]) -> Bool {
+  opaque
+  every jump in jumps { jump.target.agrees_with(catalog) }
 }
