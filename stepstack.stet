@@ -8,7 +8,7 @@ must only panic explicitly
 part proofs/stepstack
 
 import ./cache { Cache }
-import ./history { EditHistory, after_edit, with_count_inserted }
+import ./history { EditHistory, Tally }
 import ./operation { Operation }
 import ./recipe {
   Lineup, Version, depth_at, enabled_count, enabled_steps, enabled_versions, first_enabled_from,
@@ -71,6 +71,8 @@ pub type Stack<Step: Owned, Value: Owned> {
     discard,
     undo,
     redo,
+    open_group,
+    close_group,
   ] { identical(@history, old @history) }
 
 // There's no step at a position, or no place for one. Positions count from 0.
@@ -327,9 +329,12 @@ pub fn Stack.change(edit self, position: Int, take step: Step) fails BadPosition
   }
 
   claim if succeeds {
-    counts = old @history.counts[..]
-    is_enabled = before[position].is_enabled
-    @has_edit_counts(if is_enabled { after_edit(counts, position) } else { counts })
+    tally = (old @history).tally()
+    if before[position].is_enabled {
+      @counts_an_edit_at(position, tally)
+    } else {
+      @has_tally(tally)
+    }
   }
 
   claim if succeeds { @log.has_one_more_edit_than(old @log) }
@@ -351,14 +356,11 @@ pub fn Stack.set_enabled(edit self, position: Int, is_enabled: Bool) fails BadPo
   }
 
   claim if succeeds {
-    counts = old @history.counts[..]
-    is_change = is_enabled != before[position].is_enabled
-    @has_edit_counts(if is_change { after_edit(counts, position) } else { counts })
-  }
-
-  claim if succeeds {
-    is_change = is_enabled != before[position].is_enabled
-    if is_change { @log.has_one_more_edit_than(old @log) } else { identical(self, old self) }
+    if is_enabled != before[position].is_enabled {
+      @counts_an_edit_at(position, (old @history).tally()) and @log.has_one_more_edit_than(old @log)
+    } else {
+      identical(self, old self)
+    }
   }
 
   @check_position(position)
@@ -387,16 +389,15 @@ pub fn Stack.move(edit self, from: Int, to: Int) fails BadPosition {
   // The step's count goes with it. If it passed an enabled step while enabled itself, the move
   // then counts once, for the first step that has to run again.
   claim if succeeds {
-    counts = old @history.counts[..]
-    moved = with_count_inserted(counts.without(from), to, counts[from])
+    moved = (old @history).tally().with_moved_step(from, to)
     if reorders_enabled_steps(before, from, to) {
       any first in min(from, to)..@entries.size {
         @entries[first].is_enabled
           and enabled_count(@entries[min(from, to)..first]) == 0
-          and @has_edit_counts(after_edit(moved, first))
+          and @counts_an_edit_at(first, moved)
       }
     } else {
-      @has_edit_counts(moved)
+      @has_tally(moved)
     }
   }
 
@@ -681,8 +682,12 @@ pub spec fn Stack.retains_before(self, position: Int, before: Stack<Step, Value>
   }
 }
 
-spec fn Stack.has_edit_counts(self, counts: [F64]) -> Bool {
-  identical(@history.counts[..], counts)
+spec fn Stack.has_tally(self, tally: Tally) -> Bool { identical(@history.tally(), tally) }
+
+spec fn Stack.counts_an_edit_at(self, position: Int, before: Tally) -> Bool {
+  require 0 <= position < before.counts.size, before.is_counted.size == before.counts.size
+
+  @has_tally(before.after_edit(position, @log.has_open_group()))
 }
 
 // A new step has no earlier edits. Adding it in front of another counts as an edit of the new step,
@@ -690,9 +695,8 @@ spec fn Stack.has_edit_counts(self, counts: [F64]) -> Bool {
 spec fn Stack.counts_an_insertion_at(self, position: Int, before: Stack<Step, Value>) -> Bool {
   require 0 <= position <= before.entries.size
 
-  counts = with_count_inserted(before.history.counts, position, 0.0)
-  counted = if position < before.entries.size { position } else { counts.size - 1 }
-  @has_edit_counts(after_edit(counts, counted))
+  counted = if position < before.entries.size { position } else { before.entries.size + 1 }
+  @counts_an_edit_at(counted, before.history.tally().with_new_step(position))
 }
 
 // The step is gone, and so is its count.
@@ -701,7 +705,7 @@ spec fn Stack.is_after_removal_at(self, position: Int, before: Stack<Step, Value
 
   identical(@entries, before.entries.without(position))
     and @log.has_one_more_edit_than(before.log)
-    and @has_edit_counts(before.history.counts.without(position))
+    and @has_tally(before.history.tally().without(position))
     and if before.entries[position].is_enabled {
       @retains_before(position, before)
     } else {
