@@ -3,7 +3,9 @@
 must only panic explicitly
 
 import ./recipe { Version }
-import ./retention { Checkpoint, has_survival, is_in_order, is_selection, size_of, total_size }
+import ./retention {
+  Checkpoint, has_survival, includes, is_in_order, is_selection, size_of, total_size,
+}
 import ./spares { Spares }
 
 pub type Cache<Value: Owned> {
@@ -12,9 +14,10 @@ pub type Cache<Value: Owned> {
   // These only get the room that the valid results leave.
   pub readonly spares: Spares<Value>,
 }
-  // The retained results never exceed the budget.
-  claim size_of(@checkpoints) <= @budget
+  // Valid and spare results together never exceed the budget.
+  claim size_of(@checkpoints) + @spares.size <= @budget
   claim is_in_order(@checkpoints)
+  claim every checkpoint in @checkpoints { checkpoint.is_on(@spares.path) }
 
 pub fn Cache.new(budget: Size, take path: List<Version>) -> Cache<Value> {
   Cache { budget, checkpoints: [], spares: Spares.new(path) }
@@ -24,13 +27,13 @@ pub fn Cache.new(budget: Size, take path: List<Version>) -> Cache<Value> {
 // to be deeper than all the others.
 pub fn Cache.offer(edit self, take checkpoint: Checkpoint<Value>, survival: [F64]) {
   proved require every other in @checkpoints { other.depth < checkpoint.depth }
-  proved require checkpoint.depth < survival.size
+  proved require checkpoint.depth < survival.size, checkpoint.is_on(@spares.path)
   claim is_selection(@checkpoints, old @checkpoints + [old checkpoint], @budget)
   claim if size_of(old @checkpoints) + (old checkpoint).size <= @budget {
     identical(@checkpoints, old @checkpoints + [old checkpoint])
   }
 
-  claim @budget == old @budget
+  claim @budget == old @budget and @spares.is_part_of(old @spares)
 
   @checkpoints = retention.select(@checkpoints + [checkpoint], @budget, survival)
   if @spares.size > 0 { @spares.fit(@budget - total_size(@checkpoints)) }
@@ -40,6 +43,7 @@ pub fn Cache.set_budget(edit self, budget: Size, survival: [F64]) {
   proved require has_survival(@checkpoints, survival)
   claim is_selection(@checkpoints, old @checkpoints, budget) and @budget == budget
   claim if size_of(old @checkpoints) <= budget { identical(@checkpoints, old @checkpoints) }
+  claim @spares.is_part_of(old @spares)
 
   @checkpoints = retention.select(@checkpoints, budget, survival)
   @spares.fit(budget - total_size(@checkpoints))
@@ -49,7 +53,11 @@ pub fn Cache.set_budget(edit self, budget: Size, survival: [F64]) {
 // Notes that the enabled steps after the first `depth` of them are now `later`. The results that
 // stop being valid become spare, and the spares that are valid again are retained.
 pub fn Cache.follow(edit self, depth: Size, later: [Version]) {
-  require depth <= @spares.path.size
+  proved require depth <= @spares.path.size
+  claim identical(@spares.path[..], (old @spares.path)[..depth] + later) and @budget == old @budget
+  claim every checkpoint: Checkpoint<Value> { @holds(checkpoint) == (old self).holds(checkpoint) }
+  claim identical(@up_to(depth), (old self).up_to(depth))
+  claim if identical(@spares.path, old @spares.path) { identical(@checkpoints, old @checkpoints) }
 
   shared = @spares.path[depth..].common_prefix(later).size
   kept = depth + shared
@@ -59,4 +67,20 @@ pub fn Cache.follow(edit self, depth: Size, later: [Version]) {
 }
 
 // Frees each spare that can't come back, now that these versions are gone for good.
-pub fn Cache.forget(edit self, lost: Set<Version>) { @spares.forget(lost) }
+pub fn Cache.forget(edit self, lost: Set<Version>) {
+  claim identical(@checkpoints, old @checkpoints) and @budget == old @budget
+  claim @spares.is_part_of(old @spares)
+
+  @spares.forget(lost)
+}
+
+// The claims are written in terms of these definitions.
+
+pub spec fn Cache.holds(self, checkpoint: Checkpoint<Value>) -> Bool {
+  includes(@checkpoints, checkpoint) or @spares.holds(checkpoint)
+}
+
+// The valid results that were made by at most this many steps.
+pub spec fn Cache.up_to(self, depth: Int) -> [Checkpoint<Value>] {
+  @checkpoints.filter(checkpoint => checkpoint.depth <= depth)
+}

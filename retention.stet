@@ -10,6 +10,7 @@
 must only panic explicitly
 
 import ./eviction { Candidate, drop_order }
+import ./recipe { Version }
 
 // A retained result. Its depth is the number of enabled steps that were run to make it, so it
 // doesn't depend on where the disabled steps are.
@@ -19,6 +20,8 @@ pub data Checkpoint<Value: Owned> {
   // The cost of all of those steps. It's a float so that no total can overflow.
   total_cost: F64,
   value: Frozen<Value>,
+  // The versions of those steps.
+  made_by: ProofOnly<List<Version>> = proof_only([]),
 }
 
 // Returns the checkpoints that are worth retaining, out of those that are offered.
@@ -187,6 +190,11 @@ fn cost_since_previous<Value: Owned>(checkpoints: [Checkpoint<Value>], index: Si
 }
 
 // The claims are written in terms of these definitions.
+
+// The steps that made the result are the first of these, so it's valid when these are enabled.
+pub spec fn Checkpoint.is_on(self, path: [Version]) -> Bool {
+  1 <= @depth <= path.size and identical(@made_by[..], path[..@depth])
+}
 
 // What's kept fits the budget, and nothing is left out that there's room for.
 pub spec fn is_selection<Value: Owned>(

@@ -133,6 +133,11 @@ fn all_but(checkpoints: [Plain], unwanted: Plain) -> List<Plain> {
   checkpoints.filter(checkpoint => checkpoint.depth != unwanted.depth)
 }
 
+// A checkpoint has no ==, since one of its fields is only for proofs. These are all the others.
+fn fields_of(checkpoints: [Plain]) -> List<(Size, Size, F64, Int)> {
+  checkpoints.map(kept => (kept.depth, kept.size, kept.total_cost, kept.value.value))
+}
+
 // The numbers are small and whole, so the arithmetic is exact, and ties and zeros are common.
 type Digit = Int where 0 <= it <= 9
 data Figures { cost: Digit, size: Digit, weight: Digit }
@@ -151,5 +156,5 @@ test "the choice is the same as if every result were priced again after each dro
   weights = [1.0] + figures.map(step => F64(step.weight))
   survival = List.filled_by(weights.size, depth => weights[depth..].sum())
   case = Case { offered, weights, budget: plain_size(offered) * tenths / 10 }
-  expect select(offered, case.budget, survival) == plain_select(case)
+  expect fields_of(select(offered, case.budget, survival)) == fields_of(plain_select(case))
 }

@@ -2,8 +2,10 @@
 
 must only panic explicitly
 
+part proofs/spares
+
 import ./recipe { Version }
-import ./retention { Checkpoint, total_size }
+import ./retention { Checkpoint, includes, is_in_order, is_subset, size_of, total_size }
 
 // The results that stopped being valid together, in order of depth. Their steps are the path's up
 // to the fork, and then those of the tail. Only the part that differs is stored, so an edit near
@@ -17,8 +19,14 @@ pub type Spares<Value: Owned> {
   branches: List<Branch<Value>>,
   pub readonly size: Size,
 }
+  claim @size == size_of_all(@branches)
+  claim all_leave(@branches, @path)
+  claim are_distinct(@branches)
 
 pub fn Spares.new(take path: List<Version>) -> Spares<Value> {
+  claim identical(result.path, old path) and result.size == 0
+  claim every spare: Checkpoint<Value> { not result.holds(spare) }
+
   Spares { path, branches: [], size: 0 }
 }
 
@@ -30,52 +38,174 @@ pub fn Spares.follow(
   added: [Version],
   take stale: List<Checkpoint<Value>>,
 ) -> List<Checkpoint<Value>> {
-  require kept <= @path.size
+  proved require parts_at(@path, kept, added), is_in_order(stale)
+  proved require every checkpoint in stale { checkpoint.is_on(@path) and checkpoint.depth > kept }
+  proved require @size + size_of(stale) <= Size.largest()
+  claim identical(@path[..], (old @path)[..kept] + added)
+  claim is_in_order(result)
+  claim every checkpoint in result { checkpoint.is_on(@path) and checkpoint.depth > kept }
 
-  var revived = List<Checkpoint<Value>>()
-  for edit branch in @branches {
-    branch.move_fork(@path, kept, added)
-    revived.append(branch.take_valid())
+  // Results only change sides.
+  claim @size + size_of(result) == old @size + size_of(old stale)
+  claim every checkpoint: Checkpoint<Value> {
+    (@holds(checkpoint) or includes(result, checkpoint))
+      == ((old self).holds(checkpoint) or includes(old stale, checkpoint))
   }
 
+  revived = in_order(revive(edit @branches, @path, kept, added))
   @size = @size - total_size(revived) + total_size(stale)
-  @branches.retain(branch => not branch.checkpoints.is_empty())
-  if stale.last() is some(deepest) {
-    tail = copy @path[kept..deepest.depth]
-    @branches.insert(0, Branch { fork: kept, tail, checkpoints: stale })
+  if not stale.is_empty() {
+    branch = Branch.new(@path, kept, proof_only(added), stale)
+    prove every checkpoint: Checkpoint<Value> {
+      if any_holds(@branches, checkpoint) {
+        not checkpoint.is_on(@path) and checkpoint.made_by.size == checkpoint.depth
+      }
+    } by {
+      spare_is_not_valid(old self, checkpoint)
+    }
+
+    proof one_more_branch(branch, @branches, @path, @path[..kept] + added)
+    @branches.insert(0, branch)
   }
 
   @path.truncate(kept)
   @path.extend(added)
-  revived.sort_by(checkpoint => checkpoint.depth)
+  drop_empty(edit @branches, proof_only(@path))
   revived
 }
 
 // Takes the spares in turn, and keeps each one that fits the room that's left.
 pub fn Spares.fit(edit self, room: Size) {
+  claim @size <= room and @is_part_of(old self)
+  claim if old @size <= room { identical(self, old self) }
+
   if @size <= room { return }
 
   // This runs after every step, so it skips the newest branches, as far as they all fit whole.
   var start = @branches.size, used = @size
   while used > room {
+    invariant 0 <= start <= @branches.size and used == size_of_all(@branches[..start])
+
     start -= 1
     used -= total_size(@branches[start].checkpoints)
   }
 
-  for index in start..@branches.size { used += @branches[index].fit(room - used) }
+  for index in start..@branches.size {
+    invariant are_parts(@branches, old @branches)
+    invariant identical(@branches[index..], (old @branches)[index..])
+    invariant used == size_of_all(@branches[..index]) and used <= room
+
+    used += @branches[index].fit(room - used)
+  }
+
   @size = used
-  @branches.retain(branch => not branch.checkpoints.is_empty())
+  proof parts_are_sound(@branches, old @branches, @path)
+  drop_empty(edit @branches, proof_only(@path))
 }
 
 // Frees each spare that one of these versions helped to make. None of them is on the path.
 pub fn Spares.forget(edit self, lost: Set<Version>) {
+  claim @size <= old @size and @is_part_of(old self)
+
   if lost.is_empty() { return }
-  for edit branch in @branches { @size -= branch.forget(lost) }
-  @branches.retain(branch => not branch.checkpoints.is_empty())
+  for index in 0..@branches.size {
+    invariant are_parts(@branches, old @branches)
+    invariant identical(@branches[index..], (old @branches)[index..])
+    invariant @size == size_of_all(@branches) and @size <= old @size
+
+    @size -= @branches[index].forget(lost)
+  }
+
+  proof parts_are_sound(@branches, old @branches, @path)
+  drop_empty(edit @branches, proof_only(@path))
+}
+
+// Moves each branch to a new path, which is `path[..kept] + added`, and takes out what's on that.
+fn revive<Value: Owned>(
+  edit branches: List<Branch<Value>>,
+  path: [Version],
+  kept: Size,
+  added: [Version],
+) -> List<Checkpoint<Value>> {
+  spec next = path[..kept] + added
+  spec before = old branches
+  proved require parts_at(path, kept, added), all_leave(branches, path), are_distinct(branches)
+  claim all_leave(branches, next) and are_distinct(branches)
+  claim have_distinct_depths(result)
+  claim every checkpoint in result { checkpoint.is_on(next) and checkpoint.depth > kept }
+  claim size_of_all(branches) + size_of(result) == size_of_all(before)
+  claim every checkpoint: Checkpoint<Value> {
+    (any_holds(branches, checkpoint) or includes(result, checkpoint))
+      == any_holds(before, checkpoint)
+  }
+
+  var revived = List<Checkpoint<Value>>()
+  for index in 0..branches.size {
+    invariant branches.size == before.size and identical(branches[index..], before[index..])
+    invariant every done in 0..index {
+      branches[done].leaves(next)
+        and is_subset(branches[done].checkpoints, before[done].checkpoints)
+    }
+
+    invariant have_distinct_depths(revived)
+    invariant every checkpoint in revived { checkpoint.is_on(next) and checkpoint.depth > kept }
+    invariant size_of_all(branches) + size_of(revived) == size_of_all(before)
+    invariant every checkpoint in revived {
+      any done in 0..index { includes(before[done].checkpoints, checkpoint) }
+    }
+
+    invariant every done in 0..index {
+      every checkpoint in before[done].checkpoints {
+        includes(branches[done].checkpoints, checkpoint) or includes(revived, checkpoint)
+      }
+    }
+
+    branches[index].move_fork(path, kept, added)
+    revived.append(branches[index].take_valid(proof_only(next)))
+  }
+
+  revived
+}
+
+fn in_order<Value: Owned>(take checkpoints: List<Checkpoint<Value>>) -> List<Checkpoint<Value>> {
+  proved require have_distinct_depths(checkpoints)
+  claim is_in_order(result) and size_of(result) == size_of(old checkpoints)
+  claim is_subset(result, old checkpoints) and is_subset(old checkpoints, result)
+
+  checkpoints.sort_by(checkpoint => checkpoint.depth)
+  checkpoints
+}
+
+fn drop_empty<Value: Owned>(edit branches: List<Branch<Value>>, path: ProofOnly<List<Version>>) {
+  proved require all_leave(branches, path), are_distinct(branches)
+  claim all_leave(branches, path) and are_distinct(branches)
+  claim size_of_all(branches) == size_of_all(old branches)
+  claim every spare: Checkpoint<Value> {
+    any_holds(branches, spare) == any_holds(old branches, spare)
+  }
+
+  branches.retain(branch => not branch.checkpoints.is_empty())
+}
+
+// Makes a branch of the results that are on a path, after its first `kept` steps.
+fn Branch.new(
+  path: [Version],
+  kept: Size,
+  added: ProofOnly<List<Version>>,
+  take stale: List<Checkpoint<Value>>,
+) -> Branch<Value> {
+  proved require parts_at(path, kept, added), stale.size > 0, is_in_order(stale)
+  proved require every checkpoint in stale { checkpoint.is_on(path) and checkpoint.depth > kept }
+  claim identical(result.checkpoints, old stale) and result.leaves(path[..kept] + added)
+
+  Branch { fork: kept, tail: copy path[kept..stale[stale.size - 1].depth], checkpoints: stale }
 }
 
 // Finds where the branch leaves a new path, which is `path[..kept] + added`.
 fn Branch.move_fork(edit self, path: [Version], kept: Size, added: [Version]) {
+  proved require parts_at(path, kept, added), @forks_from(path)
+  claim @forks_from(path[..kept] + added) and identical(@checkpoints, old @checkpoints)
+
   if @fork > kept {
     @tail = path[kept..@fork] + @tail
     @fork = kept
@@ -87,7 +217,11 @@ fn Branch.move_fork(edit self, path: [Version], kept: Size, added: [Version]) {
 }
 
 // Takes out the results that were made before the fork.
-fn Branch.take_valid(edit self) -> List<Checkpoint<Value>> {
+fn Branch.take_valid(edit self, path: ProofOnly<List<Version>>) -> List<Checkpoint<Value>> {
+  proved require @forks_from(path)
+  claim identical(result + @checkpoints, old @checkpoints) and @leaves(path)
+  claim every checkpoint in result { checkpoint.is_on(path) }
+
   count = @checkpoints.partition_point(checkpoint => checkpoint.depth <= @fork)
   valid = copy @checkpoints[..count]
   @checkpoints.remove_range(0, count)
@@ -96,8 +230,24 @@ fn Branch.take_valid(edit self) -> List<Checkpoint<Value>> {
 
 // Keeps each result that there's still room for, deepest first, and returns their size.
 fn Branch.fit(edit self, room: Size) -> Size {
+  proved require is_in_order(@checkpoints)
+  claim @is_part_of(old self) and result == size_of(@checkpoints) and result <= room
+
   var kept = List<Checkpoint<Value>>(), used = 0
   while @checkpoints.pop() is some(checkpoint) {
+    invariant @checkpoints.size <= old @checkpoints.size
+      and identical(@checkpoints[..], (old @checkpoints)[..@checkpoints.size])
+    invariant is_subset(kept, old @checkpoints)
+    invariant every later in 0..kept.size {
+      every earlier in 0..later { kept[earlier].depth > kept[later].depth }
+    }
+
+    invariant every deeper in kept {
+      every other in @checkpoints { other.depth < deeper.depth }
+    }
+
+    invariant used == size_of(kept) and used <= room
+
     if checkpoint.size > room - used { continue }
     used += checkpoint.size
     kept.push(checkpoint)
@@ -110,7 +260,85 @@ fn Branch.fit(edit self, room: Size) -> Size {
 
 // Drops the results that a lost version helped to make, and returns their size.
 fn Branch.forget(edit self, lost: Set<Version>) -> Size {
+  proved require is_in_order(@checkpoints), size_of(@checkpoints) <= Size.largest()
+  claim @is_part_of(old self) and result == size_of(old @checkpoints) - size_of(@checkpoints)
+
   intact = @tail.find_where(version => lost.has(version)) else return 0
   count = @checkpoints.partition_point(checkpoint => checkpoint.depth <= @fork + intact)
   total_size(@checkpoints.split_off(count))
+}
+
+// The claims are written in terms of these definitions.
+
+pub spec fn Spares.holds(self, checkpoint: Checkpoint<Value>) -> Bool {
+  any_holds(@branches, checkpoint)
+}
+
+// Some spares may have been freed, and nothing else has changed.
+pub spec fn Spares.is_part_of(self, whole: Spares<Value>) -> Bool {
+  identical(@path, whole.path) and every spare: Checkpoint<Value> {
+    if @holds(spare) { whole.holds(spare) }
+  }
+}
+
+// After its first `count` steps, the path doesn't go on as `other` starts.
+pub spec fn parts_at(path: [Version], count: Int, other: [Version]) -> Bool {
+  0 <= count <= path.size and (count == path.size or other.size == 0 or path[count] != other[0])
+}
+
+spec fn any_holds<Value: Owned>(branches: [Branch<Value>], checkpoint: Checkpoint<Value>) -> Bool {
+  opaque
+  any branch in branches { includes(branch.checkpoints, checkpoint) }
+}
+
+spec fn size_of_all<Value: Owned>(branches: [Branch<Value>]) -> Int {
+  branches.sum(branch => size_of(branch.checkpoints))
+}
+
+// The path up to the fork, and then the tail, are the steps that made each result.
+spec fn Branch.forks_from(self, path: [Version]) -> Bool {
+  parts_at(path, @fork, @tail)
+    and is_in_order(@checkpoints)
+    and every checkpoint in @checkpoints { checkpoint.is_on(path[..@fork] + @tail) }
+}
+
+spec fn Branch.leaves(self, path: [Version]) -> Bool {
+  @forks_from(path) and every checkpoint in @checkpoints { checkpoint.depth > @fork }
+}
+
+spec fn all_leave<Value: Owned>(branches: [Branch<Value>], path: [Version]) -> Bool {
+  opaque
+  every branch in branches { branch.leaves(path) }
+}
+
+// No two branches have a result of the same steps.
+spec fn are_distinct<Value: Owned>(branches: [Branch<Value>]) -> Bool {
+  opaque
+  every later in 0..branches.size {
+    every earlier in 0..later { branches[earlier].shares_nothing_with(branches[later]) }
+  }
+}
+
+spec fn Branch.shares_nothing_with(self, other: Branch<Value>) -> Bool {
+  opaque
+  every mine in @checkpoints {
+    every theirs in other.checkpoints { not identical(mine.made_by, theirs.made_by) }
+  }
+}
+
+spec fn have_distinct_depths<Value: Owned>(checkpoints: [Checkpoint<Value>]) -> Bool {
+  every later in 0..checkpoints.size {
+    every earlier in 0..later { checkpoints[earlier].depth != checkpoints[later].depth }
+  }
+}
+
+spec fn Branch.is_part_of(self, whole: Branch<Value>) -> Bool {
+  @fork == whole.fork
+    and identical(@tail, whole.tail)
+    and is_in_order(@checkpoints)
+    and is_subset(@checkpoints, whole.checkpoints)
+}
+
+spec fn are_parts<Value: Owned>(parts: [Branch<Value>], wholes: [Branch<Value>]) -> Bool {
+  parts.size == wholes.size and every index, part in parts { part.is_part_of(wholes[index]) }
 }

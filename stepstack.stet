@@ -204,7 +204,9 @@ pub fn Stack.render<Step: Owned, Value: Owned, E>(
     }
 
     total_cost += F64(output.cost)
-    @cache(quality).offer(Checkpoint { depth, size: output.size, total_cost, value }, survival)
+    made_by: ProofOnly<List<Version>> = proof_only(@full.spares.path[..depth])
+    @cache(quality)
+      .offer(Checkpoint { depth, size: output.size, total_cost, value, made_by }, survival)
   }
 
   value
