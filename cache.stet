@@ -2,7 +2,7 @@
 
 must only panic explicitly
 
-import ./recipe { Version }
+import ./recipe { Version, are_known }
 import ./retention {
   Checkpoint, has_survival, includes, is_in_order, is_selection, size_of, total_size,
 }
@@ -36,7 +36,7 @@ pub fn Cache.offer(edit self, take checkpoint: Checkpoint<Value>, survival: [F64
   claim @budget == old @budget and @spares.is_part_of(old @spares)
 
   @checkpoints = retention.select(@checkpoints + [checkpoint], @budget, survival)
-  if @spares.size > 0 { @spares.fit(@budget - total_size(@checkpoints)) }
+  if @spares.size > 0 { @spares.fit(room_beside(@checkpoints, @budget)) }
 }
 
 pub fn Cache.set_budget(edit self, budget: Size, survival: [F64]) {
@@ -46,7 +46,7 @@ pub fn Cache.set_budget(edit self, budget: Size, survival: [F64]) {
   claim @spares.is_part_of(old @spares)
 
   @checkpoints = retention.select(@checkpoints, budget, survival)
-  @spares.fit(budget - total_size(@checkpoints))
+  @spares.fit(room_beside(@checkpoints, budget))
   @budget = budget
 }
 
@@ -74,6 +74,12 @@ pub fn Cache.forget(edit self, lost: Set<Version>) {
   @spares.forget(lost)
 }
 
+fn room_beside<Value: Owned>(checkpoints: [Checkpoint<Value>], budget: Size) -> Size {
+  proved require size_of(checkpoints) <= budget
+
+  budget - total_size(checkpoints)
+}
+
 // The claims are written in terms of these definitions.
 
 pub spec fn Cache.holds(self, checkpoint: Checkpoint<Value>) -> Bool {
@@ -83,4 +89,12 @@ pub spec fn Cache.holds(self, checkpoint: Checkpoint<Value>) -> Bool {
 // The valid results that were made by at most this many steps.
 pub spec fn Cache.up_to(self, depth: Int) -> [Checkpoint<Value>] {
   @checkpoints.filter(checkpoint => checkpoint.depth <= depth)
+}
+
+// Only the first `count` versions have had a part in its results.
+pub spec fn Cache.is_older_than(self, count: Int) -> Bool {
+  opaque
+  every checkpoint: Checkpoint<Value> {
+    if @holds(checkpoint) { are_known(checkpoint.made_by, count) }
+  }
 }

@@ -3,7 +3,7 @@
 
 must only panic explicitly
 
-import ./recipe { Entry, Lineup, Version }
+import ./recipe { Catalog, Entry, Lineup, Version }
 
 pub type Operation<Step: Owned> =
   | insert(Size, Entry<Step>, Version)
@@ -20,8 +20,11 @@ pub fn Operation.apply(
 ) -> Operation<Step> {
   proved require @fits(entries.size), versions.size == entries.size
   spec before = Lineup { entries: old entries, versions: old versions }
+  spec start = (old self).first_position()
   claim (old self).takes(before, Lineup { entries, versions })
   claim result.takes(Lineup { entries, versions }, before)
+  claim identical(entries[..start], before.entries[..start])
+  claim identical(versions[..start], before.versions[..start])
 
   match take self {
     :insert(position, entry, version) => {
@@ -83,10 +86,10 @@ pub spec fn Operation.fits(self, size: Int) -> Bool {
 }
 
 // Any step that the operation would put in the list is the one that its version stands for.
-pub spec fn Operation.agrees_with(self, catalog: [Step]) -> Bool {
+pub spec fn Operation.agrees_with(self, catalog: Catalog<Step>) -> Bool {
   match self {
     :insert(_, Entry { step, .. }, version) | :change(_, step, version) => {
-      0 <= version < catalog.size and identical(step, catalog[version])
+      0 <= version < catalog.listings.size and identical(step, catalog.listings[version].step)
     }
     :remove(_) | :set_enabled(_, _) | :move(_, _) => true
   }

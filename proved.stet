@@ -19,6 +19,10 @@ pub type Action =
   | set_enabled(Int, Bool)
   | move(Int, Int)
   | remove(Int)
+  | undo
+  | redo
+  | open_group
+  | close_group
   | set_budget(Budget)
   | render(Quality)
 
@@ -114,6 +118,10 @@ fn act(edit stack: Stack<Step, Trail>, action: Action) {
     :set_enabled(position, is_enabled) => stack.set_enabled(position, is_enabled)
     :move(from, to) => stack.move(from, to)
     :remove(position) => _ = stack.remove(position)
+    :undo => _ = stack.undo()
+    :redo => _ = stack.redo()
+    :open_group => stack.open_group()
+    :close_group => stack.close_group()
     :set_budget(budget) => stack.set_budget(budget)
     :render(quality) => _ = stack.render(quality, leave_mark)
   }

@@ -12,11 +12,14 @@ pub type Version = Int
 
 // Takes a version for each entry, and returns those of the enabled ones.
 pub fn enabled_versions<Step: Owned>(entries: [Entry<Step>], versions: [Version]) -> List<Version> {
-  require versions.size == entries.size
+  proved require versions.size == entries.size
+  claim identical(result[..], path_of(entries, versions))
 
   var enabled = List<Version>()
   enabled.reserve(entries.size)
   for position, entry in entries {
+    invariant identical(enabled[..], path_of(entries[..position], versions[..position]))
+
     if entry.is_enabled { enabled.push(versions[position]) }
   }
 
@@ -93,17 +96,46 @@ pub spec fn enabled_steps<Step: Owned>(entries: [Entry<Step>]) -> [Step] {
   entries.filter(entry => entry.is_enabled).map(entry => entry.step)
 }
 
-pub spec fn start_alike<Step: Owned>(a: [Step], b: [Step], count: Int) -> Bool {
-  0 <= count <= min(a.size, b.size) and identical(a[..count], b[..count])
+// The versions of the enabled steps, in order.
+pub spec fn path_of<Step: Owned>(entries: [Entry<Step>], versions: [Version]) -> [Version] {
+  require versions.size == entries.size
+  claim result.size == enabled_count(entries)
+
+  if entries.size == 0 { return [] }
+  last = entries.size - 1
+  earlier = path_of(entries[..last], versions[..last])
+  if entries[last].is_enabled { earlier + [versions[last]] } else { earlier }
+}
+
+// Each of these is one of the first `count` versions.
+pub spec fn are_known(versions: [Version], count: Int) -> Bool {
+  every version in versions { 0 <= version < count }
+}
+
+// The step that each version stands for, in order of version.
+pub spec data Catalog<Step: Owned> { listings: List<Listing<Step>> }
+
+// In a proof's list, a bare step that's a number or a text would lose its limits.
+pub data Listing<Step: Owned> { step: Step }
+
+// The steps that some versions stand for.
+pub spec fn steps_of<Step: Owned>(versions: [Version], catalog: Catalog<Step>) -> [Step] {
+  opaque
+  if versions.size > Size.max_items() or not are_known(versions, catalog.listings.size) {
+    return []
+  }
+
+  versions.map(version => catalog.listings[version].step)
 }
 
 // The list as it is at some moment, with the version of each entry's step.
 pub spec data Lineup<Step: Owned> { entries: List<Entry<Step>>, versions: List<Version> }
 
-// Each entry has the step that its version stands for. A catalog lists the steps by version.
-pub spec fn Lineup.agrees_with(self, catalog: [Step]) -> Bool {
+// Each entry has the step that its version stands for.
+pub spec fn Lineup.agrees_with(self, catalog: Catalog<Step>) -> Bool {
   @versions.size == @entries.size and every position, version in @versions {
-    0 <= version < catalog.size and identical(@entries[position].step, catalog[version])
+    0 <= version < catalog.listings.size
+      and identical(@entries[position].step, catalog.listings[version].step)
   }
 }
 

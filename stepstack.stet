@@ -12,9 +12,9 @@ import ./history { EditHistory, Tally }
 import ./operation { Operation }
 import ./recipe {
   Lineup, Version, depth_at, enabled_count, enabled_steps, enabled_versions, first_enabled_from,
-  position_at, reorders_enabled_steps, start_alike, survival_by_depth,
+  path_of, position_at, reorders_enabled_steps, steps_of, survival_by_depth,
 }
-import ./retention { Checkpoint, is_selection, is_subset, size_of }
+import ./retention { Checkpoint, includes, is_selection, size_of }
 import ./undo_log { Direction, UndoLog }
 
 pub type Entry<Step: Owned> = recipe.Entry<Step>
@@ -54,13 +54,16 @@ pub type Stack<Step: Owned, Value: Owned> {
   claim @history.counts.size == @entries.size + 1
   claim @log.has_open_group() or @history.is_outside_group()
   claim identical(@log.now, Lineup { entries: @entries, versions: @versions })
+  claim identical(@full.spares.path[..], path_of(@entries, @versions))
+  claim identical(@previews.spares.path, @full.spares.path)
+  claim @full.is_older_than(@log.version_count) and @previews.is_older_than(@log.version_count)
 
   claim every pub method { identical(@original, old @original) }
   claim every pub method except [set_budget] { @budget() == (old self).budget() }
   claim every pub method except [render] {
     if fails { identical(self, old self) }
   }
-  claim every pub method except [render] { @retains_only_valid_results_of(old self) }
+  claim every pub method except [render] { @holds_only_results_of(old self) }
   claim every pub method except [
     push,
     insert,
@@ -168,6 +171,7 @@ pub fn Stack.render<Step: Owned, Value: Owned, E>(
   }
 
   ResumePoint { position: start, input } = @resume_point(quality)
+  proof recipe.starts_name_steps(@entries, @versions, @log.catalog, skipped)
   survival = @survival()
   var value = input, depth = depth_at(@entries, start)
   var total_cost = @cache(quality).checkpoints.last()?.total_cost else 0.0
@@ -204,6 +208,7 @@ pub fn Stack.render<Step: Owned, Value: Owned, E>(
     }
 
     total_cost += F64(output.cost)
+    proof recipe.starts_name_steps(@entries, @versions, @log.catalog, depth)
     made_by: ProofOnly<List<Version>> = proof_only(@full.spares.path[..depth])
     @cache(quality)
       .offer(Checkpoint { depth, size: output.size, total_cost, value, made_by }, survival)
@@ -228,6 +233,7 @@ pub fn Stack.resume_point(self, quality: Quality) -> ResumePoint<Value> {
   claim result.position == @entries.size or @entries[result.position].is_enabled
   claim enabled_count(@entries[..result.position]) == @latest_depth(quality)
   claim identical(result.input, @checkpoints(quality).last()?.value else @original)
+  claim @retains_only_valid_results(quality) by { retained_results_are_valid(self, quality) }
 
   latest = @cache(quality).checkpoints.last()
     else return ResumePoint { position: position_at(@entries, 0), input: @original }
@@ -237,6 +243,7 @@ pub fn Stack.resume_point(self, quality: Quality) -> ResumePoint<Value> {
 
 // Lists the valid results that are being retained, in order of position.
 pub fn Stack.retained(self, quality: Quality) -> List<Retained> {
+  claim @retains_only_valid_results(quality) by { retained_results_are_valid(self, quality) }
   claim result.size == @checkpoints(quality).size
   claim every index, checkpoint in @checkpoints(quality) {
     Retained { position, size } = result[index]
@@ -256,7 +263,12 @@ pub fn Stack.retained(self, quality: Quality) -> List<Retained> {
 }
 
 // The total size of the results that aren't valid now, but are kept in case their steps come back.
-pub fn Stack.spare_size(self, quality: Quality) -> Size { @cache(quality).spares.size }
+pub fn Stack.spare_size(self, quality: Quality) -> Size {
+  // Valid and spare results together never exceed the budget.
+  claim size_of(@checkpoints(quality)) + result <= @budget().room_for(quality)
+
+  @cache(quality).spares.size
+}
 
 pub fn Stack.budget(self) -> Budget { Budget { full: @full.budget, preview: @previews.budget } }
 
@@ -299,7 +311,7 @@ pub fn Stack.insert(edit self, position: Int, take step: Step) fails BadPosition
     identical(
       @entries,
       before[..position] + [Entry { step: old step, is_enabled: true }] + before[position..],
-    ) and @retains_before(position, old self)
+    ) and @retains_just_before(position, old self)
   }
 
   claim if succeeds { @counts_an_insertion_at(position, old self) }
@@ -315,8 +327,9 @@ fn Stack.add(edit self, position: Size, take step: Step) {
   require position <= @entries.size
 
   is_at_end = position == @entries.size
-  version = @log.new_version(proof_only(step))
+  version = @new_version(step)
   @perform(:insert(position, Entry { step, is_enabled: true }, version))
+  proof new_step_has_no_results(self, old self, position)
   @count_edit(if is_at_end { position + 1 } else { position })
 }
 
@@ -327,7 +340,11 @@ pub fn Stack.change(edit self, position: Int, take step: Step) fails BadPosition
   claim if succeeds {
     is_enabled = before[position].is_enabled
     identical(@entries, before.with_item_at(position, Entry { step: old step, is_enabled }))
-      and if is_enabled { @retains_before(position, old self) } else { @retains_all_of(old self) }
+      and if is_enabled {
+        @retains_just_before(position, old self)
+      } else {
+        @retains_all_of(old self)
+      }
   }
 
   claim if succeeds {
@@ -342,8 +359,16 @@ pub fn Stack.change(edit self, position: Int, take step: Step) fails BadPosition
   claim if succeeds { @log.has_one_more_edit_than(old @log) }
 
   @check_position(position)
-  version = @log.new_version(proof_only(step))
+  version = @new_version(step)
   @perform(:change(position, step, version))
+  proof {
+    prove identical(@entries.without(position), before.without(position))
+    prove identical(@versions.without(position), (old @versions).without(position))
+    recipe.path_around(before, old @versions, position)
+    recipe.path_around(@entries, @versions, position)
+    if @entries[position].is_enabled { new_step_has_no_results(self, old self, position) }
+  }
+
   if @entries[position].is_enabled { @count_edit(position) }
 }
 
@@ -369,9 +394,6 @@ pub fn Stack.set_enabled(edit self, position: Int, is_enabled: Bool) fails BadPo
   if @entries[position].is_enabled == is_enabled { return }
   @perform(:set_enabled(position, is_enabled))
   @count_edit(position)
-
-  // The results that are left come from steps that are still the first to be run.
-  proof recipe.edit_keeps_start(before, @entries, position)
 }
 
 // Moves a step so that it ends up at the position `to`. The others stay in order.
@@ -418,7 +440,12 @@ pub fn Stack.move(edit self, from: Int, to: Int) fails BadPosition {
   if from == to { return }
   is_reordering = reorders_enabled_steps(@entries, from, to)
   @perform(:move(from, to))
-  proof recipe.move_keeps_start(before, @entries, from, to)
+  proof {
+    recipe.path_around(before, old @versions, from)
+    recipe.path_around(@entries, @versions, to)
+    recipe.move_keeps_depth(before, @entries, from, to)
+  }
+
   if is_reordering { @count_edit(first_enabled_from(@entries, min(from, to))) }
 }
 
@@ -443,6 +470,7 @@ pub fn Stack.discard(edit self, position: Int) fails BadPosition {
   claim if succeeds { @is_after_removal_at(position, old self) }
 
   @check_position(position)
+  proof recipe.path_around(@entries, @versions, position)
   @perform(:remove(position))
 }
 
@@ -494,9 +522,17 @@ pub fn Stack.close_group(edit self) {
 // Makes a new edit. It's up to the caller to count it.
 fn Stack.perform(edit self, take operation: Operation<Step>) {
   proved require operation.fits(@entries.size), operation.agrees_with(@log.catalog)
+  claim (old operation).takes(old @log.now, @log.now)
+  claim @log.has_one_more_edit_than(old @log) and identical(@log.catalog, old @log.catalog)
+  claim @has_tally((old @history).tally().following(old operation))
+  claim identical(@original, old @original) and @budget() == (old self).budget()
+  claim @holds_only_results_of(old self)
+  claim @retains_before((old operation).first_position(), old self)
+  claim if identical(@full.spares.path, old @full.spares.path) { @retains_all_of(old self) }
 
   start = operation.first_position()
   @history.follow(operation)
+  proof recipe.path_splits(@entries, @versions, start)
   inverse = operation.apply(edit @entries, edit @versions)
   follow_steps(edit @full, edit @previews, @entries, @versions, start)
   lost = @log.record(inverse, proof_only(Lineup { entries: @entries, versions: @versions }))
@@ -517,6 +553,21 @@ fn Stack.travel(edit self, direction: Direction) -> Bool {
   // The caches never see the lists that a group passes through on the way.
   follow_steps(edit @full, edit @previews, @entries, @versions, 0)
   true
+}
+
+fn Stack.new_version(edit self, step: Step) -> Version {
+  claim @holds_only_results_of(old self)
+
+  version = @log.new_version(step)
+  prove every checkpoint: Checkpoint<Value> {
+    if recipe.are_known(checkpoint.made_by, old @log.version_count) {
+      identical(@steps_behind(checkpoint), (old self).steps_behind(checkpoint))
+    }
+  } by {
+    recipe.catalog_only_grows(checkpoint.made_by, old @log.catalog, @log.catalog)
+  }
+
+  version
 }
 
 fn Stack.cache(self, quality: Quality) -> edit Cache<Value> {
@@ -540,8 +591,11 @@ fn follow_steps<Step: Owned, Value: Owned>(
   versions: [Version],
   start: Size,
 ) {
-  require start <= entries.size, versions.size == entries.size
+  spec head = path_of(entries[..start], versions[..start])
+  proved require start <= entries.size, versions.size == entries.size
+  proved require head.is_prefix_of(full.spares.path), head.is_prefix_of(previews.spares.path)
 
+  proof recipe.path_splits(entries, versions, start)
   depth = depth_at(entries, start)
   later = enabled_versions(entries[start..], versions[start..])
   full.follow(depth, later)
@@ -595,29 +649,44 @@ spec fn size_made_after<Step: Owned, Value: Owned, E>(
     + reported_size(original, steps, quality, run)
 }
 
-// Each retained result is what run would make from the original now, at that result's quality.
+// The steps that a result was made by, in order. They needn't be in the list any more.
+spec fn Stack.steps_behind(self, checkpoint: Checkpoint<Value>) -> [Step] {
+  steps_of(checkpoint.made_by, @log.catalog)
+}
+
+// The result is either retained or spare.
+spec fn Stack.holds(self, quality: Quality, checkpoint: Checkpoint<Value>) -> Bool {
+  match quality {
+    :full => @full.holds(checkpoint)
+    :preview => @previews.holds(checkpoint)
+  }
+}
+
+// Each result, retained or spare, is what run would make of its steps, at that result's quality.
 pub spec fn Stack.agrees_with<Step: Owned, Value: Owned, E>(
   self,
   run: fn(Step, Value, Quality) -> Output<Value> fails E,
 ) -> Bool {
-  steps = enabled_steps(@entries)
   every quality: Quality {
-    every checkpoint in @checkpoints(quality) {
-      leads_to(@original.value, steps[..checkpoint.depth], quality, run, checkpoint.value.value)
+    every checkpoint: Checkpoint<Value> {
+      if @holds(quality, checkpoint) {
+        leads_to(@original.value, @steps_behind(checkpoint), quality, run, checkpoint.value.value)
+      }
     }
   }
 }
 
-// Each retained result is recorded at the size that run reports for the step that made it.
+// Each result is recorded at the size that run reports for the step that made it.
 pub spec fn Stack.has_sizes_reported_by<Step: Owned, Value: Owned, E>(
   self,
   run: fn(Step, Value, Quality) -> Output<Value> fails E,
 ) -> Bool {
-  steps = enabled_steps(@entries)
   every quality: Quality {
-    every checkpoint in @checkpoints(quality) {
-      reported_size(@original.value, steps[..checkpoint.depth], quality, run) returns size
-        and size == checkpoint.size
+    every checkpoint: Checkpoint<Value> {
+      if @holds(quality, checkpoint) {
+        reported_size(@original.value, @steps_behind(checkpoint), quality, run) returns size
+          and size == checkpoint.size
+      }
     }
   }
 }
@@ -654,14 +723,23 @@ spec fn Stack.checkpoints(self, quality: Quality) -> [Checkpoint<Value>] {
   }
 }
 
-// Each retained result was there before, at the same quality, and the steps that made it are still
-// the first that are enabled.
-pub spec fn Stack.retains_only_valid_results_of(self, before: Stack<Step, Value>) -> Bool {
+// Each retained result was made by the first enabled steps, whether or not it has been spare since.
+pub spec fn Stack.retains_only_valid_results(self, quality: Quality) -> Bool {
+  every checkpoint in @checkpoints(quality) {
+    @holds(quality, checkpoint)
+      and identical(@steps_behind(checkpoint), enabled_steps(@entries)[..checkpoint.depth])
+  }
+}
+
+// Each result, retained or spare, was there before, at the same quality and for the same steps.
+pub spec fn Stack.holds_only_results_of(self, before: Stack<Step, Value>) -> Bool {
   every quality: Quality {
-    is_subset(@checkpoints(quality), before.checkpoints(quality))
-      and every checkpoint in @checkpoints(quality) {
-        start_alike(enabled_steps(@entries), enabled_steps(before.entries), checkpoint.depth)
+    every checkpoint: Checkpoint<Value> {
+      if @holds(quality, checkpoint) {
+        before.holds(quality, checkpoint)
+          and identical(@steps_behind(checkpoint), before.steps_behind(checkpoint))
       }
+    }
   }
 }
 
@@ -671,17 +749,22 @@ pub spec fn Stack.retains_all_of(self, before: Stack<Step, Value>) -> Bool {
   }
 }
 
-// What's retained is just the results of the steps that were in front of a position.
+// The steps that were in front of a position have just the results that they had.
 pub spec fn Stack.retains_before(self, position: Int, before: Stack<Step, Value>) -> Bool {
   require 0 <= position <= before.entries.size
 
   depth = enabled_count(before.entries[..position])
-  every quality: Quality {
-    identical(
-      @checkpoints(quality),
-      before.checkpoints(quality).filter(kept => kept.depth <= depth),
-    )
-  }
+  identical(@full.up_to(depth), before.full.up_to(depth))
+    and identical(@previews.up_to(depth), before.previews.up_to(depth))
+}
+
+// Those are all that's retained, so nothing came back.
+pub spec fn Stack.retains_just_before(self, position: Int, before: Stack<Step, Value>) -> Bool {
+  require 0 <= position <= before.entries.size
+
+  depth = enabled_count(before.entries[..position])
+  identical(@checkpoints(:full), before.full.up_to(depth))
+    and identical(@checkpoints(:preview), before.previews.up_to(depth))
 }
 
 spec fn Stack.has_tally(self, tally: Tally) -> Bool { identical(@history.tally(), tally) }

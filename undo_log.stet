@@ -6,7 +6,7 @@ part proofs/undo_log
 
 import ./history { EditHistory }
 import ./operation { Operation }
-import ./recipe { Entry, Lineup, Version }
+import ./recipe { Catalog, Entry, Lineup, Listing, Version }
 
 const max_undos = 100
 
@@ -33,11 +33,11 @@ pub type UndoLog<Step: Owned> {
   pub readonly version_count: Int,
   // The list as it is now, and the step that each version stands for.
   pub readonly now: ProofOnly<Lineup<Step>>,
-  pub readonly catalog: ProofOnly<List<Step>>,
+  pub readonly catalog: ProofOnly<Catalog<Step>>,
 }
   claim @past.size + @future.size <= max_undos
   claim is_chain(@past, @now) and is_chain(@future, @now)
-  claim @catalog.size == @version_count and @now.agrees_with(@catalog)
+  claim @catalog.listings.size == @version_count and @now.agrees_with(@catalog)
   claim targets_agree_with(@past, @catalog) and targets_agree_with(@future, @catalog)
   claim match @group {
     :closed => true
@@ -58,7 +58,7 @@ pub fn UndoLog.new(entries: [Entry<Step>], versions: [Version]) -> UndoLog<Step>
     group: :closed,
     version_count: versions.size,
     now: proof_only(Lineup { entries, versions }),
-    catalog: proof_only(entries.map(entry => entry.step)),
+    catalog: proof_only(Catalog { listings: entries.map(entry => Listing { step: entry.step }) }),
   }
 }
 
@@ -70,10 +70,11 @@ pub fn UndoLog.open_group(edit self) { @group = :empty(@version_count) }
 
 pub fn UndoLog.close_group(edit self) { @group = :closed }
 
-pub fn UndoLog.new_version(edit self, step: ProofOnly<Step>) -> Version {
-  claim result == old @version_count and identical(@catalog, old @catalog + [step])
+pub fn UndoLog.new_version(edit self, step: Step) -> Version {
+  claim result == old @version_count
+    and identical(@catalog.listings, old @catalog.listings + [Listing { step }])
 
-  @catalog = proof_only(@catalog + [step])
+  @catalog = proof_only(Catalog { listings: @catalog.listings + [Listing { step }] })
   @version_count += 1
   @version_count - 1
 }
@@ -226,7 +227,7 @@ spec fn is_chain<Step: Owned>(jumps: [Jump<Step>], start: Lineup<Step>) -> Bool 
   }
 }
 
-spec fn targets_agree_with<Step: Owned>(jumps: [Jump<Step>], catalog: [Step]) -> Bool {
+spec fn targets_agree_with<Step: Owned>(jumps: [Jump<Step>], catalog: Catalog<Step>) -> Bool {
   opaque
   every jump in jumps { jump.target.agrees_with(catalog) }
 }

@@ -1,79 +1,110 @@
-// Lemmas about which steps an edit leaves in place.
+// Lemmas about the enabled steps and their versions.
 
 part of recipe
 
-pub proof fn edit_keeps_start<Step: Owned>(
-  before: [Entry<Step>],
-  after: [Entry<Step>],
-  position: Size,
-) {
-  require position <= min(before.size, after.size), identical(after[..position], before[..position])
-  claim start_alike(enabled_steps(after), enabled_steps(before), enabled_count(before[..position]))
-
-  // Both lists of steps begin with those that are enabled in front of the position.
-  prove identical(
-    enabled_steps(before),
-    enabled_steps(before[..position]) + enabled_steps(before[position..]),
+pub proof fn path_splits<Step: Owned>(entries: [Entry<Step>], versions: [Version], position: Int) {
+  require versions.size == entries.size, 0 <= position <= entries.size
+  claim identical(
+    path_of(entries, versions),
+    path_of(entries[..position], versions[..position])
+      + path_of(entries[position..], versions[position..]),
   )
-    and identical(
-      enabled_steps(after),
-      enabled_steps(before[..position]) + enabled_steps(after[position..]),
-    )
+
+  if position < entries.size {
+    path_splits(entries[..entries.size - 1], versions[..entries.size - 1], position)
+  }
 }
 
-pub proof fn move_keeps_start<Step: Owned>(
+// An enabled step puts its version at its depth in the path of the others.
+pub proof fn path_around<Step: Owned>(entries: [Entry<Step>], versions: [Version], position: Int) {
+  require versions.size == entries.size, 0 <= position < entries.size
+
+  spec others = path_of(entries.without(position), versions.without(position))
+  spec depth = enabled_count(entries[..position])
+  claim depth <= others.size
+    and identical(
+      path_of(entries, versions),
+      if entries[position].is_enabled {
+        others[..depth] + [versions[position]] + others[depth..]
+      } else {
+        others
+      },
+    )
+
+  path_splits(entries, versions, position + 1)
+  path_splits(entries.without(position), versions.without(position), position)
+  prove identical(entries.without(position)[..position], entries[..position])
+  prove identical(versions.without(position)[..position], versions[..position])
+  prove identical(entries.without(position)[position..], entries[position + 1..])
+  prove identical(versions.without(position)[position..], versions[position + 1..])
+}
+
+pub proof fn move_keeps_depth<Step: Owned>(
   before: [Entry<Step>],
   after: [Entry<Step>],
   from: Size,
   to: Size,
 ) {
   require from < before.size, to < before.size, after.size == before.size
-  require identical(after[to], before[from]), identical(after.without(to), before.without(from))
-  claim start_alike(
-    enabled_steps(after),
-    enabled_steps(before),
-    enabled_count(before[..min(from, to)]),
-  )
-  claim reorders_enabled_steps(before, from, to)
-    or identical(enabled_steps(after), enabled_steps(before))
+  require identical(after.without(to), before.without(from))
+  claim if before[from].is_enabled and not reorders_enabled_steps(before, from, to) {
+    enabled_count(after[..to]) == enabled_count(before[..from])
+  }
 
-  low = min(from, to)
-  high = max(from, to)
-  (head, tail, moved) = (before[..low], before[high + 1..], [before[from]])
   if from <= to {
-    passed = before[from + 1..=to]
-    prove identical(before, head + moved + passed + tail)
-    prove identical(after, head + passed + moved + tail)
-    swap_keeps_start(head, moved, passed, tail)
+    prove identical(after[..to], before[..from] + before[from + 1..=to])
   } else {
-    passed = before[to..from]
-
-    // Either way, a move swaps two neighboring runs of entries.
-    prove identical(before, head + passed + moved + tail)
-    prove identical(after, head + moved + passed + tail)
-    swap_keeps_start(head, passed, moved, tail)
+    prove identical(before[..from], after[..to] + before[to..from])
   }
 }
 
-proof fn swap_keeps_start<Step: Owned>(
-  head: [Entry<Step>],
-  a: [Entry<Step>],
-  b: [Entry<Step>],
-  tail: [Entry<Step>],
+pub proof fn path_names_steps<Step: Owned>(
+  entries: [Entry<Step>],
+  versions: [Version],
+  catalog: Catalog<Step>,
 ) {
-  spec before = enabled_steps(head + a + b + tail)
-  spec after = enabled_steps(head + b + a + tail)
-  claim start_alike(after, before, enabled_count(head))
-  claim if enabled_count(a) == 0 or enabled_count(b) == 0 { identical(after, before) }
+  require Lineup { entries, versions }.agrees_with(catalog)
+  claim every depth, version in path_of(entries, versions) {
+    0 <= version < catalog.listings.size
+      and identical(catalog.listings[version].step, enabled_steps(entries)[depth])
+  }
 
-  prove identical(
-    before,
-    enabled_steps(head) + enabled_steps(a) + enabled_steps(b) + enabled_steps(tail),
-  )
-  prove identical(
-    after,
-    enabled_steps(head) + enabled_steps(b) + enabled_steps(a) + enabled_steps(tail),
-  )
+  if entries.size > 0 {
+    last = entries.size - 1
+    path_names_steps(entries[..last], versions[..last], catalog)
+    prove identical(
+      enabled_steps(entries),
+      enabled_steps(entries[..last]) + enabled_steps([entries[last]]),
+    )
+  }
+}
+
+// Each start of the path stands for the same start of the enabled steps.
+pub proof fn starts_name_steps<Step: Owned>(
+  entries: [Entry<Step>],
+  versions: [Version],
+  catalog: Catalog<Step>,
+  depth: Int,
+) {
+  require Lineup { entries, versions }.agrees_with(catalog), 0 <= depth <= enabled_count(entries)
+
+  spec start = path_of(entries, versions)[..depth]
+  claim are_known(start, catalog.listings.size)
+  claim identical(steps_of(start, catalog), enabled_steps(entries)[..depth])
+
+  path_names_steps(entries, versions, catalog)
+}
+
+pub proof fn catalog_only_grows<Step: Owned>(
+  versions: [Version],
+  before: Catalog<Step>,
+  after: Catalog<Step>,
+) {
+  require before.listings.size <= after.listings.size
+  require identical(after.listings[..before.listings.size], before.listings[..])
+  claim if are_known(versions, before.listings.size) {
+    identical(steps_of(versions, after), steps_of(versions, before))
+  }
 }
 
 pub proof fn is_next_step<Step: Owned>(entries: [Entry<Step>], position: Size) {

@@ -1,4 +1,4 @@
-// A lemma about replaying steps.
+// Lemmas about replaying steps, and about which steps are behind a result.
 
 part of stepstack
 
@@ -17,4 +17,55 @@ proof fn failure_spreads<Step: Owned, Value: Owned, E>(
   if depth < steps.size {
     failure_spreads(original, steps[..steps.size - 1], depth, quality, run)
   }
+}
+
+proof fn retained_results_are_valid<Step: Owned, Value: Owned>(
+  stack: Stack<Step, Value>,
+  quality: Quality,
+) {
+  claim stack.retains_only_valid_results(quality)
+
+  prove every checkpoint in stack.checkpoints(quality) {
+    stack.holds(quality, checkpoint)
+      and identical(
+        stack.steps_behind(checkpoint),
+        enabled_steps(stack.entries)[..checkpoint.depth],
+      )
+  } by {
+    recipe.starts_name_steps(stack.entries, stack.versions, stack.log.catalog, checkpoint.depth)
+  }
+}
+
+proof fn new_step_has_no_results<Step: Owned, Value: Owned>(
+  after: Stack<Step, Value>,
+  before: Stack<Step, Value>,
+  position: Int,
+) {
+  require 0 <= position < after.entries.size, after.entries[position].is_enabled
+  require after.versions[position] >= before.log.version_count, after.holds_only_results_of(before)
+
+  spec depth = enabled_count(after.entries[..position])
+  claim identical(after.checkpoints(:full), after.full.up_to(depth))
+  claim identical(after.checkpoints(:preview), after.previews.up_to(depth))
+
+  recipe.path_around(after.entries, after.versions, position)
+  prove after.full.spares.path[depth] == after.versions[position]
+  prove every checkpoint in after.full.checkpoints {
+    after.holds(:full, checkpoint) and before.full.holds(checkpoint)
+  }
+
+  prove every checkpoint in after.previews.checkpoints {
+    after.holds(:preview, checkpoint) and before.previews.holds(checkpoint)
+  }
+
+  prove every checkpoint in after.full.checkpoints {
+    checkpoint.depth <= depth or checkpoint.made_by[depth] == after.versions[position]
+  }
+
+  prove every checkpoint in after.previews.checkpoints {
+    checkpoint.depth <= depth or checkpoint.made_by[depth] == after.versions[position]
+  }
+
+  prove every checkpoint in after.full.checkpoints { checkpoint.depth <= depth }
+  prove every checkpoint in after.previews.checkpoints { checkpoint.depth <= depth }
 }
