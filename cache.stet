@@ -18,6 +18,7 @@ pub type Cache<Value: Owned> {
   claim size_of(@checkpoints) + @spares.size <= @budget
   claim is_in_order(@checkpoints)
   claim every checkpoint in @checkpoints { checkpoint.is_on(@spares.path) }
+  claim every spare: Checkpoint<Value> { not (@spares.holds(spare) and spare.is_on(@spares.path)) }
 
 pub fn Cache.new(budget: Size, take path: List<Version>) -> Cache<Value> {
   Cache { budget, checkpoints: [], spares: Spares.new(path) }
@@ -64,6 +65,11 @@ pub fn Cache.follow(edit self, depth: Size, later: [Version]) {
   count = @checkpoints.partition_point(checkpoint => checkpoint.depth <= kept)
   stale = @checkpoints.split_off(count)
   @checkpoints.append(@spares.follow(kept, later[shared..], stale))
+  prove every spare: Checkpoint<Value> {
+    not (@spares.holds(spare) and spare.is_on(@spares.path))
+  } by {
+    spares.spare_is_not_valid(@spares, spare)
+  }
 }
 
 // Frees each spare that can't come back, now that these versions are gone for good.

@@ -2,7 +2,9 @@
 // line, so the package's users can't import it.
 
 import ./recipe { enabled_steps }
-import ./stepstack { Budget, Output, Quality, ResumePoint, Retained, Stack, leads_to, replay }
+import ./stepstack {
+  Budget, Entry, Output, Quality, ResumePoint, Retained, Stack, leads_to, replay,
+}
 
 pub data Step { id: Int, cost: Size, full_size: Size, preview_size: Size, is_broken: Bool }
 
@@ -95,7 +97,11 @@ pub fn retained_after(
       and retained.size == true_size(result.0.entries[retained.position].step, quality)
   }
 
-  claim result.1.sum(retained => retained.size) <= result.0.budget().room_for(quality)
+  claim result.1.sum(retained => retained.size) + result.0.spare_size(quality)
+    <= result.0.budget().room_for(quality)
+
+  // Each is what the enabled steps up to there would give now, even if it has been spare.
+  claim result.0.retains_what_run_would_make(quality, leave_mark)
 
   stack = stack_after(steps, budget, actions)
   retained = stack.retained(quality)
@@ -108,8 +114,46 @@ pub fn retained_after(
   (stack, retained)
 }
 
+// Makes an edit in any stack, and says whether undo and redo then give the lists from before and
+// after it.
+pub fn undo_and_redo_an_edit(edit stack: Stack<Step, Trail>, action: Action) -> Bool {
+  proved require keeps_a_group_open(action)
+  claim result
+
+  stack.close_group()
+  before = copy stack.entries
+  act(edit stack, action) catch _ { return stack.entries == before }
+  stack.entries == before or undo_and_redo(edit stack, before)
+}
+
+// Does the same for a group of any edits, with renders and budget changes among them.
+pub fn undo_and_redo_a_group(edit stack: Stack<Step, Trail>, actions: [Action]) -> Bool {
+  proved require every action in actions { keeps_a_group_open(action) }
+  claim result
+
+  before = copy stack.entries
+  stack.open_group()
+  for action in actions {
+    invariant stack.is_in_a_group_from(before)
+
+    act(edit stack, action) catch _ { continue }
+  }
+
+  stack.entries == before or undo_and_redo(edit stack, before)
+}
+
+fn undo_and_redo(edit stack: Stack<Step, Trail>, before: [Entry<Step>]) -> Bool {
+  edited = copy stack.entries
+  stack.undo() and stack.entries == before and stack.redo() and stack.entries == edited
+}
+
 fn act(edit stack: Stack<Step, Trail>, action: Action) {
   claim if is_sound(old stack) { is_sound(stack) }
+  claim every start: List<Entry<Step>> {
+    if keeps_a_group_open(action) and (old stack).is_in_a_group_from(start) {
+      stack.is_in_a_group_from(start)
+    }
+  }
 
   match action {
     :push(step) => stack.push(step)
@@ -125,6 +169,10 @@ fn act(edit stack: Stack<Step, Trail>, action: Action) {
     :set_budget(budget) => stack.set_budget(budget)
     :render(quality) => _ = stack.render(quality, leave_mark)
   }
+}
+
+spec fn keeps_a_group_open(action: Action) -> Bool {
+  action is not :undo | :redo | :open_group | :close_group
 }
 
 spec fn is_sound(stack: Stack<Step, Trail>) -> Bool {

@@ -64,6 +64,7 @@ pub type Stack<Step: Owned, Value: Owned> {
     if fails { identical(self, old self) }
   }
   claim every pub method except [render] { @holds_only_results_of(old self) }
+  claim every pub method except [render, set_budget] { @retains_each_valid_result_of(old self) }
   claim every pub method except [
     push,
     insert,
@@ -526,7 +527,7 @@ fn Stack.perform(edit self, take operation: Operation<Step>) {
   claim @log.has_one_more_edit_than(old @log) and identical(@log.catalog, old @log.catalog)
   claim @has_tally((old @history).tally().following(old operation))
   claim identical(@original, old @original) and @budget() == (old self).budget()
-  claim @holds_only_results_of(old self)
+  claim @holds_only_results_of(old self) and @retains_each_valid_result_of(old self)
   claim @retains_before((old operation).first_position(), old self)
   claim if identical(@full.spares.path, old @full.spares.path) { @retains_all_of(old self) }
 
@@ -729,6 +730,38 @@ pub spec fn Stack.retains_only_valid_results(self, quality: Quality) -> Bool {
     @holds(quality, checkpoint)
       and identical(@steps_behind(checkpoint), enabled_steps(@entries)[..checkpoint.depth])
   }
+}
+
+pub spec fn Stack.retains_what_run_would_make<Step: Owned, Value: Owned, E>(
+  self,
+  quality: Quality,
+  run: fn(Step, Value, Quality) -> Output<Value> fails E,
+) -> Bool {
+  steps = enabled_steps(@entries)
+  every checkpoint in @checkpoints(quality) {
+    leads_to(@original.value, steps[..checkpoint.depth], quality, run, checkpoint.value.value)
+  }
+}
+
+// Each result that was retained or spare before, and is valid now, is retained.
+pub spec fn Stack.retains_each_valid_result_of(self, before: Stack<Step, Value>) -> Bool {
+  every quality: Quality {
+    every checkpoint: Checkpoint<Value> {
+      if before.holds(quality, checkpoint) and checkpoint.is_on(path_of(@entries, @versions)) {
+        includes(@checkpoints(quality), checkpoint)
+      }
+    }
+  }
+}
+
+// A group is open, and this was the list when it was opened.
+pub spec fn Stack.is_in_a_group_from(self, start: [Entry<Step>]) -> Bool {
+  @log.has_open_group()
+    and if @log.has_started_group() {
+      @log.lists(:back).last() is some(list) and identical(list[..], start)
+    } else {
+      identical(@entries[..], start)
+    }
 }
 
 // Each result, retained or spare, was there before, at the same quality and for the same steps.
