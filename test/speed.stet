@@ -63,7 +63,33 @@ fn make_room_in_drawn_cases(seed: Int, cost_digits: Int, size_digits: Int) {
   }
 }
 
+// A change at the start makes thousands of spares, which give way one by one as the steps run.
+fn undo_and_redo_among_many_spares() {
+  step = Step { cost: 1, size: 1 }
+  var stack = Stack<Step, Int>.new(0, List.filled(4_000, step), Budget { full: 6_000, preview: 0 })
+  _ = stack.render(:full, run)
+  stack.change(0, step)
+  _ = stack.render(:full, run)
+  if stack.spare_size(:full) != 2_000 { panic("the spares don't fill the room that's left") }
+
+  // Each of these leaves ten spares, and the last one makes the stack forget the first change.
+  for _ in 0..100 {
+    stack.change(3_990, step)
+    _ = stack.render(:full, run)
+  }
+
+  if stack.spare_size(:full) != 1_000 { panic("the wrong spares were freed") }
+  while stack.undo() {
+    if stack.resume_point(:full).position != 4_000 { panic("an undo lost the final result") }
+  }
+
+  while stack.redo() {
+    if stack.resume_point(:full).position != 4_000 { panic("a redo lost the final result") }
+  }
+}
+
 fn main() {
+  tasks.isolated(limits: tasks.Limits { cpu: :total(20s) }, () => undo_and_redo_among_many_spares())
   for seed, (cost_digits, size_digits) in [(0, 0), (20, 0), (0, 20), (20, 20)] {
     make_room_in_drawn_cases(seed, cost_digits, size_digits)
   }
