@@ -1,5 +1,5 @@
 # stepstack
-An editable list of processing steps over an untouched original, for programs such as picture editors and data cleaners, where people go back and adjust step three of twelve. It retains the intermediate results that are most worth their memory, so that after an edit only some of the steps have to run again. Quick previews are tracked separately from full-quality results.
+An editable list of processing steps over an untouched original, for programs such as picture editors and data cleaners, where people go back and adjust step three of twelve. It retains the intermediate results that are most worth their memory, so that after an edit only some of the steps have to run again. Edits can be undone and redone, and earlier results come back with their steps. Quick previews are tracked separately from full-quality results.
 
 Add it with `stet add PATH_TO_THIS_FOLDER local/stepstack`.
 
@@ -33,6 +33,17 @@ fn main() {
   Console.print(stack.render(:full, run).join(" "))  // Runs four steps, and gives "- apple - pear".
   stack.change(2, :prefix("* "))
   Console.print(stack.render(:full, run).join(" "))  // Runs two, and gives "* apple * pear".
+
+  // The ticks of a drag go in a group, which makes them one edit.
+  stack.open_group()
+  for width in 1..=3 {
+    stack.change(2, :prefix(">".repeat(width)))
+    Console.print(stack.render(:full, run).join(" "))  // Runs two each time.
+  }
+
+  stack.close_group()
+  _ = stack.undo()
+  Console.print(stack.render(:full, run).join(" "))  // Runs none, and gives "* apple * pear".
 }
 ```
 
@@ -42,9 +53,13 @@ demo/main.stet is a tiny picture editor with a tight budget, and `stet run demo/
 |-|-|
 | `render(quality, run)` | Returns the final result, and runs only the steps after the resume point. The result is a `Frozen`, so it's shared and never copied. |
 | `resume_point(quality)` | Says at which position work would resume, and from what value. |
-| `retained(quality)` | Lists the positions and sizes of the retained results. |
-| `push(step)`, `insert(position, step)`, `remove(position)` | Add and remove steps. |
+| `retained(quality)` | Lists the positions and sizes of the retained results. It leaves out spares. |
+| `spare_size(quality)` | Gives the total size of the spare results. |
+| `push(step)`, `insert(position, step)`, `remove(position)`, `discard(position)` | Add and remove steps. The stack keeps a removed step for undo, so `remove` returns a copy, or shares it if your steps are `Frozen`. `discard` returns nothing, and also works for steps that can't be copied. |
 | `change(position, step)`, `set_enabled(position, is_enabled)`, `move(from, to)` | Edit, disable and reorder them. |
+| `undo()`, `redo()` | Take back the latest edit, or make the latest undone one again. Each says whether it did anything. |
+| `undo_count()`, `redo_count()` | Say how many of each are available. |
+| `open_group()`, `close_group()` | Make the edits between them into one, as around a drag. |
 | `budget()`, `set_budget(budget)` | Read and change the budget. A smaller one takes effect at once. |
 | `original`, `entries` | The original, and each step with whether it's enabled. Both are read-only. |
 
@@ -52,15 +67,29 @@ Positions count from 0. An edit at one that doesn't exist fails with `BadPositio
 
 - **`run` has to give the same value for the same step, input and quality,** in every render of a stack, so put each setting that it depends on in the step. Its cost may vary, so it can time itself.
 - **`run` may fail,** for a bad step or to cancel. The failure passes through `render`, and the next render resumes from what was retained by then.
-- **The budget covers retained results,** by the sizes that you report. It doesn't cover the original, the input and output of the step that's running, or a result that you still hold.
+- **The budget covers retained and spare results,** by the sizes that you report. It doesn't cover the original, the input and output of the step that's running, or a result that you still hold.
 - **The budget has two parts,** one for each quality, and their sum is all that the stack retains. Neither borrows from the other, so full-quality results can't push out the previews. With 50 for each, a result of size 60 is never retained.
-- **Reversing an edit doesn't bring its results back.** Turning a step off and on again reruns it and all those after it, even with room to spare.
+- **A render that fills the budget leaves no spares,** so an undo after it has to run steps again.
+- **Steps that are kept for undo are outside the budget.** A large step that you change or remove stays in memory until that edit is forgotten.
 - **A value can't have a `cleanup`,** since results are shared. A stack of such values, as for temporary files, doesn't compile.
 
+## Undo, and results that come back
+The latest 100 edits can be undone, and a new edit discards what could be redone. Renders, budget changes, failed calls and calls that aren't edits, such as moving a step to where it is, record nothing and discard nothing.
+
+From its first edit on, a group is one edit. Groups don't nest: opening one, undoing or redoing first closes any that's open.
+
+A result is valid whenever the very steps that made it are the first enabled ones, in the same order. One that stops being valid becomes *spare*, and is retained again as soon as it's valid, whether by an undo, by turning a step back on or by moving it back. Steps aren't compared, so a change makes a new version of the step, and only undoing it restores the old one.
+
+Spares get only the room that their quality's valid results leave. After each step that runs and each budget change, they're taken in turn, and each stays if it fits. The most recently valid is first, and among those, the one made by the most steps. A spare is freed at once when a step that made it is out of the list, and no undoing or redoing could restore it.
+
 ## Which results are retained
-All of them, while they fit. After that, a result is valued by the cost that it saves since the previous retained one, times the chance that the next edit resumes from it. That chance is a guess from where recent edits made work resume. Those that are worth least for their size go first. This is a greedy choice, made one step at a time. In the tests, on ten steps, it saves on average at least 97% of what the best possible choice would. There's no guarantee for a single stack: the worst of 60,000 random ones saved 54%.
+All the valid ones, while they fit. After that, a result is valued by the cost that it saves since the previous retained one, times the chance that the next edit resumes from it. That chance is a guess from where recent edits made work resume. Those that are worth least for their size go first. This is a greedy choice, made one step at a time. In the tests, on ten steps, it saves on average at least 97% of what the best possible choice would. There's no guarantee for a single stack: the worst of 60,000 random ones saved 54%.
 
 The bookkeeping for a render grows a little faster than the steps run times the results retained. It usually takes about 0.1 ms for 100 steps, and half a second for 10,000. The slowest case that's known, in which each large result is weighed against thousands of small ones, takes 20 times as long at that size.
+
+Each list that still has spares also costs up to 8 bytes a step, outside the budget, and an edit may go through all of that. With 10,000 steps, an edit or an undo usually takes about 0.05 ms. After 1,000 moves, each rendered and with room for spares, turning off the first step took 9 ms.
+
+A result that comes back keeps the total cost that was reported when it was made. If the steps before it have run again since then, at very different costs, it can be valued too high or too low.
 
 ### How edits count
 Each step has a count of recent edits, and so does the end of the stack. Both qualities use the same counts.
@@ -72,27 +101,32 @@ Each step has a count of recent edits, and so does the end of the stack. Both qu
 | Adding a step in front of another, enabled or not | The new step |
 | Adding a step at the end, by `push` or `insert` | The end, so that adding one after another stays cheap |
 | Changing a disabled step, any other move, or a removal | Nothing |
+| An edit in a group that has already counted for the same step, or for the end | Nothing |
+| An undo or a redo | Nothing, and no count is taken back |
 
-An edit that counts makes the earlier ones fade, and no other does. A step's count goes with it in every move, and is forgotten when it's removed.
+An edit that counts makes the earlier ones fade, and no other does. A step's count goes with it in every move, and is forgotten when it's removed, even if an undo brings the step back.
 
 This is still a guess about the next edit. With room for one result:
 - Adding a step at the end and then changing it can rerun everything once.
 - Swapping two steps back and forth gives each about half of the count. So if each costs about as much as all the steps before them, or more, the result between the two can win, and then each swap reruns everything.
 
 ## What's proved
-- After any series of edits, budget changes and renders, including ones that fail, a render's result is that of running the enabled steps in order on the original. It fails just when doing that would.
+- After any series of edits, undos, redos, groups, budget changes and renders, including ones that fail, a render's result is that of running the enabled steps in order on the original. It fails just when doing that would.
 - Nothing in a full-quality result was made by a preview, and rendering one quality leaves the other's results alone.
 - The original never changes, and each edit changes the list of steps just as it says.
-- The sizes that `run` reported for the retained results never add up to more than the budget.
-- `set_budget` drops a result only if it wouldn't fit beside those that stay, and drops none of a quality whose budget isn't smaller.
-- A render that succeeds, with room for all its results, retains them all. Any render drops a result only if, just after some step, it wouldn't fit beside those that stay then. A later step may free room, and it doesn't come back.
+- Undo gives exactly the list from before the latest edit or group, and redo exactly the one that was undone, however many there are in a row. Just the latest 100 are kept, and a new edit leaves nothing to redo. Other calls change neither.
+- Each retained result, even one that has come back, is what running the enabled steps up to there would give now, at its quality.
+- After an edit, an undo or a redo, each result that was retained or spare, and is valid now, is retained.
+- The sizes that `run` reported for the retained and spare results never add up to more than the budget.
+- `set_budget` drops a valid result only if it wouldn't fit beside the valid ones that stay, and drops no valid one of a quality whose budget isn't smaller.
+- A render that succeeds, with room for all its results, retains them all. Any render drops a valid result only if, just after some step, it wouldn't fit beside the valid ones that stay then, whatever spares there are. A later step may free room, and it doesn't come back.
 - `resume_point` gives the result of the enabled steps in front of its position. A render starts from the latest retained result, and one that succeeds runs as many steps as are enabled after it. An edit keeps all the results in front of it. One that only changes or removes a disabled step, or moves no enabled step past another, keeps them all.
-- Each call changes the counts of recent edits just as "How edits count" says, and a step's count stays with it. Changing or moving a disabled step leaves every step's count as it was. How fast they fade is only tested.
+- Each call other than `undo` and `redo` changes the counts of recent edits just as "How edits count" says, and a step's count stays with it. Changing or moving a disabled step leaves every step's count as it was. How fast they fade is only tested.
 
 ### Where the proofs stop
 - What's said of a render, of the resume point and of sizes is proved for values that record every step that made them (proved.stet), with a `run` that's repeatable. The package can't look inside steps or values, so it treats yours the same way.
 - The steps that a render runs are counted at one helper. That `run` is called once for each, and nowhere else, is only tested.
-- The budget is proved for the results that a stack lists. That the others are really freed is only tested, by a script that counts the values in memory during a session, and makes gigabytes of them under a memory limit (test/memory.stet).
+- The budget is proved for the results that a stack lists or counts as spare. That the others are really freed is only tested, by a script that counts the values in memory during a session, and makes gigabytes of them under a memory limit (test/memory.stet).
 
 ## What's only tested
 Which results are favored is only tested, from the costs that `run` reports to the choice itself:
@@ -100,6 +134,6 @@ Which results are favored is only tested, from the costs that `run` reports to t
 - against a search of every subset, for the figures above, and against a slow, plain version of the greedy choice (retention.tests)
 - in generated sessions, beside a plain log of the edits. There each choice, after a step or a new budget, has to save at least as much as making room by dropping any one result (tests/model.tests).
 
-The tests also compare generated sessions with a plain list that's run from the start each time. The times above were measured by hand, and test/speed.stet holds long stacks to looser limits.
+Which spares stay, when they're freed, and what undo and redo do to the counts are only tested too, by examples (tests/spares.tests and stepstack.tests) and in generated sessions. Those are compared with a plain list that's run from the start each time, and copied whole for each undo. The times above were measured by hand, and test/speed.stet holds long stacks to looser limits.
 
 Nothing checks that `run` is repeatable, or that the sizes and costs that it reports are true.
