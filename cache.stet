@@ -65,11 +65,7 @@ pub fn Cache.follow(edit self, depth: Size, later: [Version]) {
   count = @checkpoints.partition_point(checkpoint => checkpoint.depth <= kept)
   stale = @checkpoints.split_off(count)
   @checkpoints.append(@spares.follow(kept, later[shared..], stale))
-  prove every spare: Checkpoint<Value> {
-    not (@spares.holds(spare) and spare.is_on(@spares.path))
-  } by {
-    spares.spare_is_not_valid(@spares, spare)
-  }
+  prove every spare: Checkpoint<Value> { not (@spares.holds(spare) and spare.is_on(@spares.path)) }
 }
 
 // Frees each spare that can't come back, now that these versions are gone for good.

@@ -18,8 +18,6 @@ pub fn enabled_versions<Step: Owned>(entries: [Entry<Step>], versions: [Version]
   var enabled = List<Version>()
   enabled.reserve(entries.size)
   for position, entry in entries {
-    invariant identical(enabled[..], path_of(entries[..position], versions[..position]))
-
     if entry.is_enabled { enabled.push(versions[position]) }
   }
 

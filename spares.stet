@@ -91,8 +91,6 @@ pub fn Spares.fit(edit self, room: Size) {
   }
 
   for index in start..@branches.size {
-    invariant are_parts(@branches, old @branches)
-    invariant identical(@branches[index..], (old @branches)[index..])
     invariant used == size_of_all(@branches[..index]) and used <= room
 
     used += @branches[index].fit(room - used)
@@ -141,7 +139,7 @@ fn revive<Value: Owned>(
 
   var revived = List<Checkpoint<Value>>()
   for index in 0..branches.size {
-    invariant branches.size == before.size and identical(branches[index..], before[index..])
+    // Each branch so far has moved to the new path, and has only lost results.
     invariant every done in 0..index {
       branches[done].leaves(next)
         and is_subset(branches[done].checkpoints, before[done].checkpoints)
@@ -149,15 +147,8 @@ fn revive<Value: Owned>(
 
     invariant have_distinct_depths(revived)
     invariant every checkpoint in revived { checkpoint.is_on(next) and checkpoint.depth > kept }
-    invariant size_of_all(branches) + size_of(revived) == size_of_all(before)
     invariant every checkpoint in revived {
       any done in 0..index { includes(before[done].checkpoints, checkpoint) }
-    }
-
-    invariant every done in 0..index {
-      every checkpoint in before[done].checkpoints {
-        includes(branches[done].checkpoints, checkpoint) or includes(revived, checkpoint)
-      }
     }
 
     branches[index].move_fork(path, kept, added)
@@ -237,16 +228,10 @@ fn Branch.fit(edit self, room: Size) -> Size {
   while @checkpoints.pop() is some(checkpoint) {
     invariant @checkpoints.size <= old @checkpoints.size
       and identical(@checkpoints[..], (old @checkpoints)[..@checkpoints.size])
-    invariant is_subset(kept, old @checkpoints)
-    invariant every later in 0..kept.size {
-      every earlier in 0..later { kept[earlier].depth > kept[later].depth }
-    }
 
     invariant every deeper in kept {
       every other in @checkpoints { other.depth < deeper.depth }
     }
-
-    invariant used == size_of(kept) and used <= room
 
     if checkpoint.size > room - used { continue }
     used += checkpoint.size

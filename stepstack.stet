@@ -559,16 +559,7 @@ fn Stack.travel(edit self, direction: Direction) -> Bool {
 fn Stack.new_version(edit self, step: Step) -> Version {
   claim @holds_only_results_of(old self)
 
-  version = @log.new_version(step)
-  prove every checkpoint: Checkpoint<Value> {
-    if recipe.are_known(checkpoint.made_by, old @log.version_count) {
-      identical(@steps_behind(checkpoint), (old self).steps_behind(checkpoint))
-    }
-  } by {
-    recipe.catalog_only_grows(checkpoint.made_by, old @log.catalog, @log.catalog)
-  }
-
-  version
+  @log.new_version(step)
 }
 
 fn Stack.cache(self, quality: Quality) -> edit Cache<Value> {

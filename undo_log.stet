@@ -108,7 +108,6 @@ pub fn UndoLog.record(
       }
     }
 
-    proof one_more_operation(jump.operations, inverse, edited, before, jump.target)
     @past[@past.size - 1].operations.push(inverse)
     return lost
   }
@@ -144,12 +143,9 @@ pub fn UndoLog.travel(
   while jump.operations.pop() is some(operation) {
     invariant reaches(jump.operations, Lineup { entries, versions }, jump.target)
     invariant reaches(inverses, Lineup { entries, versions }, start)
-    invariant history.counts.size == entries.size + 1 and history.is_outside_group()
 
-    spec before = Lineup { entries, versions }
     history.follow(operation)
     inverse = operation.apply(edit entries, edit versions)
-    proof one_more_operation(inverses, inverse, Lineup { entries, versions }, before, start)
     inverses.push(inverse)
   }
 

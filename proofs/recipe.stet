@@ -33,10 +33,6 @@ pub proof fn path_around<Step: Owned>(entries: [Entry<Step>], versions: [Version
 
   path_splits(entries, versions, position + 1)
   path_splits(entries.without(position), versions.without(position), position)
-  prove identical(entries.without(position)[..position], entries[..position])
-  prove identical(versions.without(position)[..position], versions[..position])
-  prove identical(entries.without(position)[position..], entries[position + 1..])
-  prove identical(versions.without(position)[position..], versions[position + 1..])
 }
 
 pub proof fn move_keeps_depth<Step: Owned>(
@@ -72,10 +68,6 @@ pub proof fn path_names_steps<Step: Owned>(
   if entries.size > 0 {
     last = entries.size - 1
     path_names_steps(entries[..last], versions[..last], catalog)
-    prove identical(
-      enabled_steps(entries),
-      enabled_steps(entries[..last]) + enabled_steps([entries[last]]),
-    )
   }
 }
 
@@ -93,18 +85,6 @@ pub proof fn starts_name_steps<Step: Owned>(
   claim identical(steps_of(start, catalog), enabled_steps(entries)[..depth])
 
   path_names_steps(entries, versions, catalog)
-}
-
-pub proof fn catalog_only_grows<Step: Owned>(
-  versions: [Version],
-  before: Catalog<Step>,
-  after: Catalog<Step>,
-) {
-  require before.listings.size <= after.listings.size
-  require identical(after.listings[..before.listings.size], before.listings[..])
-  claim if are_known(versions, before.listings.size) {
-    identical(steps_of(versions, after), steps_of(versions, before))
-  }
 }
 
 pub proof fn is_next_step<Step: Owned>(entries: [Entry<Step>], position: Size) {

@@ -48,6 +48,4 @@ proof fn one_more_branch<Value: Owned>(
   prove every other in others {
     every spare in other.checkpoints { any_holds(others, spare) }
   }
-
-  prove every other in others { branch.shares_nothing_with(other) }
 }

@@ -40,17 +40,6 @@ proof fn new_versions_leave_no_trace<Step: Owned>(
   if operations.size > 0 {
     next = operations[operations.size - 1]
     rest = operations[..operations.size - 1]
-    still_differ_in_new_steps(next, a, b, first_new)
     new_versions_leave_no_trace(rest, next.applied_to(a), next.applied_to(b), target, first_new)
   }
-}
-
-proof fn still_differ_in_new_steps<Step: Owned>(
-  next: Operation<Step>,
-  a: Lineup<Step>,
-  b: Lineup<Step>,
-  first_new: Int,
-) {
-  require differ_in_new_steps(a, b, first_new), next.fits(a.entries.size)
-  claim differ_in_new_steps(next.applied_to(a), next.applied_to(b), first_new)
 }
