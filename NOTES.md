@@ -1,7 +1,7 @@
 # Notes
 
 ## Open questions
-None.
+- What should happen when pinned results don't fit the budget? The pinning ticket says that one is retained for as long as it's valid, but the spec says that the budget is never exceeded. For now the budget wins (rules 3 and 11), and no call fails. The pinned results are weighed against each other alone, as in rules 6 and 7, and the unpinned ones get the room that's left. A step whose result loses stays pinned.
 
 ## Rules that must always hold
 1. My final result is what running the enabled steps in order on my original would give, however I got here.
@@ -9,12 +9,14 @@ None.
 3. The retained results never take more than my budget.
 4. Work resumes from the latest retained result that is still valid, and an edit never costs me a result that came before it.
 5. I never get a preview, or anything made from one, when I ask for full quality.
-6. When there isn't room for everything, expensive results are favored, just before the steps that I edit often.
-7. When there isn't room for everything, reordering steps, or adding one in the middle, favors the result just before the first step that has to run again.
+6. When there isn't room for everything, pinned results come first. After that, expensive results are favored, just before the steps that I edit often.
+7. When there isn't room for everything, reordering steps, or adding one in the middle, favors the result just before the first step that has to run again. Pinned results still come first.
 8. Changing or moving a disabled step never makes any step look more or less often edited.
 9. Undo gives me exactly the steps that I had, in their order and enabled as they were, and redo exactly those that I undid.
 10. A result that comes back is what running my enabled steps up to there would give now, at that quality.
 11. Valid and spare results together never exceed my budget, and a spare never costs me a valid one.
+12. An unpinned result never pushes out a valid one that I pinned.
+13. A pin never changes my final result, or what undo and redo give me.
 
 ## Other rules
 - In rules 6 and 7, to favor a result is to add weight to it. A costlier one can still outweigh it.
@@ -25,7 +27,8 @@ None.
 - An edit, an undo or a redo makes results spare, and brings others back, at once and at both qualities.
 - Undoing or redoing a group is one jump. The lists that the group passed through don't make their results more recently valid.
 - A group whose edits cancel out is still an edit. An undo or a redo closes an open group even if there's nothing to undo or redo.
-- A step that's taken out by undoing its addition is a removed step, so redo brings it back with no count.
+- A step that's taken out by undoing its addition is a removed step, so redo brings it back with no count and no pin.
 - Steps aren't compared, so changing one to an equal step is an edit like any other. Moving a step to where it is, or enabling one that's enabled, isn't an edit.
-- The final result is retained, or not, like any other.
+- The final result is retained, or not, like any other. A pin on the last step stays with that step when another is added after it.
+- A pinned result that's larger than its quality's whole budget isn't retained, and pushes nothing out.
 - A preview starts from the same original, and never from a full-quality result. With no enabled steps, both qualities give the original.
