@@ -10,6 +10,7 @@ part proofs/stepstack
 import ./cache { Cache }
 import ./history { EditHistory, Tally }
 import ./operation { Operation }
+import ./pins { Pins }
 import ./recipe {
   Lineup, Version, depth_at, enabled_count, enabled_steps, enabled_versions, first_enabled_from,
   path_of, position_at, reorders_enabled_steps, steps_of, survival_by_depth,
@@ -45,6 +46,7 @@ pub type Stack<Step: Owned, Value: Owned> {
   full: Cache<Value>,
   previews: Cache<Value>,
   history: EditHistory,
+  pins: Pins,
   log: UndoLog<Step>,
 }
   claim every checkpoint in @full.checkpoints { 1 <= checkpoint.depth <= enabled_count(@entries) }
@@ -52,6 +54,7 @@ pub type Stack<Step: Owned, Value: Owned> {
     1 <= checkpoint.depth <= enabled_count(@entries)
   }
   claim @history.counts.size == @entries.size + 1
+  claim @pins.flags.size == @entries.size
   claim @log.has_open_group() or @history.is_outside_group()
   claim identical(@log.now, Lineup { entries: @entries, versions: @versions })
   claim identical(@full.spares.path[..], path_of(@entries, @versions))
@@ -106,6 +109,7 @@ pub fn Stack.new(
   Stack {
     original: Frozen.of(original),
     history: EditHistory.new(entries.size),
+    pins: Pins.new(entries.size),
     full: Cache.new(budget.full, versions),
     previews: Cache.new(budget.preview, versions),
     log: UndoLog.new(entries, versions),
@@ -293,6 +297,22 @@ pub fn Stack.set_budget(edit self, budget: Budget) {
   @full.set_budget(budget.full, survival)
   @previews.set_budget(budget.preview, survival)
 }
+
+// Has a step's result retained ahead of all unpinned ones, at both qualities, as far as the budget
+// allows. It runs nothing and isn't an edit.
+pub fn Stack.pin(edit self, position: Int) fails BadPosition {
+  @check_position(position)
+  @pins.set(position, true)
+}
+
+// Lets a step's result be weighed like any other again. It drops nothing and isn't an edit.
+pub fn Stack.unpin(edit self, position: Int) fails BadPosition {
+  @check_position(position)
+  @pins.set(position, false)
+}
+
+// Lists the positions of the pinned steps in order, whether or not their results are retained.
+pub fn Stack.pinned(self) -> List<Size> { @pins.positions() }
 
 // Adds an enabled step at the end.
 pub fn Stack.push(edit self, take step: Step) {
@@ -533,6 +553,7 @@ fn Stack.perform(edit self, take operation: Operation<Step>) {
 
   start = operation.first_position()
   @history.follow(operation)
+  @pins.follow(operation)
   proof recipe.path_splits(@entries, @versions, start)
   inverse = operation.apply(edit @entries, edit @versions)
   follow_steps(edit @full, edit @previews, @entries, @versions, start)
@@ -549,7 +570,9 @@ fn Stack.count_edit(edit self, position: Size) {
 
 fn Stack.travel(edit self, direction: Direction) -> Bool {
   @close_group()
-  if not @log.travel(direction, edit @entries, edit @versions, edit @history) { return false }
+  if not @log.travel(direction, edit @entries, edit @versions, edit @history, edit @pins) {
+    return false
+  }
 
   // The caches never see the lists that a group passes through on the way.
   follow_steps(edit @full, edit @previews, @entries, @versions, 0)

@@ -345,3 +345,11 @@ test "a change to an equal step makes a new version" {
   stack.push(stack.remove(2))
   expect steps_run(edit stack) == "c"
 }
+
+test "pinning and unpinning don't count, and make nothing fade" {
+  var stack = stack_of("ab")
+  stack.change(0, 'A')
+  stack.pin(1)
+  stack.unpin(1)
+  expect stack.history.counts == [1.0, 0.0, 0.0]
+}

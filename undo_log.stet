@@ -6,6 +6,7 @@ part proofs/undo_log
 
 import ./history { EditHistory }
 import ./operation { Operation }
+import ./pins { Pins }
 import ./recipe { Catalog, Entry, Lineup, Listing, Version }
 
 const max_undos = 100
@@ -128,10 +129,12 @@ pub fn UndoLog.travel(
   edit entries: List<Entry<Step>>,
   edit versions: List<Version>,
   edit history: EditHistory,
+  edit pins: Pins,
 ) -> Bool {
   proved require not @has_open_group(), identical(@now, Lineup { entries, versions })
   proved require history.counts.size == entries.size + 1, history.is_outside_group()
-  claim identical(@now, Lineup { entries, versions })
+  proved require pins.flags.size == entries.size
+  claim identical(@now, Lineup { entries, versions }) and pins.flags.size == entries.size
   claim history.counts.size == entries.size + 1 and history.is_outside_group()
   claim identical(@catalog, old @catalog)
   claim result == ((old self).count(direction) > 0) and @has_traveled(direction, old self)
@@ -145,6 +148,7 @@ pub fn UndoLog.travel(
     invariant reaches(inverses, Lineup { entries, versions }, start)
 
     history.follow(operation)
+    pins.follow(operation)
     inverse = operation.apply(edit entries, edit versions)
     inverses.push(inverse)
   }

@@ -1,0 +1,38 @@
+// Which steps a program has pinned. Pins are kept beside the list of steps and not in it, so that
+// undo and redo never restore them.
+
+must only panic explicitly
+
+import ./operation { Operation, move_item }
+
+// There's a flag for each step, enabled or not.
+pub type Pins { pub readonly flags: List<Bool> }
+
+pub fn Pins.new(step_count: Size) -> Pins { Pins { flags: List.filled(step_count, false) } }
+
+pub fn Pins.set(edit self, position: Size, is_pinned: Bool) {
+  require position < @flags.size
+
+  @flags[position] = is_pinned
+}
+
+// A pin goes with its step. A step that comes into the list has none.
+pub fn Pins.follow<Step: Owned>(edit self, operation: Operation<Step>) {
+  proved require operation.fits(@flags.size)
+
+  match operation {
+    :insert(position, _, _) => @flags.insert(position, false)
+    :remove(position) => _ = @flags.remove(position)
+    :move(from, to) => move_item(edit @flags, from, to)
+    :change(_, _, _) | :set_enabled(_, _) => {}
+  }
+}
+
+pub fn Pins.positions(self) -> List<Size> {
+  var positions = List<Size>()
+  for position, is_pinned in @flags {
+    if is_pinned { positions.push(position) }
+  }
+
+  positions
+}
