@@ -2,6 +2,7 @@
 
 must only panic explicitly
 
+import ./pins { PinnedDepths }
 import ./recipe { Version, are_known }
 import ./retention {
   Checkpoint, has_survival, includes, is_in_order, is_selection, size_of, total_size,
@@ -24,9 +25,14 @@ pub fn Cache.new(budget: Size, take path: List<Version>) -> Cache<Value> {
   Cache { budget, checkpoints: [], spares: Spares.new(path) }
 }
 
-// Retains a result if there's room, or if it's worth more than those that it would replace. It has
-// to be deeper than all the others.
-pub fn Cache.offer(edit self, take checkpoint: Checkpoint<Value>, survival: [F64]) {
+// Retains a result if there's room, or if it comes before those that it would replace, by its pin
+// or its worth. It has to be deeper than all the others.
+pub fn Cache.offer(
+  edit self,
+  take checkpoint: Checkpoint<Value>,
+  survival: [F64],
+  pinned: PinnedDepths,
+) {
   proved require every other in @checkpoints { other.depth < checkpoint.depth }
   proved require checkpoint.depth < survival.size, checkpoint.is_on(@spares.path)
   claim is_selection(@checkpoints, old @checkpoints + [old checkpoint], @budget)
@@ -36,17 +42,17 @@ pub fn Cache.offer(edit self, take checkpoint: Checkpoint<Value>, survival: [F64
 
   claim @budget == old @budget and @spares.is_part_of(old @spares)
 
-  @checkpoints = retention.select(@checkpoints + [checkpoint], @budget, survival)
+  @checkpoints = retention.select(@checkpoints + [checkpoint], @budget, survival, pinned)
   if @spares.size > 0 { @spares.fit(room_beside(@checkpoints, @budget)) }
 }
 
-pub fn Cache.set_budget(edit self, budget: Size, survival: [F64]) {
+pub fn Cache.set_budget(edit self, budget: Size, survival: [F64], pinned: PinnedDepths) {
   proved require has_survival(@checkpoints, survival)
   claim is_selection(@checkpoints, old @checkpoints, budget) and @budget == budget
   claim if size_of(old @checkpoints) <= budget { identical(@checkpoints, old @checkpoints) }
   claim @spares.is_part_of(old @spares)
 
-  @checkpoints = retention.select(@checkpoints, budget, survival)
+  @checkpoints = retention.select(@checkpoints, budget, survival, pinned)
   @spares.fit(room_beside(@checkpoints, budget))
   @budget = budget
 }

@@ -4,6 +4,7 @@
 must only panic explicitly
 
 import ./operation { Operation, move_item }
+import ./recipe { Entry }
 
 // There's a flag for each step, enabled or not.
 pub type Pins { pub readonly flags: List<Bool> }
@@ -35,4 +36,25 @@ pub fn Pins.positions(self) -> List<Size> {
   }
 
   positions
+}
+
+// The depths at which a valid result is a pinned step's. Only the enabled steps have a depth, so a
+// pin on a disabled one does nothing.
+pub type PinnedDepths { flags: List<Bool> }
+
+pub fn PinnedDepths.empty() -> PinnedDepths { PinnedDepths { flags: [] } }
+
+pub fn Pins.depths<Step: Owned>(self, entries: [Entry<Step>]) -> PinnedDepths {
+  require entries.size == @flags.size
+
+  var flags = List<Bool>()
+  for position, entry in entries {
+    if entry.is_enabled { flags.push(@flags[position]) }
+  }
+
+  PinnedDepths { flags }
+}
+
+pub fn PinnedDepths.has(self, depth: Int) -> Bool {
+  1 <= depth <= @flags.size and @flags[depth - 1]
 }

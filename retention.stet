@@ -3,6 +3,7 @@
 // After an edit, work resumes from the deepest result that the edit left valid, which saves the
 // cost of making that result. So a set of results is worth what it saves, averaged over the edits
 // that may come next. Finding the best set is a knapsack problem, so this is a greedy search.
+// Pinned results get their room first, and the search is among the others.
 //
 // Checkpoints are in order of depth throughout. `survival[depth]` is proportional to the chance
 // that the next edit leaves a result of that depth valid.
@@ -10,6 +11,7 @@
 must only panic explicitly
 
 import ./eviction { Candidate, drop_order }
+import ./pins { PinnedDepths }
 import ./recipe { Version }
 
 // A retained result. Its depth is the number of enabled steps that were run to make it, so it
@@ -29,6 +31,7 @@ pub fn select<Value: Owned>(
   offered: [Checkpoint<Value>],
   budget: Size,
   survival: [F64],
+  pinned: PinnedDepths,
 ) -> List<Checkpoint<Value>> {
   proved require is_in_order(offered), has_survival(offered, survival)
   proved require size_of(offered) <= Int.max_value()
@@ -37,20 +40,46 @@ pub fn select<Value: Owned>(
   claim never panics
   claim terminates
 
-  candidates = offered.filter(checkpoint => checkpoint.size <= budget)
+  if total_pinned_size(offered, pinned) <= budget {
+    return select_beside_pins(offered, budget, survival, pinned)
+  }
+
+  // The budget outranks the pins. The pinned results are weighed against each other alone, so that
+  // no unpinned one has a say in which of them go.
+  rivals = offered.filter(checkpoint => pinned.has(checkpoint.depth))
+  var left = select_beside_pins(rivals, budget, survival, PinnedDepths.empty())
+    + offered.filter(checkpoint => not pinned.has(checkpoint.depth))
+  left.sort_by(checkpoint => checkpoint.depth)
+  select_beside_pins(left, budget, survival, pinned)
+}
+
+// Keeps all the pinned checkpoints, and chooses among the others for the room that's left.
+fn select_beside_pins<Value: Owned>(
+  offered: [Checkpoint<Value>],
+  budget: Size,
+  survival: [F64],
+  pinned: PinnedDepths,
+) -> List<Checkpoint<Value>> {
+  proved require is_in_order(offered), has_survival(offered, survival)
+  proved require size_of(offered) <= Int.max_value(), pinned_size_of(offered, pinned) <= budget
+  claim is_selection(result, offered, budget)
+  claim if size_of(offered) <= budget { identical(result[..], offered) }
+
+  room = budget - total_pinned_size(offered, pinned)
+  candidates = offered.filter(checkpoint => checkpoint.size <= room or pinned.has(checkpoint.depth))
   excess = total_size(candidates) - budget
   if excess <= 0 { return candidates }
 
-  single = cheapest_to_drop(candidates, excess, survival, min_size: excess)
-    else return drop_until_fit(candidates, budget, survival)
+  single = cheapest_to_drop(candidates, excess, survival, pinned, min_size: excess)
+    else return drop_until_fit(candidates, budget, survival, pinned)
   var direct = copy candidates
   _ = direct.remove(single)
 
   // Usually the cheapest of all frees enough by itself, and there's no need to rank the others.
-  if cheapest_to_drop(candidates, excess, survival, min_size: 1) == single { return direct }
+  if cheapest_to_drop(candidates, excess, survival, pinned, min_size: 1) == single { return direct }
 
   // Dropping the cheapest first can lose more in all than dropping one that frees enough by itself.
-  gradual = drop_until_fit(candidates, budget, survival)
+  gradual = drop_until_fit(candidates, budget, survival, pinned)
   if expected_saving(direct, survival) > expected_saving(gradual, survival) {
     direct
   } else {
@@ -62,12 +91,13 @@ fn drop_until_fit<Value: Owned>(
   offered: [Checkpoint<Value>],
   budget: Size,
   survival: [F64],
+  pinned: PinnedDepths,
 ) -> List<Checkpoint<Value>> {
   proved require is_in_order(offered), has_survival(offered, survival)
-  proved require size_of(offered) <= Int.max_value()
+  proved require size_of(offered) <= Int.max_value(), pinned_size_of(offered, pinned) <= budget
   claim is_selection(result, offered, budget)
 
-  candidates = List.filled_by(offered.size, index => candidate_at(offered, index, survival))
+  candidates = List.filled_by(offered.size, index => candidate_at(offered, index, survival, pinned))
   dropped = drop_order(candidates, total_size(offered) - budget)
   var is_dropped = List.filled(offered.size, false)
   for index in dropped {
@@ -84,23 +114,27 @@ fn drop_until_fit<Value: Owned>(
   }
 
   // A large one may have freed enough room for smaller ones that were dropped before it.
-  fill(offered, budget, turns + dropped.reversed())
+  fill(offered, budget, pinned, turns + dropped.reversed())
 }
 
-data Choice<Value: Owned> { checkpoint: Checkpoint<Value>, is_kept: Bool = false }
+data Choice<Value: Owned> { checkpoint: Checkpoint<Value>, is_kept: Bool }
 
-// Takes the checkpoints in turn, by their indexes, and keeps each one that there's still room for.
+// Keeps the pinned checkpoints. Then it takes the others in turn, by their indexes, and keeps each
+// one that there's still room for.
 fn fill<Value: Owned>(
   offered: [Checkpoint<Value>],
   budget: Size,
+  pinned: PinnedDepths,
   turns: [Size],
 ) -> List<Checkpoint<Value>> {
-  proved require is_in_order(offered)
+  proved require is_in_order(offered), pinned_size_of(offered, pinned) <= budget
   proved require every index in turns { index < offered.size }
   proved require every index in 0..offered.size { turns.has(index) }
   claim is_selection(result, offered, budget)
 
-  var choices = offered.map(checkpoint => Choice { checkpoint }), room = Int(budget)
+  var choices =
+    offered.map(checkpoint => Choice { checkpoint, is_kept: pinned.has(checkpoint.depth) })
+  var room = budget - total_pinned_size(offered, pinned)
   for done, index in turns {
     invariant identical(choices.map(choice => choice.checkpoint)[..], offered)
     invariant room >= 0
@@ -118,12 +152,13 @@ fn fill<Value: Owned>(
   choices.filter(choice => choice.is_kept).map(choice => choice.checkpoint)
 }
 
-// Returns the index of the checkpoint whose loss costs least for each unit of room that it frees.
-// Room beyond the excess isn't needed, so it earns a large checkpoint no discount.
+// Returns the index of the unpinned checkpoint whose loss costs least for each unit of room that it
+// frees. Room beyond the excess isn't needed, so it earns a large checkpoint no discount.
 fn cheapest_to_drop<Value: Owned>(
   checkpoints: [Checkpoint<Value>],
   excess: Int,
   survival: [F64],
+  pinned: PinnedDepths,
   min_size: Int,
 ) -> Size? {
   proved require has_survival(checkpoints, survival)
@@ -132,13 +167,14 @@ fn cheapest_to_drop<Value: Owned>(
   }
 
   claim if result is none {
-    every checkpoint in checkpoints { checkpoint.size < min_size }
+    every checkpoint in checkpoints { checkpoint.size < min_size or pinned.has(checkpoint.depth) }
   }
 
   var cheapest: Size? = none, lowest_price = 0.0
   for index, checkpoint in checkpoints {
-    if checkpoint.size < min_size { continue }
-    price = candidate_at(checkpoints, index, survival).worth() / F64(min(checkpoint.size, excess))
+    if checkpoint.size < min_size or pinned.has(checkpoint.depth) { continue }
+    worth = candidate_at(checkpoints, index, survival, pinned).worth()
+    price = worth / F64(min(checkpoint.size, excess))
     if cheapest is none or price < lowest_price {
       cheapest = index
       lowest_price = price
@@ -166,12 +202,19 @@ pub fn total_size<Value: Owned>(checkpoints: [Checkpoint<Value>]) -> Int {
   checkpoints.sum(checkpoint => checkpoint.size)
 }
 
+fn total_pinned_size<Value: Owned>(checkpoints: [Checkpoint<Value>], pinned: PinnedDepths) -> Int {
+  proved require pinned_size_of(checkpoints, pinned) <= Int.max_value()
+
+  checkpoints.sum(checkpoint => if pinned.has(checkpoint.depth) { checkpoint.size } else { 0 })
+}
+
 // A checkpoint is only used if an edit leaves it valid, but not the next one. Without it, work
 // would resume from the previous one.
 fn candidate_at<Value: Owned>(
   checkpoints: [Checkpoint<Value>],
   index: Size,
   survival: [F64],
+  pinned: PinnedDepths,
 ) -> Candidate {
   proved require index < checkpoints.size, has_survival(checkpoints, survival)
 
@@ -180,6 +223,7 @@ fn candidate_at<Value: Owned>(
     size: checkpoints[index].size,
     cost: cost_since_previous(checkpoints, index),
     chance: survival[checkpoints[index].depth] - next_survival,
+    is_pinned: pinned.has(checkpoints[index].depth),
   }
 }
 
@@ -212,6 +256,13 @@ pub spec fn is_selection<Value: Owned>(
 
 pub spec fn size_of<Value: Owned>(checkpoints: [Checkpoint<Value>]) -> Int {
   checkpoints.sum(checkpoint => checkpoint.size)
+}
+
+pub spec fn pinned_size_of<Value: Owned>(
+  checkpoints: [Checkpoint<Value>],
+  pinned: PinnedDepths,
+) -> Int {
+  checkpoints.sum(checkpoint => if pinned.has(checkpoint.depth) { checkpoint.size } else { 0 })
 }
 
 pub spec fn is_in_order<Value: Owned>(checkpoints: [Checkpoint<Value>]) -> Bool {

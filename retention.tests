@@ -51,7 +51,7 @@ fn share_of_best(case: Case) -> F64 {
   var survival = copy case.weights
   for depth in reverse 0..10 { survival[depth] += survival[depth + 1] }
   var kept = cache.Cache<Int>.new(case.budget, List.filled_by(10, version => version))
-  for checkpoint in case.offered { kept.offer(checkpoint, survival) }
+  for checkpoint in case.offered { kept.offer(checkpoint, survival, PinnedDepths.empty()) }
 
   saving = plain_saving(kept.checkpoints, case.weights)
   expect expected_saving(kept.checkpoints, survival) == saving
@@ -156,5 +156,6 @@ test "the choice is the same as if every result were priced again after each dro
   weights = [1.0] + figures.map(step => F64(step.weight))
   survival = List.filled_by(weights.size, depth => weights[depth..].sum())
   case = Case { offered, weights, budget: plain_size(offered) * tenths / 10 }
-  expect fields_of(select(offered, case.budget, survival)) == fields_of(plain_select(case))
+  expect fields_of(select(offered, case.budget, survival, PinnedDepths.empty()))
+    == fields_of(plain_select(case))
 }

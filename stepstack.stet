@@ -10,7 +10,7 @@ part proofs/stepstack
 import ./cache { Cache }
 import ./history { EditHistory, Tally }
 import ./operation { Operation }
-import ./pins { Pins }
+import ./pins { PinnedDepths, Pins }
 import ./recipe {
   Lineup, Version, depth_at, enabled_count, enabled_steps, enabled_versions, first_enabled_from,
   path_of, position_at, reorders_enabled_steps, steps_of, survival_by_depth,
@@ -147,7 +147,7 @@ pub fn Stack.render<Step: Owned, Value: Owned, E>(
 
   // Each new result is offered to the cache, at its true size, even if a later step fails.
   claim Cache.offer.calls.size == run_step.calls.size - if fails { 1 } else { 0 }
-  claim before Cache<Value>.offer(_, checkpoint, _) {
+  claim before Cache<Value>.offer(_, checkpoint, _, _) {
     checkpoint.depth == skipped + Cache.offer.calls.size + 1
       and any run_step<Step, Value> returned output {
         identical(checkpoint.value.value, output.value) and checkpoint.size == output.size
@@ -156,7 +156,7 @@ pub fn Stack.render<Step: Owned, Value: Owned, E>(
 
   // Nothing but those offers changes what's retained. So a result is only dropped if, just after
   // some step, it wouldn't fit beside those that stay.
-  claim before Cache<Value>.offer(target, _, _) {
+  claim before Cache<Value>.offer(target, _, _, _) {
     target.budget == room and is_as_offers_left(target.checkpoints, held)
   }
 
@@ -178,6 +178,7 @@ pub fn Stack.render<Step: Owned, Value: Owned, E>(
   ResumePoint { position: start, input } = @resume_point(quality)
   proof recipe.starts_name_steps(@entries, @versions, @log.catalog, skipped)
   survival = @survival()
+  pinned = @pinned_depths()
   var value = input, depth = depth_at(@entries, start)
   var total_cost = @cache(quality).checkpoints.last()?.total_cost else 0.0
   for position in start..@entries.size {
@@ -216,7 +217,7 @@ pub fn Stack.render<Step: Owned, Value: Owned, E>(
     proof recipe.starts_name_steps(@entries, @versions, @log.catalog, depth)
     made_by: ProofOnly<List<Version>> = proof_only(@full.spares.path[..depth])
     @cache(quality)
-      .offer(Checkpoint { depth, size: output.size, total_cost, value, made_by }, survival)
+      .offer(Checkpoint { depth, size: output.size, total_cost, value, made_by }, survival, pinned)
   }
 
   value
@@ -294,8 +295,9 @@ pub fn Stack.set_budget(edit self, budget: Budget) {
   }
 
   survival = @survival()
-  @full.set_budget(budget.full, survival)
-  @previews.set_budget(budget.preview, survival)
+  pinned = @pinned_depths()
+  @full.set_budget(budget.full, survival, pinned)
+  @previews.set_budget(budget.preview, survival, pinned)
 }
 
 // Has a step's result retained ahead of all unpinned ones, at both qualities, as far as the budget
@@ -593,6 +595,8 @@ fn Stack.cache(self, quality: Quality) -> edit Cache<Value> {
 }
 
 fn Stack.survival(self) -> List<F64> { survival_by_depth(@entries, @history.weights()) }
+
+fn Stack.pinned_depths(self) -> PinnedDepths { @pins.depths(@entries) }
 
 fn Stack.check_position(self, position: Int) fails BadPosition {
   if not 0 <= position < @entries.size { fail BadPosition { position, step_count: @entries.size } }

@@ -15,6 +15,28 @@ fn editor_of(steps: List<Step>, budget: Size) -> Editor {
 // Has twelve steps of cost 1 and size 1, and hasn't been rendered.
 fn editor_with(budget: Size) -> Editor { editor_of(List.filled_by(12, id => Step { id }), budget) }
 
+// Checks the result, and returns how many steps ran.
+fn Editor.render(edit self) -> Int {
+  var steps_run = 0
+  result = @stack.render(@quality, (step, input, _) => {
+    steps_run += 1
+    Output { value: input + [step], cost: step.cost, size: step.size }
+  })
+
+  expect result.value == @stack.entries.filter(entry => entry.is_enabled).map(entry => entry.step)
+  steps_run
+}
+
+fn Editor.set_budget(edit self, room: Size) {
+  @stack.set_budget(Budget { full: room, preview: room })
+}
+
+fn Editor.retained(self) -> List<Size> {
+  @stack.retained(@quality).map(retained => retained.position)
+}
+
+fn Editor.spare_size(self) -> Size { @stack.spare_size(@quality) }
+
 fn Editor.change(edit self, position: Size) {
   step = @stack.entries[position].step
   @stack.change(position, Step { ..step, id: step.id + 100 })
@@ -63,4 +85,135 @@ test "a step whose addition is undone comes back unpinned" {
   expect editor.stack.pinned() == [11]
   editor.stack.pin(12)
   expect editor.stack.undo() and editor.stack.redo() and editor.stack.pinned() == [11]
+}
+
+test "pinning the last step keeps the final result, at both qualities" {
+  var editor = editor_with(budget: 1)
+  editor.stack.pin(11)
+  editor.stack.pin(11)
+  expect editor.stack.pin(12) fails BadPosition { .. }
+  expect editor.stack.unpin(-1) fails BadPosition { .. }
+  expect editor.stack.pinned() == [11]
+  expect editor.render() == 12 and editor.retained() == [11] and editor.render() == 0
+  editor.quality = if editor.quality is :full { :preview } else { :full }
+  expect editor.render() == 12 and editor.retained() == [11]
+}
+
+test "a pinned result stays however little it saves, and the others follow the edits" {
+  var editor = editor_with(budget: 2)
+  editor.stack.pin(1)
+  var steps_run = editor.render()
+  for _ in 0..10 {
+    editor.change(9)
+    steps_run = editor.render()
+  }
+
+  expect steps_run == 3 and editor.retained() == [1, 8]
+  editor.change(2)
+  expect editor.render() == 10
+}
+
+test "a pinned result that isn't there is retained the next time that its step runs" {
+  var editor = editor_with(budget: 1)
+  expect editor.render() == 12 and editor.retained() == [5]
+  editor.stack.pin(2)
+  expect editor.retained() == [5]
+  expect editor.render() == 6 and editor.retained() == [5]
+  editor.change(0)
+  expect editor.render() == 12 and editor.retained() == [2]
+}
+
+test "a pin protects a retained result at once, and unpinning drops nothing" {
+  var editor = editor_with(budget: 12)
+  expect editor.render() == 12 and editor.retained() == [0, 1, 2, 3, 4, 5, 6, 7, 8, 9, 10, 11]
+  editor.stack.pin(0)
+  editor.stack.pin(11)
+  editor.set_budget(2)
+  expect editor.retained() == [0, 11]
+  editor.stack.unpin(0)
+  expect editor.retained() == [0, 11]
+  editor.set_budget(1)
+  expect editor.retained() == [11]
+}
+
+test "a pin goes with a step that's moved and changed, but not with one that's removed" {
+  var editor = editor_with(budget: 1)
+  editor.stack.pin(3)
+  editor.stack.move(3, 8)
+  editor.change(8)
+  expect editor.stack.pinned() == [8] and editor.render() == 12 and editor.retained() == [8]
+  expect editor.stack.undo() and editor.stack.undo()
+  expect editor.stack.pinned() == [3] and editor.render() == 12 and editor.retained() == [3]
+  expect editor.stack.remove(3).id == 3
+  expect editor.stack.undo() and editor.stack.pinned().is_empty()
+}
+
+test "a pin does nothing while its step is disabled" {
+  var editor = editor_with(budget: 1)
+  editor.stack.pin(9)
+  expect editor.render() == 12
+  editor.stack.set_enabled(9, false)
+  expect editor.retained().is_empty() and editor.spare_size() == 1
+  expect editor.render() == 11 and editor.retained() == [8] and editor.spare_size() == 0
+  expect editor.stack.pinned() == [9]
+  editor.stack.set_enabled(9, true)
+  expect editor.render() == 3 and editor.retained() == [9]
+}
+
+test "pinning and unpinning can't be undone, and discard nothing that could be redone" {
+  var editor = editor_with(budget: 1)
+  editor.stack.pin(11)
+  expect editor.render() == 12
+  editor.change(2)
+  expect editor.stack.undo() and editor.retained() == [11] and editor.render() == 0
+  editor.stack.unpin(11)
+  editor.stack.pin(4)
+  expect (editor.stack.undo_count(), editor.stack.redo_count()) == (0, 1)
+  expect editor.stack.redo() and editor.stack.pinned() == [4]
+  expect editor.render() == 12 and editor.retained() == [4]
+}
+
+test "an unpinned result is valued by what it saves beside the pinned ones" {
+  var editor = editor_with(budget: 2)
+  editor.stack.pin(4)
+  expect editor.render() == 12 and editor.retained() == [4, 8]
+}
+
+test "a pinned step's result gets no favor as a spare" {
+  var editor = editor_with(budget: 12)
+  editor.stack.pin(3)
+  expect editor.render() == 12
+  editor.change(0)
+  editor.set_budget(1)
+  expect editor.stack.undo() and editor.retained() == [11]
+}
+
+test "a result that comes back is protected just if its step is pinned then" {
+  (was_pinned, is_pinned) = (each(true, false), each(true, false))
+  var editor = editor_with(budget: 12)
+  if was_pinned { editor.stack.pin(11) }
+  expect editor.render() == 12
+  editor.change(0)
+  if is_pinned { editor.stack.pin(11) } else { editor.stack.unpin(11) }
+  expect editor.stack.undo()
+  editor.set_budget(1)
+  expect (editor.retained() == [11]) == is_pinned
+}
+
+test "a pinned result that's larger than the budget isn't retained, and pushes nothing out" {
+  var editor = editor_of([Step { id: 0 }, Step { id: 1, size: 3 }, Step { id: 2 }], budget: 2)
+  editor.stack.pin(1)
+  expect editor.render() == 3 and editor.retained() == [0, 2] and editor.stack.pinned() == [1]
+}
+
+test "pinned results that don't all fit are weighed against each other, ahead of the rest" {
+  figures = [(1, 2), (50, 2), (1, 2), (1_000, 2), (0, 1)]
+  steps = List.filled_by(5, id => Step { id, cost: figures[id].0, size: figures[id].1 })
+
+  // With the larger budget, it's set_budget that has to choose.
+  var editor = editor_of(steps, budget: each(3, 9))
+  for position in 0..3 { editor.stack.pin(position) }
+  expect editor.render() == 5
+  editor.set_budget(3)
+  expect editor.retained() == [1, 4] and editor.stack.pinned() == [0, 1, 2]
 }
