@@ -47,6 +47,7 @@ pub fn PinnedDepths.empty() -> PinnedDepths { PinnedDepths { flags: [] } }
 pub fn Pins.depths<Step: Owned>(self, entries: [Entry<Step>]) -> PinnedDepths {
   require entries.size == @flags.size
 
+  if not @flags.has(true) { return PinnedDepths.empty() }
   var flags = List<Bool>()
   for position, entry in entries {
     if entry.is_enabled { flags.push(@flags[position]) }
@@ -54,6 +55,9 @@ pub fn Pins.depths<Step: Owned>(self, entries: [Entry<Step>]) -> PinnedDepths {
 
   PinnedDepths { flags }
 }
+
+// It's false if no step is pinned, which saves looking through the results for pinned ones.
+pub fn PinnedDepths.may_have_any(self) -> Bool { not @flags.is_empty() }
 
 pub fn PinnedDepths.has(self, depth: Int) -> Bool {
   1 <= depth <= @flags.size and @flags[depth - 1]

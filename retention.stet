@@ -205,6 +205,7 @@ pub fn total_size<Value: Owned>(checkpoints: [Checkpoint<Value>]) -> Int {
 fn total_pinned_size<Value: Owned>(checkpoints: [Checkpoint<Value>], pinned: PinnedDepths) -> Int {
   proved require pinned_size_of(checkpoints, pinned) <= Int.max_value()
 
+  if not pinned.may_have_any() { return 0 }
   checkpoints.sum(checkpoint => if pinned.has(checkpoint.depth) { checkpoint.size } else { 0 })
 }
 
