@@ -1,5 +1,7 @@
 import random
 import ./cache
+import ./pins { Pins }
+import ./recipe { Entry }
 
 type Plain = Checkpoint<Int>
 
@@ -96,12 +98,16 @@ test "one large result can keep out several that would save almost twice as much
 }
 
 // Makes the same greedy choice the slow way, by working out every saving afresh for each drop.
-fn plain_select(case: Case) -> List<Plain> {
-  fitting = case.offered.filter(checkpoint => checkpoint.size <= case.budget)
+// The results at the fixed depths all fit, and stay.
+fn plain_select(case: Case, fixed: [Size] = []) -> List<Plain> {
+  room = case.budget - plain_size(case.offered.filter(checkpoint => fixed.has(checkpoint.depth)))
+  fitting =
+    case.offered.filter(checkpoint => fixed.has(checkpoint.depth) or checkpoint.size <= room)
   var kept = copy fitting, dropped = List<Plain>()
   while plain_size(kept) > case.budget {
     excess = plain_size(kept) - case.budget
-    cheapest = kept.filter(checkpoint => checkpoint.size > 0).min_by(checkpoint => {
+    droppable = kept.filter(checkpoint => checkpoint.size > 0 and not fixed.has(checkpoint.depth))
+    cheapest = droppable.min_by(checkpoint => {
       loss =
         plain_saving(kept, case.weights) - plain_saving(all_but(kept, checkpoint), case.weights)
       loss / F64(min(checkpoint.size, excess))
@@ -117,6 +123,7 @@ fn plain_select(case: Case) -> List<Plain> {
 
   kept.sort_by(checkpoint => checkpoint.depth)
   for checkpoint in fitting {
+    if fixed.has(checkpoint.depth) { continue }
     others = all_but(fitting, checkpoint)
     if plain_size(others) <= case.budget
         and plain_saving(others, case.weights) > plain_saving(kept, case.weights) {
@@ -143,10 +150,8 @@ type Digit = Int where 0 <= it <= 9
 data Figures { cost: Digit, size: Digit, weight: Digit }
 type FewFigures = List<Figures> where it.size <= 20
 
-test "the choice is the same as if every result were priced again after each drop" (
-  figures: FewFigures,
-  tenths: Digit,
-) {
+// The budget is some tenths of what all the results would take.
+fn case_of(figures: [Figures], tenths: Digit) -> Case {
   var offered = List<Plain>(), total_cost = 0.0
   for index, step in figures {
     total_cost += F64(step.cost)
@@ -154,8 +159,35 @@ test "the choice is the same as if every result were priced again after each dro
   }
 
   weights = [1.0] + figures.map(step => F64(step.weight))
-  survival = List.filled_by(weights.size, depth => weights[depth..].sum())
-  case = Case { offered, weights, budget: plain_size(offered) * tenths / 10 }
-  expect fields_of(select(offered, case.budget, survival, PinnedDepths.empty()))
-    == fields_of(plain_select(case))
+  Case { offered, weights, budget: plain_size(offered) * tenths / 10 }
+}
+
+fn selected(case: Case, pinned: PinnedDepths) -> List<Plain> {
+  survival = List.filled_by(case.weights.size, depth => case.weights[depth..].sum())
+  select(case.offered, case.budget, survival, pinned)
+}
+
+test "the choice is the same as if every result were priced again after each drop" (
+  figures: FewFigures,
+  tenths: Digit,
+) {
+  case = case_of(figures, tenths)
+  expect fields_of(selected(case, PinnedDepths.empty())) == fields_of(plain_select(case))
+}
+
+test "that choice is made among the pinned results alone, and then among the rest beside them" (
+  figures: FewFigures,
+  tenths: Digit,
+  flags: [Bool; 20],
+) {
+  var pinned = Pins.new(figures.size)
+  for position in 0..figures.size { pinned.set(position, flags[position]) }
+  depths = pinned.depths(figures.map(step => Entry { step, is_enabled: true }))
+
+  case = case_of(figures, tenths)
+  rivals = case.offered.filter(checkpoint => flags[checkpoint.depth - 1])
+  winners = plain_select(Case { ..case, offered: rivals }).map(checkpoint => checkpoint.depth)
+  left = case.offered.filter(result => winners.has(result.depth) or not flags[result.depth - 1])
+  expect fields_of(selected(case, depths))
+    == fields_of(plain_select(Case { ..case, offered: left }, fixed: winners))
 }

@@ -32,6 +32,8 @@ type Action =
   | redo
   | open_group
   | close_group
+  | pin(Small)
+  | unpin(Small)
   | set_budget(Small, Small)
   | render(Quality)
   | render_at_most(Quality, Small)
@@ -71,6 +73,8 @@ type Session {
   past: List<List<Row>> = [],
   future: List<List<Row>> = [],
   group: Group? = none,
+  // The ids of the pinned rows. They're outside the rows, so undo and redo don't restore them.
+  pinned: Set<Int> = Set(),
   spares: List<Spare> = [],
   time: Int = 0,
 }
@@ -95,6 +99,8 @@ fn Session.place_at(self, position: Int) -> Place {
   if @rows.get(position) is some(row) { :step(row.id) } else { :end }
 }
 
+fn Session.is_pinned(self, position: Size) -> Bool { @pinned.has(@rows[position].id) }
+
 fn Session.log_edit(edit self, place: Place) {
   if edit @group is some(group) {
     if group.counted.has(place) { return }
@@ -112,6 +118,7 @@ fn Session.act(edit self, action: Action) {
   for row in rows_before {
     if @rows.any(other => other.id == row.id) { continue }
     @edits = @edits.map(place => if place == :step(row.id) { :removed } else { place })
+    @pinned.retain(id => id != row.id)
   }
 
   @time += 1
@@ -225,6 +232,14 @@ fn Session.call(edit self, action: Action) {
       @stack.close_group()
       @group = none
     }
+    :pin(pick) => if count > 0 {
+      @stack.pin(pick % count)
+      @pinned.add(@rows[pick % count].id)
+    }
+    :unpin(pick) => if count > 0 {
+      @stack.unpin(pick % count)
+      _ = @pinned.swap_remove(@rows[pick % count].id)
+    }
     :set_budget(full, preview) => {
       @budget = Budget { full: full * 3 * @scale, preview: preview * @scale }
       @stack.set_budget(@budget)
@@ -278,6 +293,8 @@ fn Session.expect_consistent(self, quality: Quality) {
     == @rows.map(row => (row.step, row.is_enabled))
   expect @stack.undo_count() == @past.size and @stack.redo_count() == @future.size
   expect @stack.spare_size(quality) == @spare_size(quality)
+  positions: List<Size> = List.filled_by(@rows.size, position => position)
+  expect @stack.pinned() == positions.filter(position => @is_pinned(position))
 
   retained = @stack.retained(quality)
   expect retained.sum(result => result.size) + @stack.spare_size(quality) <= @room(quality)
@@ -311,9 +328,9 @@ test "a stack agrees with a plain list" (
   play(edit session, [:render(:preview), :render(:full)])
 }
 
-fn draw_action(edit rng: random.Rng) -> Action {
+fn draw_action(edit rng: random.Rng, has_pins: Bool) -> Action {
   (a, b) = (rng.below(8), rng.below(8))
-  match rng.below(40) {
+  match rng.below(if has_pins { 44 } else { 40 }) {
     0 => :push(a)
     1 => :insert(a, b)
     2..=3 => :remove(a)
@@ -326,6 +343,8 @@ fn draw_action(edit rng: random.Rng) -> Action {
     29 => :close_group
     30 => :set_budget(a, b)
     31 => :render_at_most(Quality.all[a % 2], b)
+    40..=42 => :pin(a)
+    43 => :unpin(a)
     else => :render(Quality.all[a % 2])
   }
 }
@@ -333,10 +352,11 @@ fn draw_action(edit rng: random.Rng) -> Action {
 // Generated sessions seldom have many spares, or reach the limit of 100 edits.
 test "long sessions with room for spares agree with a plain list" {
   var rng = random.new(each(0..10))
+  has_pins = each(false, true)
   var session = Session.new([1, 2, 3, 4, 5], Budget { full: 100, preview: 40 })
   session.scale = 8
-  while session.past.size < 100 { play(edit session, [draw_action(edit rng)]) }
-  for _ in 0..400 { play(edit session, [draw_action(edit rng)]) }
+  while session.past.size < 100 { play(edit session, [draw_action(edit rng, has_pins)]) }
+  for _ in 0..400 { play(edit session, [draw_action(edit rng, has_pins)]) }
   play(edit session, List.filled(101, Action.undo) + List.filled(101, Action.redo))
 }
 
@@ -370,8 +390,24 @@ fn Session.saving(self, positions: [Size], quality: Quality) -> F64 {
 fn Session.expect_good_choice(self, offered: [Size], quality: Quality) {
   kept = @retained_positions(quality)
   expect kept.all(position => offered.has(position)) and @fits(kept, quality)
+
+  // The pinned results have the whole budget to themselves, and the others make way for those that
+  // stay.
+  pinned = offered.filter(position => @is_pinned(position))
+  @expect_good_drops(kept.filter(position => pinned.has(position)), pinned, pinned, quality)
+  left = offered.filter(position => kept.has(position) or not pinned.has(position))
+  @expect_good_drops(kept, left, left.filter(position => not pinned.has(position)), quality)
+}
+
+fn Session.expect_good_drops(
+  self,
+  kept: [Size],
+  offered: [Size],
+  droppable: [Size],
+  quality: Quality,
+) {
   saving = @saving(kept, quality)
-  for position in offered {
+  for position in droppable {
     expect kept.has(position) or not @fits(kept + [position], quality)
 
     // The choice is greedy, but it's never worse than making room by dropping just one result.
