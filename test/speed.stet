@@ -88,7 +88,19 @@ fn undo_and_redo_among_many_spares() {
   }
 }
 
+// The pinned results first push out all the others, and then have to be weighed against each other.
+fn pin_more_results_than_fit() {
+  steps = List.filled(10_000, Step { cost: 1, size: 1 })
+  var stack = Stack<Step, Int>.new(0, steps, Budget { full: 3_000, preview: 0 })
+  for position in 0..steps.size by 2 { stack.pin(position) }
+  _ = stack.render(:full, run)
+  if stack.retained(:full).count(retained => retained.position % 2 == 0) != 3_000 {
+    panic("the pinned results don't fill the budget")
+  }
+}
+
 fn main() {
+  tasks.isolated(limits: tasks.Limits { cpu: :total(20s) }, () => pin_more_results_than_fit())
   tasks.isolated(limits: tasks.Limits { cpu: :total(20s) }, () => undo_and_redo_among_many_spares())
   for seed, (cost_digits, size_digits) in [(0, 0), (20, 0), (0, 20), (20, 20)] {
     make_room_in_drawn_cases(seed, cost_digits, size_digits)
