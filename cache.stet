@@ -5,7 +5,8 @@ must only panic explicitly
 import ./pins { PinnedDepths }
 import ./recipe { Version, are_known }
 import ./retention {
-  Checkpoint, has_survival, includes, is_in_order, is_selection, size_of, total_size,
+  Checkpoint, has_survival, includes, is_in_order, is_selection, puts_pins_first, size_of,
+  total_size,
 }
 import ./spares { Spares }
 
@@ -36,6 +37,7 @@ pub fn Cache.offer(
   proved require every other in @checkpoints { other.depth < checkpoint.depth }
   proved require checkpoint.depth < survival.size, checkpoint.is_on(@spares.path)
   claim is_selection(@checkpoints, old @checkpoints + [old checkpoint], @budget)
+  claim puts_pins_first(@checkpoints, old @checkpoints + [old checkpoint], @budget, pinned)
   claim if size_of(old @checkpoints) + (old checkpoint).size <= @budget {
     identical(@checkpoints, old @checkpoints + [old checkpoint])
   }
@@ -49,6 +51,7 @@ pub fn Cache.offer(
 pub fn Cache.set_budget(edit self, budget: Size, survival: [F64], pinned: PinnedDepths) {
   proved require has_survival(@checkpoints, survival)
   claim is_selection(@checkpoints, old @checkpoints, budget) and @budget == budget
+  claim puts_pins_first(@checkpoints, old @checkpoints, budget, pinned)
   claim if size_of(old @checkpoints) <= budget { identical(@checkpoints, old @checkpoints) }
   claim @spares.is_part_of(old @spares)
 

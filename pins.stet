@@ -3,8 +3,8 @@
 
 must only panic explicitly
 
-import ./operation { Operation, move_item }
-import ./recipe { Entry }
+import ./operation { Operation, move_item, with_inserted, with_moved }
+import ./recipe { Entry, enabled_count }
 
 // There's a flag for each step, enabled or not.
 pub type Pins { pub readonly flags: List<Bool> }
@@ -20,6 +20,7 @@ pub fn Pins.set(edit self, position: Size, is_pinned: Bool) {
 // A pin goes with its step. A step that comes into the list has none.
 pub fn Pins.follow<Step: Owned>(edit self, operation: Operation<Step>) {
   proved require operation.fits(@flags.size)
+  claim identical(@flags[..], (old self).following(operation))
 
   match operation {
     :insert(position, _, _) => @flags.insert(position, false)
@@ -46,6 +47,11 @@ pub fn PinnedDepths.empty() -> PinnedDepths { PinnedDepths { flags: [] } }
 
 pub fn Pins.depths<Step: Owned>(self, entries: [Entry<Step>]) -> PinnedDepths {
   require entries.size == @flags.size
+  claim every position, entry in entries {
+    if entry.is_enabled {
+      result.has(enabled_count(entries[..position]) + 1) == @flags[position]
+    }
+  }
 
   if not @flags.has(true) { return PinnedDepths.empty() }
   var flags = List<Bool>()
@@ -61,4 +67,17 @@ pub fn PinnedDepths.may_have_any(self) -> Bool { not @flags.is_empty() }
 
 pub fn PinnedDepths.has(self, depth: Int) -> Bool {
   1 <= depth <= @flags.size and @flags[depth - 1]
+}
+
+// The claims are written in terms of this definition.
+
+pub spec fn Pins.following<Step: Owned>(self, operation: Operation<Step>) -> [Bool] {
+  require operation.fits(@flags.size)
+
+  match operation {
+    :insert(position, _, _) => with_inserted(@flags, position, false)
+    :remove(position) => @flags.without(position)
+    :move(from, to) => with_moved(@flags, from, to)
+    :change(_, _, _) | :set_enabled(_, _) => @flags
+  }
 }

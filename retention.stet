@@ -37,6 +37,7 @@ pub fn select<Value: Owned>(
   proved require size_of(offered) <= Int.max_value()
   claim is_selection(result, offered, budget)
   claim if size_of(offered) <= budget { identical(result[..], offered) }
+  claim puts_pins_first(result, offered, budget, pinned)
   claim never panics
   claim terminates
 
@@ -44,13 +45,45 @@ pub fn select<Value: Owned>(
     return select_beside_pins(offered, budget, survival, pinned)
   }
 
-  // The budget outranks the pins. The pinned results are weighed against each other alone, so that
-  // no unpinned one has a say in which of them go.
+  select_beside_pins(
+    without_excess_pins(offered, budget, survival, pinned),
+    budget,
+    survival,
+    pinned,
+  )
+}
+
+// The budget outranks the pins, so this drops pinned checkpoints until those fit. They're weighed
+// against each other alone, so that no unpinned one has a say in which of them go.
+fn without_excess_pins<Value: Owned>(
+  offered: [Checkpoint<Value>],
+  budget: Size,
+  survival: [F64],
+  pinned: PinnedDepths,
+) -> List<Checkpoint<Value>> {
+  proved require is_in_order(offered), has_survival(offered, survival)
+  proved require size_of(offered) <= Int.max_value(), pinned_size_of(offered, pinned) > budget
+  claim is_in_order(result) and is_subset(result, offered) and size_of(result) <= size_of(offered)
+  claim pinned_size_of(result, pinned) <= budget
+  claim every checkpoint in offered {
+    includes(result, checkpoint)
+      or (pinned.has(checkpoint.depth)
+        and pinned_size_of(result, pinned) + checkpoint.size > budget)
+  }
+
   rivals = offered.filter(checkpoint => pinned.has(checkpoint.depth))
-  var left = select_beside_pins(rivals, budget, survival, PinnedDepths.empty())
-    + offered.filter(checkpoint => not pinned.has(checkpoint.depth))
-  left.sort_by(checkpoint => checkpoint.depth)
-  select_beside_pins(left, budget, survival, pinned)
+  unpinned = offered.filter(checkpoint => not pinned.has(checkpoint.depth))
+  winners = select_beside_pins(rivals, budget, survival, PinnedDepths.empty())
+  spec used = size_of(winners)
+  prove every checkpoint in winners { pinned.has(checkpoint.depth) }
+  prove pinned_size_of(winners, pinned) == used
+  prove pinned_size_of(unpinned, pinned) == 0
+  prove is_in_order(unpinned)
+  prove size_of(unpinned) + pinned_size_of(offered, pinned) == size_of(offered)
+  prove every checkpoint in unpinned { not pinned.has(checkpoint.depth) }
+  left = in_order(winners + unpinned)
+  prove pinned_size_of(left, pinned) == used
+  left
 }
 
 // Keeps all the pinned checkpoints, and chooses among the others for the room that's left.
@@ -64,9 +97,11 @@ fn select_beside_pins<Value: Owned>(
   proved require size_of(offered) <= Int.max_value(), pinned_size_of(offered, pinned) <= budget
   claim is_selection(result, offered, budget)
   claim if size_of(offered) <= budget { identical(result[..], offered) }
+  claim keeps_all_pinned(result, offered, pinned)
 
   room = budget - total_pinned_size(offered, pinned)
   candidates = offered.filter(checkpoint => checkpoint.size <= room or pinned.has(checkpoint.depth))
+  prove pinned_size_of(candidates, pinned) == pinned_size_of(offered, pinned)
   excess = total_size(candidates) - budget
   if excess <= 0 { return candidates }
 
@@ -74,6 +109,8 @@ fn select_beside_pins<Value: Owned>(
     else return drop_until_fit(candidates, budget, survival, pinned)
   var direct = copy candidates
   _ = direct.remove(single)
+  prove pinned_size_of(direct, pinned) == pinned_size_of(offered, pinned)
+  prove is_selection(direct, offered, budget) and keeps_all_pinned(direct, offered, pinned)
 
   // Usually the cheapest of all frees enough by itself, and there's no need to rank the others.
   if cheapest_to_drop(candidates, excess, survival, pinned, min_size: 1) == single { return direct }
@@ -95,7 +132,7 @@ fn drop_until_fit<Value: Owned>(
 ) -> List<Checkpoint<Value>> {
   proved require is_in_order(offered), has_survival(offered, survival)
   proved require size_of(offered) <= Int.max_value(), pinned_size_of(offered, pinned) <= budget
-  claim is_selection(result, offered, budget)
+  claim is_selection(result, offered, budget) and keeps_all_pinned(result, offered, pinned)
 
   candidates = List.filled_by(offered.size, index => candidate_at(offered, index, survival, pinned))
   dropped = drop_order(candidates, total_size(offered) - budget)
@@ -130,13 +167,14 @@ fn fill<Value: Owned>(
   proved require is_in_order(offered), pinned_size_of(offered, pinned) <= budget
   proved require every index in turns { index < offered.size }
   proved require every index in 0..offered.size { turns.has(index) }
-  claim is_selection(result, offered, budget)
+  claim is_selection(result, offered, budget) and keeps_all_pinned(result, offered, pinned)
 
   var choices =
     offered.map(checkpoint => Choice { checkpoint, is_kept: pinned.has(checkpoint.depth) })
   var room = budget - total_pinned_size(offered, pinned)
   for done, index in turns {
     invariant identical(choices.map(choice => choice.checkpoint)[..], offered)
+    invariant every choice in choices { choice.is_kept or not pinned.has(choice.checkpoint.depth) }
     invariant room >= 0
     invariant room
       == budget - choices.sum(choice => if choice.is_kept { choice.checkpoint.size } else { 0 })
@@ -163,7 +201,9 @@ fn cheapest_to_drop<Value: Owned>(
 ) -> Size? {
   proved require has_survival(checkpoints, survival)
   claim if result is some(index) {
-    index < checkpoints.size and checkpoints[index].size >= min_size
+    index < checkpoints.size
+      and checkpoints[index].size >= min_size
+      and not pinned.has(checkpoints[index].depth)
   }
 
   claim if result is none {
@@ -196,6 +236,17 @@ fn expected_saving<Value: Owned>(checkpoints: [Checkpoint<Value>], survival: [F6
   saving
 }
 
+pub fn in_order<Value: Owned>(
+  take checkpoints: List<Checkpoint<Value>>,
+) -> List<Checkpoint<Value>> {
+  proved require have_distinct_depths(checkpoints)
+  claim is_in_order(result) and size_of(result) == size_of(old checkpoints)
+  claim is_subset(result, old checkpoints) and is_subset(old checkpoints, result)
+
+  checkpoints.sort_by(checkpoint => checkpoint.depth)
+  checkpoints
+}
+
 pub fn total_size<Value: Owned>(checkpoints: [Checkpoint<Value>]) -> Int {
   proved require size_of(checkpoints) <= Int.max_value()
 
@@ -204,6 +255,7 @@ pub fn total_size<Value: Owned>(checkpoints: [Checkpoint<Value>]) -> Int {
 
 fn total_pinned_size<Value: Owned>(checkpoints: [Checkpoint<Value>], pinned: PinnedDepths) -> Int {
   proved require pinned_size_of(checkpoints, pinned) <= Int.max_value()
+  claim result == pinned_size_of(checkpoints, pinned)
 
   if not pinned.may_have_any() { return 0 }
   checkpoints.sum(checkpoint => if pinned.has(checkpoint.depth) { checkpoint.size } else { 0 })
@@ -255,6 +307,32 @@ pub spec fn is_selection<Value: Owned>(
     }
 }
 
+// A pinned checkpoint is only left out if it wouldn't fit beside the pinned ones that are kept, so
+// no unpinned one has pushed it out. If they all fit together, they're all kept.
+pub spec fn puts_pins_first<Value: Owned>(
+  kept: [Checkpoint<Value>],
+  offered: [Checkpoint<Value>],
+  budget: Int,
+  pinned: PinnedDepths,
+) -> Bool {
+  (pinned_size_of(offered, pinned) > budget or keeps_all_pinned(kept, offered, pinned))
+    and every checkpoint in offered {
+      if pinned.has(checkpoint.depth) {
+        includes(kept, checkpoint) or pinned_size_of(kept, pinned) + checkpoint.size > budget
+      }
+    }
+}
+
+spec fn keeps_all_pinned<Value: Owned>(
+  kept: [Checkpoint<Value>],
+  offered: [Checkpoint<Value>],
+  pinned: PinnedDepths,
+) -> Bool {
+  pinned_size_of(kept, pinned) == pinned_size_of(offered, pinned) and every checkpoint in offered {
+    if pinned.has(checkpoint.depth) { includes(kept, checkpoint) }
+  }
+}
+
 pub spec fn size_of<Value: Owned>(checkpoints: [Checkpoint<Value>]) -> Int {
   checkpoints.sum(checkpoint => checkpoint.size)
 }
@@ -263,6 +341,8 @@ pub spec fn pinned_size_of<Value: Owned>(
   checkpoints: [Checkpoint<Value>],
   pinned: PinnedDepths,
 ) -> Int {
+  claim 0 <= result <= size_of(checkpoints)
+
   checkpoints.sum(checkpoint => if pinned.has(checkpoint.depth) { checkpoint.size } else { 0 })
 }
 
@@ -285,4 +365,10 @@ pub spec fn is_subset<Value: Owned>(part: [Checkpoint<Value>], whole: [Checkpoin
 
 pub spec fn has_survival<Value: Owned>(checkpoints: [Checkpoint<Value>], survival: [F64]) -> Bool {
   every checkpoint in checkpoints { checkpoint.depth < survival.size }
+}
+
+pub spec fn have_distinct_depths<Value: Owned>(checkpoints: [Checkpoint<Value>]) -> Bool {
+  every later in 0..checkpoints.size {
+    every earlier in 0..later { checkpoints[earlier].depth != checkpoints[later].depth }
+  }
 }

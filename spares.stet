@@ -5,7 +5,9 @@ must only panic explicitly
 part proofs/spares
 
 import ./recipe { Version }
-import ./retention { Checkpoint, includes, is_in_order, is_subset, size_of, total_size }
+import ./retention {
+  Checkpoint, have_distinct_depths, in_order, includes, is_in_order, is_subset, size_of, total_size,
+}
 
 // The results that stopped being valid together, in order of depth. Their steps are the path's up
 // to the fork, and then those of the tail. Only the part that differs is stored, so an edit near
@@ -158,15 +160,6 @@ fn revive<Value: Owned>(
   revived
 }
 
-fn in_order<Value: Owned>(take checkpoints: List<Checkpoint<Value>>) -> List<Checkpoint<Value>> {
-  proved require have_distinct_depths(checkpoints)
-  claim is_in_order(result) and size_of(result) == size_of(old checkpoints)
-  claim is_subset(result, old checkpoints) and is_subset(old checkpoints, result)
-
-  checkpoints.sort_by(checkpoint => checkpoint.depth)
-  checkpoints
-}
-
 fn drop_empty<Value: Owned>(edit branches: List<Branch<Value>>, path: ProofOnly<List<Version>>) {
   proved require all_leave(branches, path), are_distinct(branches)
   claim all_leave(branches, path) and are_distinct(branches)
@@ -308,12 +301,6 @@ spec fn Branch.shares_nothing_with(self, other: Branch<Value>) -> Bool {
   opaque
   every mine in @checkpoints {
     every theirs in other.checkpoints { not identical(mine.made_by, theirs.made_by) }
-  }
-}
-
-spec fn have_distinct_depths<Value: Owned>(checkpoints: [Checkpoint<Value>]) -> Bool {
-  every later in 0..checkpoints.size {
-    every earlier in 0..later { checkpoints[earlier].depth != checkpoints[later].depth }
   }
 }
 

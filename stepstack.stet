@@ -15,7 +15,7 @@ import ./recipe {
   Lineup, Version, depth_at, enabled_count, enabled_steps, enabled_versions, first_enabled_from,
   path_of, position_at, reorders_enabled_steps, steps_of, survival_by_depth,
 }
-import ./retention { Checkpoint, includes, is_selection, size_of }
+import ./retention { Checkpoint, includes, is_selection, puts_pins_first, size_of }
 import ./undo_log { Direction, UndoLog }
 
 pub type Entry<Step: Owned> = recipe.Entry<Step>
@@ -162,6 +162,9 @@ pub fn Stack.render<Step: Owned, Value: Owned, E>(
 
   claim is_as_offers_left(@checkpoints(quality), held)
 
+  // Each offer goes by the stack's pins, so an unpinned result never pushes out a pinned one.
+  claim before Cache<Value>.offer(_, _, _, depths) { identical(depths, (old self).pinned_depths()) }
+
   // If there's room for everything, nothing is lost.
   claim if was_faithful and succeeds {
     size_made_after(skipped, @original.value, steps, quality, run) returns made
@@ -292,6 +295,17 @@ pub fn Stack.set_budget(edit self, budget: Budget) {
     if budget.room_for(quality) >= (old self).budget().room_for(quality) {
       identical(@checkpoints(quality), (old self).checkpoints(quality))
     }
+  }
+
+  // An unpinned result never pushes out a pinned one.
+  claim every quality: Quality {
+    held = (old self).checkpoints(quality)
+    puts_pins_first(
+      @checkpoints(quality),
+      held,
+      budget.room_for(quality),
+      (old self).pinned_depths(),
+    )
   }
 
   survival = @survival()

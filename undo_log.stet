@@ -146,6 +146,7 @@ pub fn UndoLog.travel(
   while jump.operations.pop() is some(operation) {
     invariant reaches(jump.operations, Lineup { entries, versions }, jump.target)
     invariant reaches(inverses, Lineup { entries, versions }, start)
+    invariant pins.flags.size == entries.size
 
     history.follow(operation)
     pins.follow(operation)
