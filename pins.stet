@@ -31,8 +31,14 @@ pub fn Pins.follow<Step: Owned>(edit self, operation: Operation<Step>) {
 }
 
 pub fn Pins.positions(self) -> List<Size> {
+  claim every position: Size {
+    result.has(position) == (position < @flags.size and @flags[position])
+  }
+
   var positions = List<Size>()
   for position, is_pinned in @flags {
+    invariant every other: Size { positions.has(other) == (other < position and @flags[other]) }
+
     if is_pinned { positions.push(position) }
   }
 
@@ -46,7 +52,7 @@ pub type PinnedDepths { flags: List<Bool> }
 pub fn PinnedDepths.empty() -> PinnedDepths { PinnedDepths { flags: [] } }
 
 pub fn Pins.depths<Step: Owned>(self, entries: [Entry<Step>]) -> PinnedDepths {
-  require entries.size == @flags.size
+  proved require entries.size == @flags.size
   claim every position, entry in entries {
     if entry.is_enabled {
       result.has(enabled_count(entries[..position]) + 1) == @flags[position]

@@ -25,6 +25,8 @@ pub type Action =
   | redo
   | open_group
   | close_group
+  | pin(Int)
+  | unpin(Int)
   | set_budget(Budget)
   | render(Quality)
 
@@ -126,7 +128,7 @@ pub fn undo_and_redo_an_edit(edit stack: Stack<Step, Trail>, action: Action) -> 
   stack.entries == before or undo_and_redo(edit stack, before)
 }
 
-// Does the same for a group of any edits, with renders and budget changes among them.
+// Does the same for a group of any edits, with renders, pins and budget changes among them.
 pub fn undo_and_redo_a_group(edit stack: Stack<Step, Trail>, actions: [Action]) -> Bool {
   proved require every action in actions { keeps_a_group_open(action) }
   claim result
@@ -166,6 +168,8 @@ fn act(edit stack: Stack<Step, Trail>, action: Action) {
     :redo => _ = stack.redo()
     :open_group => stack.open_group()
     :close_group => stack.close_group()
+    :pin(position) => stack.pin(position)
+    :unpin(position) => stack.unpin(position)
     :set_budget(budget) => stack.set_budget(budget)
     :render(quality) => _ = stack.render(quality, leave_mark)
   }

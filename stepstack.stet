@@ -9,8 +9,8 @@ part proofs/stepstack
 
 import ./cache { Cache }
 import ./history { EditHistory, Tally }
-import ./operation { Operation }
-import ./pins { PinnedDepths, Pins }
+import ./operation { Operation, with_inserted, with_moved }
+import ./pins { Pins }
 import ./recipe {
   Lineup, Version, depth_at, enabled_count, enabled_steps, enabled_versions, first_enabled_from,
   path_of, position_at, reorders_enabled_steps, steps_of, survival_by_depth,
@@ -81,6 +81,9 @@ pub type Stack<Step: Owned, Value: Owned> {
     open_group,
     close_group,
   ] { identical(@history, old @history) }
+  claim every pub method except [pin, unpin, push, insert, move, remove, discard, undo, redo] {
+    identical(@pins, old @pins)
+  }
 
 // There's no step at a position, or no place for one. Positions count from 0.
 pub data BadPosition { position: Int, step_count: Size }
@@ -101,6 +104,7 @@ pub fn Stack.new(
   claim identical(result.entries, (old steps).map(step => Entry { step, is_enabled: true }))
   claim every quality: Quality { result.checkpoints(quality).is_empty() }
   claim every count in result.history.counts { count == 0.0 }
+  claim every is_pinned in result.pins.flags { not is_pinned }
   claim result.undo_count() == 0 and result.redo_count() == 0 and not result.log.has_open_group()
 
   var entries = List<Entry<Step>>()
@@ -163,7 +167,9 @@ pub fn Stack.render<Step: Owned, Value: Owned, E>(
   claim is_as_offers_left(@checkpoints(quality), held)
 
   // Each offer goes by the stack's pins, so an unpinned result never pushes out a pinned one.
-  claim before Cache<Value>.offer(_, _, _, depths) { identical(depths, (old self).pinned_depths()) }
+  claim before Cache<Value>.offer(_, _, _, depths) {
+    identical(depths, (old @pins).depths(old @entries))
+  }
 
   // If there's room for everything, nothing is lost.
   claim if was_faithful and succeeds {
@@ -181,7 +187,7 @@ pub fn Stack.render<Step: Owned, Value: Owned, E>(
   ResumePoint { position: start, input } = @resume_point(quality)
   proof recipe.starts_name_steps(@entries, @versions, @log.catalog, skipped)
   survival = @survival()
-  pinned = @pinned_depths()
+  pinned = @pins.depths(@entries)
   var value = input, depth = depth_at(@entries, start)
   var total_cost = @cache(quality).checkpoints.last()?.total_cost else 0.0
   for position in start..@entries.size {
@@ -304,12 +310,12 @@ pub fn Stack.set_budget(edit self, budget: Budget) {
       @checkpoints(quality),
       held,
       budget.room_for(quality),
-      (old self).pinned_depths(),
+      (old @pins).depths(old @entries),
     )
   }
 
   survival = @survival()
-  pinned = @pinned_depths()
+  pinned = @pins.depths(@entries)
   @full.set_budget(budget.full, survival, pinned)
   @previews.set_budget(budget.preview, survival, pinned)
 }
@@ -317,24 +323,37 @@ pub fn Stack.set_budget(edit self, budget: Budget) {
 // Has a step's result retained ahead of all unpinned ones, at both qualities, as far as the budget
 // allows. It runs nothing and isn't an edit.
 pub fn Stack.pin(edit self, position: Int) fails BadPosition {
+  claim succeeds == (0 <= position < old @entries.size)
+  claim if succeeds { @only_set_a_pin_of(old self, position, true) }
+
   @check_position(position)
   @pins.set(position, true)
 }
 
 // Lets a step's result be weighed like any other again. It drops nothing and isn't an edit.
 pub fn Stack.unpin(edit self, position: Int) fails BadPosition {
+  claim succeeds == (0 <= position < old @entries.size)
+  claim if succeeds { @only_set_a_pin_of(old self, position, false) }
+
   @check_position(position)
   @pins.set(position, false)
 }
 
 // Lists the positions of the pinned steps in order, whether or not their results are retained.
-pub fn Stack.pinned(self) -> List<Size> { @pins.positions() }
+pub fn Stack.pinned(self) -> List<Size> {
+  claim every position: Size {
+    result.has(position) == (position < @entries.size and @pins.flags[position])
+  }
+
+  @pins.positions()
+}
 
 // Adds an enabled step at the end.
 pub fn Stack.push(edit self, take step: Step) {
   claim identical(@entries, old @entries + [Entry { step: old step, is_enabled: true }])
   claim @retains_all_of(old self)
   claim @counts_an_insertion_at(old @entries.size, old self)
+  claim identical(@pins.flags, old @pins.flags + [false])
   claim @log.has_one_more_edit_than(old @log)
 
   @add(@entries.size, step)
@@ -352,6 +371,10 @@ pub fn Stack.insert(edit self, position: Int, take step: Step) fails BadPosition
   }
 
   claim if succeeds { @counts_an_insertion_at(position, old self) }
+  claim if succeeds {
+    identical(@pins.flags[..], with_inserted(old @pins.flags, position, false))
+  }
+
   claim if succeeds { @log.has_one_more_edit_than(old @log) }
 
   if position != @entries.size { @check_position(position) }
@@ -469,6 +492,10 @@ pub fn Stack.move(edit self, from: Int, to: Int) fails BadPosition {
   }
 
   claim if succeeds {
+    identical(@pins.flags[..], with_moved(old @pins.flags, from, to))
+  }
+
+  claim if succeeds {
     if from != to { @log.has_one_more_edit_than(old @log) } else { identical(self, old self) }
   }
 
@@ -562,6 +589,7 @@ fn Stack.perform(edit self, take operation: Operation<Step>) {
   claim (old operation).takes(old @log.now, @log.now)
   claim @log.has_one_more_edit_than(old @log) and identical(@log.catalog, old @log.catalog)
   claim @has_tally((old @history).tally().following(old operation))
+  claim identical(@pins.flags[..], (old @pins).following(old operation))
   claim identical(@original, old @original) and @budget() == (old self).budget()
   claim @holds_only_results_of(old self) and @retains_each_valid_result_of(old self)
   claim @retains_before((old operation).first_position(), old self)
@@ -609,8 +637,6 @@ fn Stack.cache(self, quality: Quality) -> edit Cache<Value> {
 }
 
 fn Stack.survival(self) -> List<F64> { survival_by_depth(@entries, @history.weights()) }
-
-fn Stack.pinned_depths(self) -> PinnedDepths { @pins.depths(@entries) }
 
 fn Stack.check_position(self, position: Int) fails BadPosition {
   if not 0 <= position < @entries.size { fail BadPosition { position, step_count: @entries.size } }
@@ -849,18 +875,36 @@ spec fn Stack.counts_an_insertion_at(self, position: Int, before: Stack<Step, Va
   @counts_an_edit_at(counted, before.history.tally().with_new_step(position))
 }
 
-// The step is gone, and so is its count.
+// The step is gone, and so are its count and its pin.
 spec fn Stack.is_after_removal_at(self, position: Int, before: Stack<Step, Value>) -> Bool {
   require 0 <= position < before.entries.size
 
   identical(@entries, before.entries.without(position))
     and @log.has_one_more_edit_than(before.log)
     and @has_tally(before.history.tally().without(position))
+    and identical(@pins.flags, before.pins.flags.without(position))
     and if before.entries[position].is_enabled {
       @retains_before(position, before)
     } else {
       @retains_all_of(before)
     }
+}
+
+// The steps, the results, the counts and what can be undone or redone are all as they were.
+spec fn Stack.only_set_a_pin_of(
+  self,
+  before: Stack<Step, Value>,
+  position: Int,
+  is_pinned: Bool,
+) -> Bool {
+  require 0 <= position < before.entries.size
+
+  identical(@pins.flags, before.pins.flags.with_item_at(position, is_pinned))
+    and identical(@entries, before.entries)
+    and identical(@full, before.full)
+    and identical(@previews, before.previews)
+    and identical(@history, before.history)
+    and identical(@log, before.log)
 }
 
 // The next edit won't join an earlier one, and nothing else has changed.
