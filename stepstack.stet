@@ -10,12 +10,12 @@ part proofs/stepstack
 import ./cache { Cache }
 import ./history { EditHistory, Tally }
 import ./operation { Operation, with_inserted, with_moved }
-import ./pins { Pins }
+import ./pins { PinnedDepths, Pins }
 import ./recipe {
   Lineup, Version, depth_at, enabled_count, enabled_steps, enabled_versions, first_enabled_from,
   path_of, position_at, reorders_enabled_steps, steps_of, survival_by_depth,
 }
-import ./retention { Checkpoint, includes, is_selection, puts_pins_first, size_of }
+import ./retention { Checkpoint, includes, is_selection, pinned_size_of, puts_pins_first, size_of }
 import ./undo_log { Direction, UndoLog }
 
 pub type Entry<Step: Owned> = recipe.Entry<Step>
@@ -136,6 +136,7 @@ pub fn Stack.render<Step: Owned, Value: Owned, E>(
   spec held = (old self).checkpoints(quality)
   spec skipped = (old self).latest_depth(quality)
   spec room = (old self).budget().room_for(quality)
+  spec wanted = (old @pins).depths(old @entries)
   claim if was_faithful { @agrees_with(run) }
   claim if was_faithful and succeeds {
     leads_to(@original.value, steps, quality, run, result.value)
@@ -167,8 +168,14 @@ pub fn Stack.render<Step: Owned, Value: Owned, E>(
   claim is_as_offers_left(@checkpoints(quality), held)
 
   // Each offer goes by the stack's pins, so an unpinned result never pushes out a pinned one.
-  claim before Cache<Value>.offer(_, _, _, depths) {
-    identical(depths, (old @pins).depths(old @entries))
+  claim before Cache<Value>.offer(_, _, _, depths) { identical(depths, wanted) }
+
+  // If there's room for the pinned results, old and new, they're all retained.
+  claim if was_faithful and succeeds {
+    pinned_size_made_after(skipped, wanted, @original.value, steps, quality, run) returns made
+      and if pinned_size_of(held, wanted) + made <= room {
+        has_each_pinned_result(@checkpoints(quality), wanted, held, skipped, steps.size)
+      }
   }
 
   // If there's room for everything, nothing is lost.
@@ -204,6 +211,21 @@ pub fn Stack.render<Step: Owned, Value: Owned, E>(
         }
     }
 
+    invariant if was_faithful {
+      pinned_size_made_after(
+        skipped,
+        wanted,
+        @original.value,
+        steps[..depth],
+        quality,
+        run,
+      ) returns made
+        and if pinned_size_of(held, wanted) + made <= room {
+          has_each_pinned_result(@checkpoints(quality), wanted, held, skipped, depth)
+            and pinned_size_of(@checkpoints(quality), wanted) == pinned_size_of(held, wanted) + made
+        }
+    }
+
     // Both the retained results and the value in hand are what a fresh run would have made.
     invariant if was_faithful { @agrees_with(run) }
     invariant if was_faithful {
@@ -225,8 +247,11 @@ pub fn Stack.render<Step: Owned, Value: Owned, E>(
     total_cost += F64(output.cost)
     proof recipe.starts_name_steps(@entries, @versions, @log.catalog, depth)
     made_by: ProofOnly<List<Version>> = proof_only(@full.spares.path[..depth])
-    @cache(quality)
-      .offer(Checkpoint { depth, size: output.size, total_cost, value, made_by }, survival, pinned)
+    latest = Checkpoint { depth, size: output.size, total_cost, value, made_by }
+    spec earlier = @checkpoints(quality)
+    spec added = latest
+    @cache(quality).offer(latest, survival, pinned)
+    proof one_more_result(@checkpoints(quality), earlier, added, room, wanted, held, skipped)
   }
 
   value
@@ -706,6 +731,43 @@ spec fn size_made_after<Step: Owned, Value: Owned, E>(
   if steps.size <= max(skipped, 0) { return 0 }
   size_made_after(skipped, original, steps[..steps.size - 1], quality, run)
     + reported_size(original, steps, quality, run)
+}
+
+// The same, for just the pinned steps.
+spec fn pinned_size_made_after<Step: Owned, Value: Owned, E>(
+  skipped: Int,
+  pinned: PinnedDepths,
+  original: Value,
+  steps: [Step],
+  quality: Quality,
+  run: fn(Step, Value, Quality) -> Output<Value> fails E,
+) -> Int fails E {
+  if steps.size <= max(skipped, 0) { return 0 }
+  pinned_size_made_after(skipped, pinned, original, steps[..steps.size - 1], quality, run)
+    + if steps.size <= Size.largest() and pinned.has(steps.size) {
+      reported_size(original, steps, quality, run)
+    } else {
+      0
+    }
+}
+
+// Each pinned result is there, of those that were held and those of the steps that have run since.
+spec fn has_each_pinned_result<Value: Owned>(
+  now: [Checkpoint<Value>],
+  pinned: PinnedDepths,
+  held: [Checkpoint<Value>],
+  skipped: Int,
+  reached: Int,
+) -> Bool {
+  opaque
+  (every checkpoint in held {
+    if pinned.has(checkpoint.depth) { includes(now, checkpoint) }
+  })
+    and every depth: Size {
+      if skipped < depth <= reached and pinned.has(depth) {
+        any checkpoint in now { checkpoint.depth == depth }
+      }
+    }
 }
 
 // The steps that a result was made by, in order. They needn't be in the list any more.
