@@ -134,7 +134,12 @@ fn drop_until_fit<Value: Owned>(
   proved require size_of(offered) <= Int.max_value(), pinned_size_of(offered, pinned) <= budget
   claim is_selection(result, offered, budget) and keeps_all_pinned(result, offered, pinned)
 
-  candidates = List.filled_by(offered.size, index => candidate_at(offered, index, survival, pinned))
+  // A pinned one offers no room, but its neighbors are still valued beside it.
+  candidates = List.filled_by(offered.size, index => {
+    candidate = candidate_at(offered, index, survival)
+    if pinned.has(offered[index].depth) { Candidate { ..candidate, size: 0 } } else { candidate }
+  })
+
   dropped = drop_order(candidates, total_size(offered) - budget)
   var is_dropped = List.filled(offered.size, false)
   for index in dropped {
@@ -212,10 +217,9 @@ fn cheapest_to_drop<Value: Owned>(
 
   var cheapest: Size? = none, lowest_price = 0.0
   for index, checkpoint in checkpoints {
-    if checkpoint.size < min_size or pinned.has(checkpoint.depth) { continue }
-    worth = candidate_at(checkpoints, index, survival, pinned).worth()
-    price = worth / F64(min(checkpoint.size, excess))
-    if cheapest is none or price < lowest_price {
+    if checkpoint.size < min_size { continue }
+    price = candidate_at(checkpoints, index, survival).worth() / F64(min(checkpoint.size, excess))
+    if (cheapest is none or price < lowest_price) and not pinned.has(checkpoint.depth) {
       cheapest = index
       lowest_price = price
     }
@@ -267,7 +271,6 @@ fn candidate_at<Value: Owned>(
   checkpoints: [Checkpoint<Value>],
   index: Size,
   survival: [F64],
-  pinned: PinnedDepths,
 ) -> Candidate {
   proved require index < checkpoints.size, has_survival(checkpoints, survival)
 
@@ -276,7 +279,6 @@ fn candidate_at<Value: Owned>(
     size: checkpoints[index].size,
     cost: cost_since_previous(checkpoints, index),
     chance: survival[checkpoints[index].depth] - next_survival,
-    is_pinned: pinned.has(checkpoints[index].depth),
   }
 }
 
