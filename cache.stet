@@ -5,8 +5,8 @@ must only panic explicitly
 import ./pins { PinnedDepths }
 import ./recipe { Version, are_known }
 import ./retention {
-  Checkpoint, has_survival, includes, is_in_order, is_selection, puts_pins_first, size_of,
-  total_size,
+  Checkpoint, has_each_pinned_result, has_survival, includes, is_in_order, is_selection,
+  pinned_size_of, puts_pins_first, size_of, total_size,
 }
 import ./spares { Spares }
 
@@ -40,6 +40,25 @@ pub fn Cache.offer(
   claim puts_pins_first(@checkpoints, old @checkpoints + [old checkpoint], @budget, pinned)
   claim if size_of(old @checkpoints) + (old checkpoint).size <= @budget {
     identical(@checkpoints, old @checkpoints + [old checkpoint])
+  }
+
+  // While the pinned results fit, a series of offers keeps them all.
+  spec needed = pinned_size_of(old @checkpoints, pinned)
+    + if pinned.has((old checkpoint).depth) { (old checkpoint).size } else { 0 }
+  claim if needed <= @budget { pinned_size_of(@checkpoints, pinned) == needed }
+  claim every held: List<Checkpoint<Value>> {
+    every skipped: Int {
+      if needed <= @budget
+          and has_each_pinned_result(
+            old @checkpoints,
+            pinned,
+            held,
+            skipped,
+            (old checkpoint).depth - 1,
+          ) {
+        has_each_pinned_result(@checkpoints, pinned, held, skipped, (old checkpoint).depth)
+      }
+    }
   }
 
   claim @budget == old @budget and @spares.is_part_of(old @spares)

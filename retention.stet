@@ -374,3 +374,22 @@ pub spec fn have_distinct_depths<Value: Owned>(checkpoints: [Checkpoint<Value>])
     every earlier in 0..later { checkpoints[earlier].depth != checkpoints[later].depth }
   }
 }
+
+// Each pinned result is there, of those that were held and those of the steps that have run since.
+pub spec fn has_each_pinned_result<Value: Owned>(
+  now: [Checkpoint<Value>],
+  pinned: PinnedDepths,
+  held: [Checkpoint<Value>],
+  skipped: Int,
+  reached: Int,
+) -> Bool {
+  opaque
+  (every checkpoint in held {
+    if pinned.has(checkpoint.depth) { includes(now, checkpoint) }
+  })
+    and every depth: Size {
+      if skipped < depth <= reached and pinned.has(depth) {
+        any checkpoint in now { checkpoint.depth == depth }
+      }
+    }
+}

@@ -15,7 +15,10 @@ import ./recipe {
   Lineup, Version, depth_at, enabled_count, enabled_steps, enabled_versions, first_enabled_from,
   path_of, position_at, reorders_enabled_steps, steps_of, survival_by_depth,
 }
-import ./retention { Checkpoint, includes, is_selection, pinned_size_of, puts_pins_first, size_of }
+import ./retention {
+  Checkpoint, has_each_pinned_result, includes, is_selection, pinned_size_of, puts_pins_first,
+  size_of,
+}
 import ./undo_log { Direction, UndoLog }
 
 pub type Entry<Step: Owned> = recipe.Entry<Step>
@@ -247,11 +250,8 @@ pub fn Stack.render<Step: Owned, Value: Owned, E>(
     total_cost += F64(output.cost)
     proof recipe.starts_name_steps(@entries, @versions, @log.catalog, depth)
     made_by: ProofOnly<List<Version>> = proof_only(@full.spares.path[..depth])
-    latest = Checkpoint { depth, size: output.size, total_cost, value, made_by }
-    spec earlier = @checkpoints(quality)
-    spec added = latest
-    @cache(quality).offer(latest, survival, pinned)
-    proof one_more_result(@checkpoints(quality), earlier, added, room, wanted, held, skipped)
+    @cache(quality)
+      .offer(Checkpoint { depth, size: output.size, total_cost, value, made_by }, survival, pinned)
   }
 
   value
@@ -748,25 +748,6 @@ spec fn pinned_size_made_after<Step: Owned, Value: Owned, E>(
       reported_size(original, steps, quality, run)
     } else {
       0
-    }
-}
-
-// Each pinned result is there, of those that were held and those of the steps that have run since.
-spec fn has_each_pinned_result<Value: Owned>(
-  now: [Checkpoint<Value>],
-  pinned: PinnedDepths,
-  held: [Checkpoint<Value>],
-  skipped: Int,
-  reached: Int,
-) -> Bool {
-  opaque
-  (every checkpoint in held {
-    if pinned.has(checkpoint.depth) { includes(now, checkpoint) }
-  })
-    and every depth: Size {
-      if skipped < depth <= reached and pinned.has(depth) {
-        any checkpoint in now { checkpoint.depth == depth }
-      }
     }
 }
 

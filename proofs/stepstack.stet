@@ -69,24 +69,3 @@ proof fn new_step_has_no_results<Step: Owned, Value: Owned>(
   prove every checkpoint in after.full.checkpoints { checkpoint.depth <= depth }
   prove every checkpoint in after.previews.checkpoints { checkpoint.depth <= depth }
 }
-
-// While the pinned results fit, an offer keeps them all.
-proof fn one_more_result<Value: Owned>(
-  after: [Checkpoint<Value>],
-  before: [Checkpoint<Value>],
-  added: Checkpoint<Value>,
-  room: Int,
-  pinned: PinnedDepths,
-  held: [Checkpoint<Value>],
-  skipped: Int,
-) {
-  require puts_pins_first(after, before + [added], room, pinned)
-
-  spec needed = pinned_size_of(before, pinned)
-    + if pinned.has(added.depth) { added.size } else { 0 }
-  claim if needed <= room { pinned_size_of(after, pinned) == needed }
-  claim if needed <= room
-      and has_each_pinned_result(before, pinned, held, skipped, added.depth - 1) {
-    has_each_pinned_result(after, pinned, held, skipped, added.depth)
-  }
-}
