@@ -1,5 +1,5 @@
 # stepstack
-An editable list of processing steps over an untouched original, for programs such as picture editors and data cleaners, where people go back and adjust step three of twelve. It retains the intermediate results that are most worth their memory, so that after an edit only some of the steps have to run again. Edits can be undone and redone, and earlier results come back with their steps. Quick previews are tracked separately from full-quality results.
+An editable list of processing steps over an untouched original, for programs such as picture editors and data cleaners, where people go back and adjust step three of twelve. It retains the intermediate results that are most worth their memory, so that after an edit only some of the steps have to run again. Edits can be undone and redone, and earlier results come back with their steps. A program that knows which result it will need can pin that step. Quick previews are tracked separately from full-quality results.
 
 Add it with `stet add PATH_TO_THIS_FOLDER local/stepstack`.
 
@@ -44,6 +44,11 @@ fn main() {
   stack.close_group()
   _ = stack.undo()
   Console.print(stack.render(:full, run).join(" "))  // Runs none, and gives "* apple * pear".
+
+  // Pinning the last step keeps the final result, as for an export, even with room for no other.
+  stack.pin(stack.entries.size - 1)
+  stack.set_budget(Budget { full: 15, preview: 15 })
+  Console.print(stack.render(:full, run).join(" "))  // Runs none. With no pin, it would run two.
 }
 ```
 
@@ -57,13 +62,14 @@ demo/main.stet is a tiny picture editor with a tight budget, and `stet run demo/
 | `spare_size(quality)` | Gives the total size of the spare results. |
 | `push(step)`, `insert(position, step)`, `remove(position)`, `discard(position)` | Add and remove steps. The stack keeps a removed step for undo, so `remove` returns a copy, or shares it if your steps are `Frozen`. `discard` returns nothing, and also works for steps that can't be copied. |
 | `change(position, step)`, `set_enabled(position, is_enabled)`, `move(from, to)` | Edit, disable and reorder them. |
+| `pin(position)`, `unpin(position)`, `pinned()` | Have a step's result retained ahead of the others, stop that, and list the positions of the pinned steps. |
 | `undo()`, `redo()` | Take back the latest edit, or make the latest undone one again. Each says whether it did anything. |
 | `undo_count()`, `redo_count()` | Say how many of each are available. |
 | `open_group()`, `close_group()` | Make the edits between them into one, as around a drag. |
 | `budget()`, `set_budget(budget)` | Read and change the budget. A smaller one takes effect at once. |
 | `original`, `entries` | The original, and each step with whether it's enabled. Both are read-only. |
 
-Positions count from 0. An edit at one that doesn't exist fails with `BadPosition`, and changes nothing.
+Positions count from 0. An edit, `pin` or `unpin` at one that doesn't exist fails with `BadPosition`, and changes nothing.
 
 - **`run` has to give the same value for the same step, input and quality,** in every render of a stack, so put each setting that it depends on in the step. Its cost may vary, so it can time itself.
 - **`run` may fail,** for a bad step or to cancel. The failure passes through `render`, and the next render resumes from what was retained by then.
@@ -82,10 +88,19 @@ A result is valid whenever the very steps that made it are the first enabled one
 
 Spares get only the room that their quality's valid results leave. After each step that runs and each budget change, they're taken in turn, and each stays if it fits. The most recently valid is first, and among those, the one made by the most steps. A spare is freed at once when a step that made it is out of the list, and no undoing or redoing could restore it.
 
-## Which results are retained
-All the valid ones, while they fit. After that, a result is valued by the cost that it saves since the previous retained one, times the chance that the next edit resumes from it. That chance is a guess from where recent edits made work resume. Those that are worth least for their size go first. This is a greedy choice, made one step at a time. In the tests, on ten steps, it saves on average at least 97% of what the best possible choice would. There's no guarantee for a single stack: the worst of 60,000 random ones saved 54%.
+## Pins
+Once it's made, a pinned step's result is retained for as long as it's valid, however little it saves, and the unpinned ones make way. One pin serves both qualities.
 
-The bookkeeping for a render grows a little faster than the steps run times the results retained. It usually takes about 0.1 ms for 100 steps, and half a second for 10,000. The slowest case that's known, in which each large result is weighed against thousands of small ones, takes 20 times as long at that size.
+- **A pin doesn't raise the budget.** If the pinned results don't all fit, they're weighed against each other as below, and the unpinned ones get what's left. One that's larger than the budget is never retained. Nothing fails then, so look at `retained` if you need to be sure.
+- **Pinning and unpinning run nothing and drop nothing.** A retained result is protected at once. Any other is retained the next time that its step runs, and a render doesn't go back for it.
+- **They aren't edits.** They don't count, can't be undone, discard nothing that could be redone, and leave a group open.
+- **A pin stays with its step** when that's changed, moved, disabled or enabled, also by an undo or a redo. It does nothing while the step is disabled, so for the final result, pin the last enabled step. A removed step comes back unpinned.
+- **A spare gets no favor from a pin.** It's protected again when it comes back.
+
+## Which results are retained
+All the valid ones, while they fit. After that, the pinned ones come first. Any other is valued by the cost that it saves since the previous retained one, pinned or not, times the chance that the next edit resumes from it. That chance is a guess from where recent edits made work resume. Those that are worth least for their size go first. This is a greedy choice, made one step at a time. In the tests, on ten steps with no pins, it saves on average at least 97% of what the best possible choice would. There's no guarantee for a single stack: the worst of 60,000 random ones saved 54%.
+
+The bookkeeping for a render grows a little faster than the steps run times the results retained. It usually takes about 0.1 ms for 100 steps, and half a second for 10,000. The slowest case that's known, in which each large result is weighed against thousands of small ones, takes 20 times as long at that size. Pinning more results than fit can double the time.
 
 Each list that still has spares also costs up to 8 bytes a step, outside the budget, and an edit may go through all of that. With 10,000 steps, an edit or an undo usually takes about 0.05 ms. After 1,000 moves, each rendered and with room for spares, turning off the first step took 9 ms.
 
@@ -111,7 +126,7 @@ This is still a guess about the next edit. With room for one result:
 - Swapping two steps back and forth gives each about half of the count. So if each costs about as much as all the steps before them, or more, the result between the two can win, and then each swap reruns everything.
 
 ## What's proved
-- After any series of edits, undos, redos, groups, budget changes and renders, including ones that fail, a render's result is that of running the enabled steps in order on the original. It fails just when doing that would.
+- After any series of edits, undos, redos, groups, pins, budget changes and renders, including ones that fail, a render's result is that of running the enabled steps in order on the original. It fails just when doing that would.
 - Nothing in a full-quality result was made by a preview, and rendering one quality leaves the other's results alone.
 - The original never changes, and each edit changes the list of steps just as it says.
 - Undo gives exactly the list from before the latest edit or group, and redo exactly the one that was undone, however many there are in a row. Just the latest 100 are kept, and a new edit leaves nothing to redo. Other calls change neither.
@@ -120,6 +135,8 @@ This is still a guess about the next edit. With room for one result:
 - The sizes that `run` reported for the retained and spare results never add up to more than the budget.
 - `set_budget` drops a valid result only if it wouldn't fit beside the valid ones that stay, and drops no valid one of a quality whose budget isn't smaller.
 - A render that succeeds, with room for all its results, retains them all. Any render drops a valid result only if, just after some step, it wouldn't fit beside the valid ones that stay then, whatever spares there are. A later step may free room, and it doesn't come back.
+- An unpinned result never pushes out a valid pinned one. `set_budget`, or a render just after some step, drops a pinned one only if it wouldn't fit beside the pinned ones that stay then. A render that succeeds, with room for the pinned results that were retained and the pinned ones that it makes, retains them all.
+- `pin` and `unpin` change one step's pin, and leave the steps, the results, the counts, any open group and what can be undone or redone as they were. Each edit keeps the pins with their steps, and a new step has none.
 - `resume_point` gives the result of the enabled steps in front of its position. A render starts from the latest retained result, and one that succeeds runs as many steps as are enabled after it. An edit keeps all the results in front of it. One that only changes or removes a disabled step, or moves no enabled step past another, keeps them all.
 - Each call other than `undo` and `redo` changes the counts of recent edits just as "How edits count" says, and a step's count stays with it. Changing or moving a disabled step leaves every step's count as it was. How fast they fade is only tested.
 
@@ -129,11 +146,11 @@ This is still a guess about the next edit. With room for one result:
 - The budget is proved for the results that a stack lists or counts as spare. That the others are really freed is only tested, by a script that counts the values in memory during a session, and makes gigabytes of them under a memory limit (test/memory.stet).
 
 ## What's only tested
-Which results are favored is only tested, from the costs that `run` reports to the choice itself:
-- by examples, each at both qualities (tests/choices.tests)
+Beyond putting the pinned ones first, which results are favored is only tested, from the costs that `run` reports to the choice itself:
+- by examples, each at both qualities (tests/choices.tests and tests/pins.tests)
 - against a search of every subset, for the figures above, and against a slow, plain version of the greedy choice (retention.tests)
-- in generated sessions, beside a plain log of the edits. There each choice, after a step or a new budget, has to save at least as much as making room by dropping any one result (tests/model.tests).
+- in generated sessions, beside a plain log of the edits. There each choice, after a step or a new budget, has to save at least as much as making room by dropping any one result that the pins allow (tests/model.tests).
 
-Which spares stay, when they're freed, and what undo and redo do to the counts are only tested too, by examples (tests/spares.tests and stepstack.tests) and in generated sessions. Those are compared with a plain list that's run from the start each time, and copied whole for each undo. The times above were measured by hand, and test/speed.stet holds long stacks to looser limits.
+Which spares stay, when they're freed, and what undo and redo do to the counts and the pins are only tested too, by examples (tests/spares.tests, tests/pins.tests and stepstack.tests) and in generated sessions. Those are compared with a plain list that's run from the start each time, and copied whole for each undo. The times above were measured by hand, and test/speed.stet holds long stacks to looser limits.
 
 Nothing checks that `run` is repeatable, or that the sizes and costs that it reports are true.
