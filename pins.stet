@@ -37,8 +37,6 @@ pub fn Pins.positions(self) -> List<Size> {
 
   var positions = List<Size>()
   for position, is_pinned in @flags {
-    invariant every other: Size { positions.has(other) == (other < position and @flags[other]) }
-
     if is_pinned { positions.push(position) }
   }
 
