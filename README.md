@@ -126,23 +126,42 @@ This is still a guess about the next edit. With room for one result:
 - Swapping two steps back and forth gives each about half of the count. So if each costs about as much as all the steps before them, or more, the result between the two can win, and then each swap reruns everything.
 
 ## What's proved
-- After any series of edits, undos, redos, groups, pins, budget changes and renders, including ones that fail, a render's result is that of running the enabled steps in order on the original. It fails just when doing that would.
-- Nothing in a full-quality result was made by a preview, and rendering one quality leaves the other's results alone.
-- The original never changes, and each edit changes the list of steps just as it says.
-- Undo gives exactly the list from before the latest edit or group, and redo exactly the one that was undone, however many there are in a row. Just the latest 100 are kept, and a new edit leaves nothing to redo. Other calls change neither.
+These hold after any series of edits, undos, redos, groups, pins, budget changes and renders, including ones that fail. The limits are under "Where the proofs stop".
+
+**Results**
+- A render gives the result of running the enabled steps in order on the original. It fails just when doing that would.
+- The original never changes.
+- Nothing in a full-quality result was made by a preview. Rendering one quality leaves the other's retained results alone.
 - Each retained result, even one that has come back, is what running the enabled steps up to there would give now, at its quality.
+- A render starts from the latest retained result. If it succeeds, it runs as many steps as are enabled after that.
+- `resume_point` gives the result of the enabled steps in front of its position.
+
+**Edits and undo**
+- Each edit changes the list of steps just as it says.
+- An edit keeps all the retained results in front of it. It keeps the later ones too if it only changes or removes a disabled step, or moves no enabled step past another.
+- Undo gives exactly the list from before the latest edit or group, and redo exactly the one that was undone, however many there are in a row.
+- Just the latest 100 edits can be undone, and a new edit leaves nothing to redo. Only an edit, an undo or a redo changes what can be undone or redone.
 - After an edit, an undo or a redo, each result that was retained or spare, and is valid now, is retained.
+- Each call other than `undo` and `redo` changes the counts of recent edits just as "How edits count" says, and a step's count stays with it. Changing or moving a disabled step leaves every step's count as it was.
+
+**The budget**
 - The sizes that `run` reported for the retained and spare results never add up to more than the budget.
-- `set_budget` drops a valid result only if it wouldn't fit beside the valid ones that stay, and drops no valid one of a quality whose budget isn't smaller.
-- A render that succeeds, with room for all its results, retains them all. Any render drops a valid result only if, just after some step, it wouldn't fit beside the valid ones that stay then, whatever spares there are. A later step may free room, and it doesn't come back.
-- An unpinned result never pushes out a valid pinned one. `set_budget`, or a render just after some step, drops a pinned one only if it wouldn't fit beside the pinned ones that stay then. A render that succeeds, with room for the pinned results that were retained and the pinned ones that it makes, retains them all.
-- `pin` and `unpin` change one step's pin, and leave the steps, the results, the counts, any open group and what can be undone or redone as they were. Each edit keeps the pins with their steps, and a new step has none.
-- `resume_point` gives the result of the enabled steps in front of its position. A render starts from the latest retained result, and one that succeeds runs as many steps as are enabled after it. An edit keeps all the results in front of it. One that only changes or removes a disabled step, or moves no enabled step past another, keeps them all.
-- Each call other than `undo` and `redo` changes the counts of recent edits just as "How edits count" says, and a step's count stays with it. Changing or moving a disabled step leaves every step's count as it was. How fast they fade is only tested.
+- A valid result is dropped only if it wouldn't fit beside the valid ones that stay at that moment. So a spare never costs you one.
+- A render that succeeds retains all its results, if they fit beside those that were retained already.
+- `set_budget` drops no valid result of a quality whose budget isn't smaller.
+
+**Pins**
+- An unpinned result never pushes out a valid pinned one. That's dropped only if it wouldn't fit beside the pinned ones that stay at that moment.
+- A render that succeeds keeps the pinned results that were retained, and those that it makes, if they all fit together.
+- `pin` and `unpin` change one step's pin. They leave the steps, the results, the counts, any open group and what can be undone or redone as they were.
+- Each edit keeps the pins with their steps, and a new step has none.
 
 ### Where the proofs stop
-- What's said of a render, of the resume point and of sizes is proved for values that record every step that made them (proved.stet), with a `run` that's repeatable. The package can't look inside steps or values, so it treats yours the same way.
-- The steps that a render runs are counted at one helper. That `run` is called once for each, and nowhere else, is only tested.
+- **A `run` that cancels, or times itself, is outside the proofs.** They take a `run` that always gives the same value, cost and size, or always fails, for the same step, input and quality. Canceling and then resuming is only tested, and no test has a cost that varies.
+- **No proof says that a spare is still there when you undo.** Which spares stay is only tested, and so is that a render leaves the other quality's spares alone.
+- **Room is judged after each step and each budget change.** A later step may free room, but a result that was dropped, pinned or not, isn't retained again until its step runs again.
+- The rules on renders, the resume point and sizes are proved for values that record every step that made them (proved.stet). The package can't look inside steps or values, so it treats yours the same way.
+- The proofs count the steps that a render runs. That `run` is called once for each, and nowhere else, is only tested.
 - The budget is proved for the results that a stack lists or counts as spare. That the others are really freed is only tested, by a script that counts the values in memory during a session, and makes gigabytes of them under a memory limit (test/memory.stet).
 
 ## What's only tested
@@ -151,6 +170,8 @@ Beyond putting the pinned ones first, which results are favored is only tested, 
 - against a search of every subset, for the figures above, and against a slow, plain version of the greedy choice (retention.tests)
 - in generated sessions, beside a plain log of the edits. There each choice, after a step or a new budget, has to save at least as much as making room by dropping any one result that the pins allow (tests/model.tests).
 
-Which spares stay, when they're freed, and what undo and redo do to the counts and the pins are only tested too, by examples (tests/spares.tests, tests/pins.tests and stepstack.tests) and in generated sessions. Those are compared with a plain list that's run from the start each time, and copied whole for each undo. The times above were measured by hand, and test/speed.stet holds long stacks to looser limits.
+Which spares stay, when they're freed, and what undo and redo do to the counts and the pins are only tested too, by examples (tests/spares.tests, tests/pins.tests and stepstack.tests) and in generated sessions. Those are compared with a plain list that's run from the start each time, and copied whole for each undo.
+
+How fast the counts fade is only tested (history.tests). The times above were measured by hand, and test/speed.stet holds long stacks to looser limits.
 
 Nothing checks that `run` is repeatable, or that the sizes and costs that it reports are true.
