@@ -1,8 +1,5 @@
 # Notes
 
-## Open questions
-- What should happen when pinned results don't fit the budget? The pinning ticket says that one is retained for as long as it's valid, but the spec says that the budget is never exceeded. For now the budget wins (rules 3 and 11), and no call fails. The pinned results are weighed against each other alone, as in rules 6 and 7, and the unpinned ones get the room that's left. A step whose result loses stays pinned.
-
 ## Rules that must always hold
 1. My final result is what running the enabled steps in order on my original would give, however I got here.
 2. My original never changes.
@@ -30,5 +27,6 @@
 - A step that's taken out by undoing its addition is a removed step, so redo brings it back with no count and no pin.
 - Steps aren't compared, so changing one to an equal step is an edit like any other. Moving a step to where it is, or enabling one that's enabled, isn't an edit.
 - The final result is retained, or not, like any other. A pin on the last step stays with that step when another is added after it.
+- Where the pinned results don't all fit, the budget wins, and no call fails. They're weighed against each other alone, as in rules 6 and 7, and the unpinned ones get the room that's left. A step whose result loses stays pinned.
 - A pinned result that's larger than its quality's whole budget isn't retained, and pushes nothing out.
 - A preview starts from the same original, and never from a full-quality result. With no enabled steps, both qualities give the original.
