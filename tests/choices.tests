@@ -377,3 +377,43 @@ test "a drag in a group counts once, so it doesn't wipe out the earlier edits" {
   line.stack.change(9, Step {})
   expect outcome(edit line).steps_run == rerun
 }
+
+// Has room for one result, and the step at 9 has been changed ten times.
+fn pipeline_in_an_open_group() -> Pipeline {
+  var line = twelve_alike(budget: 1)
+  adjust(edit line, 9, times: 10)
+  line.stack.open_group()
+  line
+}
+
+test "a drag in a group soon resumes just before its step, and has no say once it's closed" {
+  var line = pipeline_in_an_open_group()
+  for tick in 0..60 {
+    line.stack.change(7, Step {})
+    expect outcome(edit line).steps_run == if tick < 3 { 12 } else { 5 }
+  }
+
+  expect line.retained() == [6]
+  line.stack.close_group()
+  expect line.retained() == [6] and line.stack.undo_count() == 11
+  for steps_run in [5, 3] {
+    line.stack.change(9, Step {})
+    expect outcome(edit line) == Outcome { steps_run, retained: [8] }
+  }
+}
+
+test "repeats have a say until their group closes, in whichever way" {
+  var line = pipeline_in_an_open_group()
+  for _ in 0..60 { line.stack.change(3, Step {}) }
+  var in_group = copy line
+  expect outcome(edit in_group) == Outcome { steps_run: 12, retained: [2] }
+
+  match each(0..4) {
+    0 => line.stack.close_group()
+    1 => line.stack.open_group()
+    2 => expect not line.stack.redo()
+    else => expect line.stack.undo() and line.stack.redo()
+  }
+
+  expect outcome(edit line) == Outcome { steps_run: 12, retained: [8] }
+}
