@@ -58,7 +58,7 @@ fn trail_of(rows: [Row], quality: Quality) -> Trail {
   rows.filter(row => row.is_enabled).map(row => (row.step, quality))
 }
 
-data Group { has_edits: Bool = false, counted: List<Place> = [] }
+data Group { has_edits: Bool = false, counted: List<Place> = [], repeats: List<Place> = [] }
 
 type Session {
   stack: Stack<Step, Trail>,
@@ -103,7 +103,11 @@ fn Session.is_pinned(self, position: Size) -> Bool { @pinned.has(@rows[position]
 
 fn Session.log_edit(edit self, place: Place) {
   if edit @group is some(group) {
-    if group.counted.has(place) { return }
+    if group.counted.has(place) {
+      group.repeats.push(place)
+      return
+    }
+
     group.counted.push(place)
   }
 
@@ -369,7 +373,8 @@ fn Session.fits(self, positions: [Size], quality: Quality) -> Bool {
 }
 
 // Tries the next edit at each place, and adds up the work that these results would save then. A
-// place weighs as much as its faded edits, plus an equal share of one more.
+// place weighs as much as its faded edits and the open group's repeats, plus an equal share of one
+// more edit.
 fn Session.saving(self, positions: [Size], quality: Quality) -> F64 {
   var saving = 0.0
   for edited in 0..=@rows.size {
@@ -377,6 +382,10 @@ fn Session.saving(self, positions: [Size], quality: Quality) -> F64 {
     var weight = 1.0 / F64(@rows.size + 1)
     for age, place in @edits.reversed() {
       if place == @place_at(edited) { weight += (0.95).pow(F64(age)) }
+    }
+
+    if @group is some(group) {
+      weight += F64(group.repeats.count(place => place == @place_at(edited)))
     }
 
     work = @rows[..=latest].filter(row => row.is_enabled).sum(row => row.step.cost_at(quality))
@@ -430,6 +439,17 @@ fn Session.expect_good_choice_after_each_step(self, quality: Quality) {
   }
 }
 
+fn judge_choices(edit session: Session, actions: [Action]) {
+  for action in actions {
+    for quality in Quality.all { session.expect_good_choice_after_each_step(quality) }
+    before = Quality.all.map(quality => session.retained_positions(quality))
+    session.act(action)
+    if action is :set_budget(_, _) {
+      for index, quality in Quality.all { session.expect_good_choice(before[index], quality) }
+    }
+  }
+}
+
 // Judging a choice is slow, so these sessions are shorter than those above.
 type FewSizes = List<Small> where it.size <= 12
 type FewActions = List<Action> where it.size <= 40
@@ -441,12 +461,16 @@ test "each choice of what to retain follows the costs, the sizes and the recent 
   actions: FewActions,
 ) {
   var session = Session.new(sizes, Budget { full: full * 3, preview })
-  for action in actions {
-    for quality in Quality.all { session.expect_good_choice_after_each_step(quality) }
-    before = Quality.all.map(quality => session.retained_positions(quality))
-    session.act(action)
-    if action is :set_budget(_, _) {
-      for index, quality in Quality.all { session.expect_good_choice(before[index], quality) }
-    }
+  judge_choices(edit session, actions)
+}
+
+// Generated sessions seldom edit one place twice in a group.
+test "so does each choice during and after drags, which may be of any kind of edit" {
+  var rng = random.new(each(0..20))
+  var session = Session.new([1, 2, 3, 1, 2, 3, 1, 2], Budget { full: 6, preview: 9 })
+  for _ in 0..40 {
+    if session.group is none and rng.below(3) == 0 { session.act(:open_group) }
+    tick = draw_action(edit rng, has_pins: true)
+    judge_choices(edit session, List.filled(1 + rng.below(4), tick))
   }
 }
