@@ -14,12 +14,14 @@
 11. Valid and spare results together never exceed my budget, and a spare never costs me a valid one.
 12. An unpinned result never pushes out a valid one that I pinned.
 13. A pin never changes my final result, or what undo and redo give me.
+14. Once a group is closed, its repeats have no say in any later choice.
 
 ## Other rules
 - In rules 6 and 7, to favor a result is to add weight to it. A costlier one can still outweigh it.
 - A result that fits when it's made is retained. One that doesn't is weighed against those that are there when it's made, with no guess about the steps that haven't run yet. Choosing one step at a time is good enough, with the limit that README.md gives.
 - An edit counts where it makes work resume, by the table in README.md. The steps that a stack starts with don't count as edits.
 - An edit counts half as much after about 14 more that count.
+- A result that was retained because of a group's repeats stays when the group closes, and is then weighed like any other.
 - The spec's one budget is the sum of the two parts that README.md describes.
 - An edit, an undo or a redo makes results spare, and brings others back, at once and at both qualities.
 - Undoing or redoing a group is one jump. The lists that the group passed through don't make their results more recently valid.

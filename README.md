@@ -116,10 +116,12 @@ Each step has a count of recent edits, and so does the end of the stack. Both qu
 | Adding a step in front of another, enabled or not | The new step |
 | Adding a step at the end, by `push` or `insert` | The end, so that adding one after another stays cheap |
 | Changing a disabled step, any other move, or a removal | Nothing |
-| An edit in a group that has already counted for the same step, or for the end | Nothing |
+| An edit in a group that has already counted for the same step, or for the end | Nothing, but it's a *repeat* |
 | An undo or a redo | Nothing, and no count is taken back |
 
 An edit that counts makes the earlier ones fade, and no other does. A step's count goes with it in every move, and is forgotten when it's removed, even if an undo brings the step back.
+
+While a group is open, each repeat adds the weight of one fresh edit to its step, or to the end, so a drag soon resumes just before the step that's dragged. Repeats don't fade, and make nothing fade. They go with their step, and are forgotten when it's removed or the group closes in any way. Closing a group drops no result.
 
 This is still a guess about the next edit. With room for one result:
 - Adding a step at the end and then changing it can rerun everything once.

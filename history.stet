@@ -11,15 +11,16 @@ const fading = 0.95
 pub type EditHistory {
   // There's a count for each step, and a last one for the end of the stack, where steps are added.
   pub readonly counts: List<F64>,
-  // For each of those, whether an edit in the open group has counted for it.
-  pub readonly is_counted: List<Bool>,
+  // For each of those, how many edits it's had in the open group. The first of them counted, and
+  // the rest are repeats.
+  pub readonly group_edits: List<Int>,
 }
-  claim @is_counted.size == @counts.size
+  claim @group_edits.size == @counts.size
 
 pub fn EditHistory.new(step_count: Size) -> EditHistory {
   EditHistory {
     counts: List.filled(step_count + 1, 0.0),
-    is_counted: List.filled(step_count + 1, false),
+    group_edits: List.filled(step_count + 1, 0),
   }
 }
 
@@ -28,16 +29,17 @@ pub fn EditHistory.record_edit(edit self, position: Size, is_in_group: Bool = fa
   require position < @counts.size
   claim identical(@tally(), (old self).tally().after_edit(position, is_in_group))
 
-  if @is_counted[position] { return }
-  @is_counted[position] = is_in_group
+  is_repeat = @group_edits[position] > 0
+  if is_in_group { @group_edits[position] += 1 }
+  if is_repeat { return }
   for edit count in @counts { count *= fading }
   @counts[position] += 1.0
 }
 
-pub fn EditHistory.close_group(edit self) { @is_counted = List.filled(@counts.size, false) }
+pub fn EditHistory.close_group(edit self) { @group_edits = List.filled(@counts.size, 0) }
 
-// A step's count goes with it, whether or not the operation counts as an edit. A step that comes
-// into the list has none.
+// A step's count and repeats go with it, whether or not the operation counts as an edit. A step
+// that comes into the list has none.
 pub fn EditHistory.follow<Step: Owned>(edit self, operation: Operation<Step>) {
   proved require operation.fits(@counts.size - 1)
   claim identical(@tally(), (old self).tally().following(operation))
@@ -46,15 +48,15 @@ pub fn EditHistory.follow<Step: Owned>(edit self, operation: Operation<Step>) {
   match operation {
     :insert(position, _, _) => {
       @counts.insert(position, 0.0)
-      @is_counted.insert(position, false)
+      @group_edits.insert(position, 0)
     }
     :remove(position) => {
       _ = @counts.remove(position)
-      _ = @is_counted.remove(position)
+      _ = @group_edits.remove(position)
     }
     :move(from, to) => {
       move_item(edit @counts, from, to)
-      move_item(edit @is_counted, from, to)
+      move_item(edit @group_edits, from, to)
     }
     :change(_, _, _) | :set_enabled(_, _) => {}
   }
@@ -63,55 +65,64 @@ pub fn EditHistory.follow<Step: Owned>(edit self, operation: Operation<Step>) {
 // Returns how likely each place is to be edited next, relative to the others. Any place may be, so
 // they all share one more edit. A fixed amount for each would drown the real edits in a long stack.
 pub fn EditHistory.weights(self) -> List<F64> {
-  @counts.map(count => count + 1.0 / F64(@counts.size))
+  // Outside a group, nothing but the counts has a say.
+  claim if @is_outside_group() {
+    every place, count in @counts { identical(result[place], count + 1.0 / F64(@counts.size)) }
+  }
+
+  List.filled_by(@counts.size, place => {
+    weight = @counts[place] + 1.0 / F64(@counts.size)
+    if @group_edits[place] > 1 { weight + F64(@group_edits[place] - 1) } else { weight }
+  })
 }
 
 // The claims are written in terms of these definitions.
 
 pub spec fn EditHistory.is_outside_group(self) -> Bool {
-  every is_counted in @is_counted { not is_counted }
+  every edits in @group_edits { edits == 0 }
 }
 
-pub spec data Tally { counts: List<F64>, is_counted: List<Bool> }
+pub spec data Tally { counts: List<F64>, group_edits: List<Int> }
 
-pub spec fn EditHistory.tally(self) -> Tally { Tally { counts: @counts, is_counted: @is_counted } }
+pub spec fn EditHistory.tally(self) -> Tally {
+  Tally { counts: @counts, group_edits: @group_edits }
+}
 
 // Every count has faded, and then one of them has grown by a whole edit, unless the open group had
-// already counted for that place.
+// already counted for that place. Then it only has one more repeat.
 pub spec fn Tally.after_edit(self, position: Int, is_in_group: Bool) -> Tally {
-  require 0 <= position < @counts.size, @is_counted.size == @counts.size
+  require 0 <= position < @counts.size, @group_edits.size == @counts.size
 
-  if @is_counted[position] { return self }
+  edits = @group_edits[position]
+  group_edits = @group_edits.with_item_at(position, if is_in_group { edits + 1 } else { edits })
+  if edits > 0 { return Tally { counts: @counts, group_edits } }
   faded = @counts.map(count => count * fading)
-  Tally {
-    counts: faded.with_item_at(position, @counts[position] * fading + 1.0),
-    is_counted: @is_counted.with_item_at(position, is_in_group),
-  }
+  Tally { counts: faded.with_item_at(position, @counts[position] * fading + 1.0), group_edits }
 }
 
 pub spec fn Tally.with_new_step(self, position: Int) -> Tally {
-  require 0 <= position < @counts.size, @is_counted.size == @counts.size
+  require 0 <= position < @counts.size, @group_edits.size == @counts.size
 
   Tally {
     counts: with_inserted(@counts, position, 0.0),
-    is_counted: with_inserted(@is_counted, position, false),
+    group_edits: with_inserted(@group_edits, position, 0),
   }
 }
 
 pub spec fn Tally.without(self, position: Int) -> Tally {
-  require 0 <= position < @counts.size, @is_counted.size == @counts.size
+  require 0 <= position < @counts.size, @group_edits.size == @counts.size
 
-  Tally { counts: @counts.without(position), is_counted: @is_counted.without(position) }
+  Tally { counts: @counts.without(position), group_edits: @group_edits.without(position) }
 }
 
 pub spec fn Tally.with_moved_step(self, from: Int, to: Int) -> Tally {
-  require 0 <= from < @counts.size, 0 <= to < @counts.size, @is_counted.size == @counts.size
+  require 0 <= from < @counts.size, 0 <= to < @counts.size, @group_edits.size == @counts.size
 
-  Tally { counts: with_moved(@counts, from, to), is_counted: with_moved(@is_counted, from, to) }
+  Tally { counts: with_moved(@counts, from, to), group_edits: with_moved(@group_edits, from, to) }
 }
 
 pub spec fn Tally.following<Step: Owned>(self, operation: Operation<Step>) -> Tally {
-  require operation.fits(@counts.size - 1), @is_counted.size == @counts.size
+  require operation.fits(@counts.size - 1), @group_edits.size == @counts.size
 
   match operation {
     :insert(position, _, _) => @with_new_step(position)

@@ -15,3 +15,14 @@ test "the places share one more edit between them" {
   history.record_edit(2)
   expect history.weights() == [0.25, 0.25, 1.25, 0.25]
 }
+
+test "each repeat weighs as much as a fresh edit, doesn't fade and makes nothing fade" {
+  var history = EditHistory.new(3)
+  history.record_edit(0)
+  for _ in 0..4 { history.record_edit(3, is_in_group: true) }
+  expect history.weights() == [0.95 + 0.25, 0.25, 0.25, 4.25]
+  history.record_edit(1, is_in_group: true)
+  expect history.weights() == [0.95 * 0.95 + 0.25, 1.25, 0.25, 0.95 + 0.25 + 3.0]
+  history.close_group()
+  expect history.weights() == [0.95 * 0.95 + 0.25, 1.25, 0.25, 0.95 + 0.25]
+}

@@ -904,7 +904,7 @@ pub spec fn Stack.retains_just_before(self, position: Int, before: Stack<Step, V
 spec fn Stack.has_tally(self, tally: Tally) -> Bool { identical(@history.tally(), tally) }
 
 spec fn Stack.counts_an_edit_at(self, position: Int, before: Tally) -> Bool {
-  require 0 <= position < before.counts.size, before.is_counted.size == before.counts.size
+  require 0 <= position < before.counts.size, before.group_edits.size == before.counts.size
 
   @has_tally(before.after_edit(position, @log.has_open_group()))
 }
