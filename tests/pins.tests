@@ -78,13 +78,39 @@ test "a pin stays with its step through a group of edits, its undo and its redo"
   expect editor.stack.redo() and editor.stack.pinned() == [4]
 }
 
-test "a step whose addition is undone comes back unpinned" {
+test "a step whose addition is undone comes back with its pin" {
   var editor = editor_with(budget: 1)
   editor.stack.pin(11)
   editor.stack.push(Step { id: 12 })
   expect editor.stack.pinned() == [11]
   editor.stack.pin(12)
-  expect editor.stack.undo() and editor.stack.redo() and editor.stack.pinned() == [11]
+  expect editor.stack.undo() and editor.stack.redo() and editor.stack.pinned() == [11, 12]
+}
+
+test "an undo and a redo don't cost the final result that was pinned" {
+  var editor = editor_with(budget: 1)
+  editor.stack.push(Step { id: 12 })
+  editor.stack.pin(12)
+  expect editor.render() == 13
+  expect editor.stack.undo() and editor.stack.pinned().is_empty()
+  expect editor.stack.redo() and editor.stack.pinned() == [12] and editor.retained() == [12]
+  for _ in 0..3 {
+    editor.change(9)
+    _ = editor.render()
+  }
+
+  expect editor.render() == 0
+}
+
+test "a step comes back with the pin that it had when it last left, and a new step has none" {
+  var editor = editor_with(budget: 1)
+  editor.stack.pin(3)
+  editor.stack.discard(3)
+  editor.stack.insert(3, Step { id: 12 })
+  expect editor.stack.pinned().is_empty()
+  expect editor.stack.undo() and editor.stack.undo() and editor.stack.pinned() == [3]
+  editor.stack.unpin(3)
+  expect editor.stack.redo() and editor.stack.undo() and editor.stack.pinned().is_empty()
 }
 
 test "pinning the last step keeps the final result, at both qualities" {
@@ -136,7 +162,7 @@ test "a pin protects a retained result at once, and unpinning drops nothing" {
   expect editor.retained() == [11]
 }
 
-test "a pin goes with a step that's moved and changed, but not with one that's removed" {
+test "a pin goes with a step that's moved, changed or removed" {
   var editor = editor_with(budget: 1)
   editor.stack.pin(3)
   editor.stack.move(3, 8)
@@ -144,8 +170,8 @@ test "a pin goes with a step that's moved and changed, but not with one that's r
   expect editor.stack.pinned() == [8] and editor.render() == 12 and editor.retained() == [8]
   expect editor.stack.undo() and editor.stack.undo()
   expect editor.stack.pinned() == [3] and editor.render() == 12 and editor.retained() == [3]
-  expect editor.stack.remove(3).id == 3
-  expect editor.stack.undo() and editor.stack.pinned().is_empty()
+  expect editor.stack.remove(3).id == 3 and editor.stack.pinned().is_empty()
+  expect editor.stack.undo() and editor.stack.pinned() == [3]
 }
 
 test "a pin does nothing while its step is disabled" {
