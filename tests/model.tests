@@ -73,7 +73,7 @@ type Session {
   past: List<List<Row>> = [],
   future: List<List<Row>> = [],
   group: Group? = none,
-  // The ids of the pinned rows. They're outside the rows, so undo and redo don't restore them.
+  // The ids of the pinned rows, whether or not they're in the list. Only pin and unpin change this.
   pinned: Set<Int> = Set(),
   spares: List<Spare> = [],
   time: Int = 0,
@@ -122,7 +122,6 @@ fn Session.act(edit self, action: Action) {
   for row in rows_before {
     if @rows.any(other => other.id == row.id) { continue }
     @edits = @edits.map(place => if place == :step(row.id) { :removed } else { place })
-    @pinned.retain(id => id != row.id)
   }
 
   @time += 1
