@@ -15,6 +15,7 @@
 12. An unpinned result never pushes out a valid one that I pinned.
 13. A pin never changes my final result, or what undo and redo give me.
 14. Once a group is closed, its repeats have no say in any later choice.
+15. A step keeps its pin until I unpin it, whatever I undo and redo.
 
 ## Other rules
 - In rules 6 and 7, to favor a result is to add weight to it. A costlier one can still outweigh it.
@@ -26,7 +27,7 @@
 - An edit, an undo or a redo makes results spare, and brings others back, at once and at both qualities.
 - Undoing or redoing a group is one jump. The lists that the group passed through don't make their results more recently valid.
 - A group whose edits cancel out is still an edit. An undo or a redo closes an open group even if there's nothing to undo or redo.
-- A step that's taken out by undoing its addition is a removed step, so redo brings it back with no count and no pin.
+- A step that's taken out by undoing its addition is a removed step, so redo brings it back with no count.
 - Steps aren't compared, so changing one to an equal step is an edit like any other. Moving a step to where it is, or enabling one that's enabled, isn't an edit.
 - The final result is retained, or not, like any other. A pin on the last step stays with that step when another is added after it.
 - Where the pinned results don't all fit, the budget wins, and no call fails. They're weighed against each other alone, as in rules 6 and 7, and the unpinned ones get the room that's left. A step whose result loses stays pinned.

@@ -46,7 +46,7 @@ pub fn EditHistory.follow<Step: Owned>(edit self, operation: Operation<Step>) {
   claim if (old self).is_outside_group() { @is_outside_group() }
 
   match operation {
-    :insert(position, _, _) => {
+    :insert(position, _, _, _) => {
       @counts.insert(position, 0.0)
       @group_edits.insert(position, 0)
     }
@@ -125,7 +125,7 @@ pub spec fn Tally.following<Step: Owned>(self, operation: Operation<Step>) -> Ta
   require operation.fits(@counts.size - 1), @group_edits.size == @counts.size
 
   match operation {
-    :insert(position, _, _) => @with_new_step(position)
+    :insert(position, _, _, _) => @with_new_step(position)
     :remove(position) => @without(position)
     :move(from, to) => @with_moved_step(from, to)
     :change(_, _, _) | :set_enabled(_, _) => self

@@ -3,10 +3,12 @@
 
 must only panic explicitly
 
+import ./pins { Pins }
 import ./recipe { Catalog, Entry, Lineup, Version }
 
+// An insertion also says whether its step is pinned, so a step keeps its pin while it's out.
 pub type Operation<Step: Owned> =
-  | insert(Size, Entry<Step>, Version)
+  | insert(Size, Entry<Step>, Version, Bool)
   | remove(Size)
   | change(Size, Step, Version)
   | set_enabled(Size, Bool)
@@ -17,22 +19,29 @@ pub fn Operation.apply(
   take self,
   edit entries: List<Entry<Step>>,
   edit versions: List<Version>,
+  edit pins: Pins,
 ) -> Operation<Step> {
-  proved require @fits(entries.size), versions.size == entries.size
+  proved require @fits(entries.size), versions.size == entries.size, pins.flags.size == entries.size
   spec before = Lineup { entries: old entries, versions: old versions }
   spec start = (old self).first_position()
   claim (old self).takes(before, Lineup { entries, versions })
   claim result.takes(Lineup { entries, versions }, before)
   claim identical(entries[..start], before.entries[..start])
   claim identical(versions[..start], before.versions[..start])
+  claim identical(pins.flags[..], (old self).pins_after(old pins.flags))
+  claim identical(result.pins_after(pins.flags), (old pins.flags)[..])
 
+  was_pinned = self is :remove(removed) and pins.flags[removed]
+  pins.follow(self)
   match take self {
-    :insert(position, entry, version) => {
+    :insert(position, entry, version, _) => {
       entries.insert(position, entry)
       versions.insert(position, version)
       :remove(position)
     }
-    :remove(position) => :insert(position, entries.remove(position), versions.remove(position))
+    :remove(position) => {
+      :insert(position, entries.remove(position), versions.remove(position), was_pinned)
+    }
     :change(position, step, version) => :change(
       position,
       replace(edit entries[position].step, step),
@@ -52,7 +61,7 @@ pub fn Operation.apply(
 // The operation leaves the steps in front of this position alone.
 pub fn Operation.first_position(self) -> Size {
   match self {
-    :insert(position, _, _) | :remove(position) => position
+    :insert(position, _, _, _) | :remove(position) => position
     :change(position, _, _) | :set_enabled(position, _) => position
     :move(from, to) => min(from, to)
   }
@@ -61,7 +70,7 @@ pub fn Operation.first_position(self) -> Size {
 // The version that the operation would put in the list, if any.
 pub fn Operation.version(self) -> Version? {
   match self {
-    :insert(_, _, version) | :change(_, _, version) => version
+    :insert(_, _, version, _) | :change(_, _, version) => version
     :remove(_) | :set_enabled(_, _) | :move(_, _) => none
   }
 }
@@ -79,7 +88,7 @@ pub fn move_item<Item: Owned>(edit items: List<Item>, from: Size, to: Size) {
 // The operation's positions exist in a list of this size.
 pub spec fn Operation.fits(self, size: Int) -> Bool {
   match self {
-    :insert(position, _, _) => position <= size
+    :insert(position, _, _, _) => position <= size
     :remove(position) | :change(position, _, _) | :set_enabled(position, _) => position < size
     :move(from, to) => from < size and to < size
   }
@@ -88,7 +97,7 @@ pub spec fn Operation.fits(self, size: Int) -> Bool {
 // Any step that the operation would put in the list is the one that its version stands for.
 pub spec fn Operation.agrees_with(self, catalog: Catalog<Step>) -> Bool {
   match self {
-    :insert(_, Entry { step, .. }, version) | :change(_, step, version) => {
+    :insert(_, Entry { step, .. }, version, _) | :change(_, step, version) => {
       0 <= version < catalog.listings.size and identical(step, catalog.listings[version].step)
     }
     :remove(_) | :set_enabled(_, _) | :move(_, _) => true
@@ -107,7 +116,7 @@ pub spec fn Operation.applied_to(self, lineup: Lineup<Step>) -> Lineup<Step> {
 
   Lineup { entries, versions } = lineup
   match self {
-    :insert(position, entry, version) => Lineup {
+    :insert(position, entry, version, _) => Lineup {
       entries: with_inserted(entries, position, entry),
       versions: with_inserted(versions, position, version),
     }
@@ -127,6 +136,18 @@ pub spec fn Operation.applied_to(self, lineup: Lineup<Step>) -> Lineup<Step> {
       entries: with_moved(entries, from, to),
       versions: with_moved(versions, from, to),
     }
+  }
+}
+
+// Takes whether each step is pinned before the operation, and says the same for after it.
+pub spec fn Operation.pins_after(self, flags: [Bool]) -> [Bool] {
+  require @fits(flags.size)
+
+  match self {
+    :insert(position, _, _, is_pinned) => with_inserted(flags, position, is_pinned)
+    :remove(position) => flags.without(position)
+    :move(from, to) => with_moved(flags, from, to)
+    :change(_, _, _) | :set_enabled(_, _) => flags
   }
 }
 

@@ -1,9 +1,9 @@
 // Which steps a program has pinned. Pins are kept beside the list of steps and not in it, so that
-// undo and redo never restore them.
+// undo and redo never take back a pin or an unpin.
 
 must only panic explicitly
 
-import ./operation { Operation, move_item, with_inserted, with_moved }
+import ./operation { Operation, move_item }
 import ./recipe { Entry, enabled_count }
 
 // There's a flag for each step, enabled or not.
@@ -17,13 +17,13 @@ pub fn Pins.set(edit self, position: Size, is_pinned: Bool) {
   @flags[position] = is_pinned
 }
 
-// A pin goes with its step. A step that comes into the list has none.
+// A pin goes with its step.
 pub fn Pins.follow<Step: Owned>(edit self, operation: Operation<Step>) {
   proved require operation.fits(@flags.size)
-  claim identical(@flags[..], (old self).following(operation))
+  claim identical(@flags[..], operation.pins_after(old @flags))
 
   match operation {
-    :insert(position, _, _) => @flags.insert(position, false)
+    :insert(position, _, _, is_pinned) => @flags.insert(position, is_pinned)
     :remove(position) => _ = @flags.remove(position)
     :move(from, to) => move_item(edit @flags, from, to)
     :change(_, _, _) | :set_enabled(_, _) => {}
@@ -71,17 +71,4 @@ pub fn PinnedDepths.may_have_any(self) -> Bool { not @flags.is_empty() }
 
 pub fn PinnedDepths.has(self, depth: Int) -> Bool {
   1 <= depth <= @flags.size and @flags[depth - 1]
-}
-
-// The claims are written in terms of this definition.
-
-pub spec fn Pins.following<Step: Owned>(self, operation: Operation<Step>) -> [Bool] {
-  require operation.fits(@flags.size)
-
-  match operation {
-    :insert(position, _, _) => with_inserted(@flags, position, false)
-    :remove(position) => @flags.without(position)
-    :move(from, to) => with_moved(@flags, from, to)
-    :change(_, _, _) | :set_enabled(_, _) => @flags
-  }
 }

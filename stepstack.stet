@@ -413,7 +413,7 @@ fn Stack.add(edit self, position: Size, take step: Step) {
 
   is_at_end = position == @entries.size
   version = @new_version(step)
-  @perform(:insert(position, Entry { step, is_enabled: true }, version))
+  @perform(:insert(position, Entry { step, is_enabled: true }, version, false))
   proof new_step_has_no_results(self, old self, position)
   @count_edit(if is_at_end { position + 1 } else { position })
 }
@@ -614,7 +614,7 @@ fn Stack.perform(edit self, take operation: Operation<Step>) {
   claim (old operation).takes(old @log.now, @log.now)
   claim @log.has_one_more_edit_than(old @log) and identical(@log.catalog, old @log.catalog)
   claim @has_tally((old @history).tally().following(old operation))
-  claim identical(@pins.flags[..], (old @pins).following(old operation))
+  claim identical(@pins.flags[..], (old operation).pins_after(old @pins.flags))
   claim identical(@original, old @original) and @budget() == (old self).budget()
   claim @holds_only_results_of(old self) and @retains_each_valid_result_of(old self)
   claim @retains_before((old operation).first_position(), old self)
@@ -622,9 +622,8 @@ fn Stack.perform(edit self, take operation: Operation<Step>) {
 
   start = operation.first_position()
   @history.follow(operation)
-  @pins.follow(operation)
   proof recipe.path_splits(@entries, @versions, start)
-  inverse = operation.apply(edit @entries, edit @versions)
+  inverse = operation.apply(edit @entries, edit @versions, edit @pins)
   follow_steps(edit @full, edit @previews, @entries, @versions, start)
   lost = @log.record(inverse, proof_only(Lineup { entries: @entries, versions: @versions }))
   @full.forget(lost)
@@ -918,7 +917,7 @@ spec fn Stack.counts_an_insertion_at(self, position: Int, before: Stack<Step, Va
   @counts_an_edit_at(counted, before.history.tally().with_new_step(position))
 }
 
-// The step is gone, and so are its count and its pin.
+// The step is out of the list, with its pin, and its count is gone.
 spec fn Stack.is_after_removal_at(self, position: Int, before: Stack<Step, Value>) -> Bool {
   require 0 <= position < before.entries.size
 

@@ -149,8 +149,7 @@ pub fn UndoLog.travel(
     invariant pins.flags.size == entries.size
 
     history.follow(operation)
-    pins.follow(operation)
-    inverse = operation.apply(edit entries, edit versions)
+    inverse = operation.apply(edit entries, edit versions, edit pins)
     inverses.push(inverse)
   }
 
