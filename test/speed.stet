@@ -1,5 +1,5 @@
-// Checks that choosing what to retain stays quick in long stacks. The limits are on CPU time, and
-// are more than ten times what the work should take.
+// Checks that the bookkeeping stays quick in long stacks and long sessions. The limits are on CPU
+// time, and are more than ten times what the work should take.
 
 import random
 import stepstack { Budget, Output, Quality, Stack }
@@ -99,7 +99,26 @@ fn pin_more_results_than_fit() {
   }
 }
 
+// Each step sets its own bit, so a result says which steps made it.
+fn try_every_combination(size: Size) {
+  budget = Budget { full: 1_000_000 * size, preview: 0 }
+  var stack = Stack<Int, Int>.new(0, List.filled_by(16, position => 1 << position), budget)
+  var expected = 0xffff
+  for n in 0..=65_535 {
+    if n > 0 {
+      position = u64(n).trailing_zeros()
+      stack.set_enabled(position, not stack.entries[position].is_enabled)
+      expected ^= 1 << position
+    }
+
+    result = stack.render(:full, (bit, input, _) => Output { value: input + bit, cost: 1, size })
+    if result.value != expected { panic("a combination gave the wrong result") }
+  }
+}
+
 fn main() {
+  tasks.isolated(limits: tasks.Limits { cpu: :total(10s) }, () => try_every_combination(size: 1))
+  tasks.isolated(limits: tasks.Limits { cpu: :total(10s) }, () => try_every_combination(size: 0))
   tasks.isolated(limits: tasks.Limits { cpu: :total(20s) }, () => pin_more_results_than_fit())
   tasks.isolated(limits: tasks.Limits { cpu: :total(20s) }, () => undo_and_redo_among_many_spares())
   for seed, (cost_digits, size_digits) in [(0, 0), (20, 0), (0, 20), (20, 20)] {

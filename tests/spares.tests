@@ -3,7 +3,7 @@
 import stepstack { BadPosition, Budget, Output, Quality, Stack }
 
 // A value lists the steps that made it.
-type Editor { stack: Stack<Int, List<Int>>, quality: Quality }
+type Editor { stack: Stack<Int, List<Int>>, quality: Quality, result_size: Size = 1 }
 
 const twelve: List<Int> = [0, 1, 2, 3, 4, 5, 6, 7, 8, 9, 10, 11]
 
@@ -20,7 +20,7 @@ fn Editor.render_at(edit self, quality: Quality) -> Int {
   var steps_run = 0
   result = @stack.render(quality, (step, input, _) => {
     steps_run += 1
-    Output { value: input + [step], cost: 1, size: 1 }
+    Output { value: input + [step], cost: 1, size: @result_size }
   })
 
   expect result.value == @stack.entries.filter(entry => entry.is_enabled).map(entry => entry.step)
@@ -160,4 +160,38 @@ test "a disabled step's spares outlast the edit that disabled it" {
   for step in 100..=200 { editor.stack.push(step) }
   editor.stack.set_enabled(2, true)
   expect editor.retained() == twelve
+}
+
+// Has 202 steps, and has disabled the first few in an open group, with a render after each.
+fn editor_with_batches(count: Int, size: Size) -> Editor {
+  budget = Budget { full: 1_000_000 * size, preview: 1_000_000 * size }
+  stack = Stack<Int, List<Int>>.new([], List.filled_by(202, step => step), budget)
+  var editor = Editor { stack, quality: each(Quality.all), result_size: size }
+  expect editor.render() == 202
+  editor.stack.open_group()
+  for position in 0..count {
+    editor.stack.set_enabled(position, false)
+    expect editor.render() == 201 - position
+  }
+
+  editor
+}
+
+test "the oldest batch is freed when there are more than 200, whatever its size" {
+  (count, spare_count, steps_run) = each((200, 20_500, 0), (201, 20_300, 202))
+  size: Size = each(1, 0)
+  var editor = editor_with_batches(count, size)
+  expect editor.spare_size() == spare_count * size
+  expect editor.stack.undo() and editor.render() == steps_run
+}
+
+test "a batch that the same call brings back or frees doesn't count toward the 200" {
+  var editor = editor_with_batches(199, size: 1)
+  editor.stack.change(201, 300)
+  expect editor.render() == 1
+
+  // This tick's batch is freed at once, since no undo could restore its step.
+  editor.stack.change(201, 301)
+  expect editor.render() == 1
+  expect editor.stack.undo() and editor.render() == 0
 }
