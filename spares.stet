@@ -252,6 +252,8 @@ pub spec fn Spares.holds(self, checkpoint: Checkpoint<Value>) -> Bool {
   any_holds(@branches, checkpoint)
 }
 
+pub spec fn Spares.batch_count(self) -> Int { @branches.size }
+
 // Some spares may have been freed, and nothing else has changed.
 pub spec fn Spares.is_part_of(self, whole: Spares<Value>) -> Bool {
   identical(@path, whole.path) and every spare: Checkpoint<Value> {

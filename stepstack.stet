@@ -63,6 +63,7 @@ pub type Stack<Step: Owned, Value: Owned> {
   claim identical(@full.spares.path[..], path_of(@entries, @versions))
   claim identical(@previews.spares.path, @full.spares.path)
   claim @full.is_older_than(@log.version_count) and @previews.is_older_than(@log.version_count)
+  claim @full.spares.batch_count() <= 200 and @previews.spares.batch_count() <= 200
 
   claim every pub method { identical(@original, old @original) }
   claim every pub method except [set_budget] { @budget() == (old self).budget() }

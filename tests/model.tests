@@ -137,6 +137,19 @@ fn Session.act(edit self, action: Action) {
   var restorable = Set<Step>()
   for rows in @past + [@rows] + @future { restorable.extend(rows.map(row => row.step)) }
   @spares.retain(spare => spare.trail.all(((step, _)) => restorable.has(step)))
+
+  for quality in Quality.all {
+    batches = @batches(quality)
+    if batches.size <= 200 { continue }
+    @spares.retain(spare => spare.quality != quality or spare.valid_until != batches[0])
+  }
+}
+
+// The times of the calls whose batches still have spares, oldest first.
+fn Session.batches(self, quality: Quality) -> List<Int> {
+  times =
+    @spares.filter_map(spare => if spare.quality == quality { spare.valid_until } else { none })
+  Set.of(times).keys().sorted()
 }
 
 fn Session.remember(edit self, rows: List<Row>) {
@@ -361,6 +374,30 @@ test "long sessions with room for spares agree with a plain list" {
   while session.past.size < 100 { play(edit session, [draw_action(edit rng, has_pins)]) }
   for _ in 0..400 { play(edit session, [draw_action(edit rng, has_pins)]) }
   play(edit session, List.filled(101, Action.undo) + List.filled(101, Action.redo))
+}
+
+// Those sessions free their spares too often to reach the limit of 200 batches.
+test "sessions with more batches than are kept agree with a plain list" {
+  var rng = random.new(each(0..3))
+  quality = each(Quality.all)
+  var session = Session.new([0, 1, 0, 2, 3, 0, 1], Budget { full: 100_000, preview: 100_000 })
+  var calls_at_limit = 0
+  for _ in 0..500 {
+    (a, b) = (rng.below(8), rng.below(8))
+    action: Action = match rng.below(20) {
+      0 => :open_group
+      1..=2 => :undo
+      3 => :redo
+      4 if calls_at_limit > 0 => :change(a, b)
+      5..=7 => :set_enabled(a, b > 1)
+      else => :move(a, b)
+    }
+
+    play(edit session, [action, :render(quality)])
+    if session.batches(quality).size == 200 { calls_at_limit += 1 }
+  }
+
+  expect calls_at_limit > 50
 }
 
 fn Session.retained_positions(self, quality: Quality) -> List<Size> {
