@@ -16,6 +16,7 @@
 13. A pin never changes my final result, or what undo and redo give me.
 14. Once a group is closed, its repeats have no say in any later choice.
 15. A step keeps its pin until I unpin it, whatever I undo and redo.
+16. However long I edit, each quality keeps at most 200 batches of spares.
 
 ## Other rules
 - In rules 6 and 7, to favor a result is to add weight to it. A costlier one can still outweigh it.
@@ -25,7 +26,8 @@
 - A result that was retained because of a group's repeats stays when the group closes, and is then weighed like any other.
 - The spec's one budget is the sum of the two parts that README.md describes.
 - An edit, an undo or a redo makes results spare, and brings others back, at once and at both qualities.
-- Undoing or redoing a group is one jump. The lists that the group passed through don't make their results more recently valid.
+- A batch is as old as the call that made it, even if some of its results have come back since.
+- Undoing or redoing a group is one jump, and makes one batch. The lists that the group passed through don't make their results more recently valid.
 - A group whose edits cancel out is still an edit. An undo or a redo closes an open group even if there's nothing to undo or redo.
 - A step that's taken out by undoing its addition is a removed step, so redo brings it back with no count.
 - Steps aren't compared, so changing one to an equal step is an edit like any other. Moving a step to where it is, or enabling one that's enabled, isn't an edit.

@@ -88,6 +88,8 @@ A result is valid whenever the very steps that made it are the first enabled one
 
 Spares get only the room that their quality's valid results leave. After each step that runs and each budget change, they're taken in turn, and each stays if it fits. The most recently valid is first, and among those, the one made by the most steps. A spare is freed at once when a step that made it is out of the list, and no undoing or redoing could restore it.
 
+The results that one edit, undo or redo makes spare are a *batch*, and each edit in a group makes its own. **Each quality keeps at most 200 batches.** If more still have spares once such a call has brought back and freed results, the oldest is freed, whatever its size. So even with room to spare, an undo can have to run steps again, as after a group of over 200 rendered edits.
+
 ## Pins
 Once it's made, a pinned step's result is retained for as long as it's valid, however little it saves, and the unpinned ones make way. One pin serves both qualities.
 

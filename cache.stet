@@ -96,12 +96,14 @@ pub fn Cache.follow(edit self, depth: Size, later: [Version]) {
   prove every spare: Checkpoint<Value> { not (@spares.holds(spare) and spare.is_on(@spares.path)) }
 }
 
-// Frees each spare that can't come back, now that these versions are gone for good.
-pub fn Cache.forget(edit self, lost: Set<Version>) {
+// Frees each spare that can't come back, now that these versions are gone for good. Only the
+// batches that still have spares after that count toward the limit.
+pub fn Cache.free_spares(edit self, lost: Set<Version>) {
   claim identical(@checkpoints, old @checkpoints) and @budget == old @budget
-  claim @spares.is_part_of(old @spares)
+  claim @spares.is_part_of(old @spares) and @spares.batch_count() <= 200
 
   @spares.forget(lost)
+  @spares.limit_batches()
 }
 
 fn room_beside<Value: Owned>(checkpoints: [Checkpoint<Value>], budget: Size) -> Size {

@@ -9,6 +9,9 @@ import ./retention {
   Checkpoint, have_distinct_depths, in_order, includes, is_in_order, is_subset, size_of, total_size,
 }
 
+// Each edit goes through all the branches, so with no limit a long session would keep slowing down.
+const max_branches = 200
+
 // The results that stopped being valid together, in order of depth. Their steps are the path's up
 // to the fork, and then those of the tail. Only the part that differs is stored, so an edit near
 // the end of a long stack stays cheap.
@@ -120,6 +123,14 @@ pub fn Spares.forget(edit self, lost: Set<Version>) {
   drop_empty(edit @branches, proof_only(@path))
 }
 
+// Frees the oldest branches, whatever their size, if there are too many.
+pub fn Spares.limit_batches(edit self) {
+  claim @batch_count() <= 200 and @size <= old @size and @is_part_of(old self)
+
+  if @branches.size <= max_branches { return }
+  @size -= @branches.split_off(max_branches).sum(branch => total_size(branch.checkpoints))
+}
+
 // Moves each branch to a new path, which is `path[..kept] + added`, and takes out what's on that.
 fn revive<Value: Owned>(
   edit branches: List<Branch<Value>>,
@@ -163,7 +174,7 @@ fn revive<Value: Owned>(
 fn drop_empty<Value: Owned>(edit branches: List<Branch<Value>>, path: ProofOnly<List<Version>>) {
   proved require all_leave(branches, path), are_distinct(branches)
   claim all_leave(branches, path) and are_distinct(branches)
-  claim size_of_all(branches) == size_of_all(old branches)
+  claim size_of_all(branches) == size_of_all(old branches) and branches.size <= old branches.size
   claim every spare: Checkpoint<Value> {
     any_holds(branches, spare) == any_holds(old branches, spare)
   }
@@ -256,9 +267,11 @@ pub spec fn Spares.batch_count(self) -> Int { @branches.size }
 
 // Some spares may have been freed, and nothing else has changed.
 pub spec fn Spares.is_part_of(self, whole: Spares<Value>) -> Bool {
-  identical(@path, whole.path) and every spare: Checkpoint<Value> {
-    if @holds(spare) { whole.holds(spare) }
-  }
+  identical(@path, whole.path)
+    and @batch_count() <= whole.batch_count()
+    and every spare: Checkpoint<Value> {
+      if @holds(spare) { whole.holds(spare) }
+    }
 }
 
 // After its first `count` steps, the path doesn't go on as `other` starts.

@@ -625,10 +625,8 @@ fn Stack.perform(edit self, take operation: Operation<Step>) {
   @history.follow(operation)
   proof recipe.path_splits(@entries, @versions, start)
   inverse = operation.apply(edit @entries, edit @versions, edit @pins)
-  follow_steps(edit @full, edit @previews, @entries, @versions, start)
   lost = @log.record(inverse, proof_only(Lineup { entries: @entries, versions: @versions }))
-  @full.forget(lost)
-  @previews.forget(lost)
+  follow_steps(edit @full, edit @previews, @entries, @versions, start, lost)
 }
 
 fn Stack.count_edit(edit self, position: Size) {
@@ -644,7 +642,7 @@ fn Stack.travel(edit self, direction: Direction) -> Bool {
   }
 
   // The caches never see the lists that a group passes through on the way.
-  follow_steps(edit @full, edit @previews, @entries, @versions, 0)
+  follow_steps(edit @full, edit @previews, @entries, @versions, 0, lost: Set())
   true
 }
 
@@ -667,13 +665,14 @@ fn Stack.check_position(self, position: Int) fails BadPosition {
   if not 0 <= position < @entries.size { fail BadPosition { position, step_count: @entries.size } }
 }
 
-// Tells both caches what the steps from a position on have become.
+// Tells both caches what the steps from a position on have become, and which are gone for good.
 fn follow_steps<Step: Owned, Value: Owned>(
   edit full: Cache<Value>,
   edit previews: Cache<Value>,
   entries: [Entry<Step>],
   versions: [Version],
   start: Size,
+  lost: Set<Version>,
 ) {
   spec head = path_of(entries[..start], versions[..start])
   proved require start <= entries.size, versions.size == entries.size
@@ -684,6 +683,8 @@ fn follow_steps<Step: Owned, Value: Owned>(
   later = enabled_versions(entries[start..], versions[start..])
   full.follow(depth, later)
   previews.follow(depth, later)
+  full.free_spares(lost)
+  previews.free_spares(lost)
 }
 
 // The claims are written in terms of these definitions.

@@ -382,7 +382,7 @@ test "sessions with more batches than are kept agree with a plain list" {
   quality = each(Quality.all)
   var session = Session.new([0, 1, 0, 2, 3, 0, 1], Budget { full: 100_000, preview: 100_000 })
   var calls_at_limit = 0
-  for _ in 0..500 {
+  for _ in 0..750 {
     (a, b) = (rng.below(8), rng.below(8))
     action: Action = match rng.below(20) {
       0 => :open_group
