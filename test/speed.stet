@@ -116,7 +116,36 @@ fn try_every_combination(size: Size) {
   }
 }
 
+fn render_and_retain_all(edit stack: Stack<Step, Int>, quality: Quality) {
+  var steps_run = 0
+  _ = stack.render(quality, (step, input, asked) => {
+    steps_run += 1
+    run(step, input, asked)
+  })
+
+  if steps_run != stack.entries.count(entry => entry.is_enabled) { panic("a step was missed") }
+  if stack.retained(quality).size != steps_run { panic("a result that fits was dropped") }
+}
+
+fn render_a_step_for_each_brush_stroke(quality: Quality) {
+  step = Step { cost: 1, size: 1 }
+  budget = Budget { full: 1 << 40, preview: 1 << 40 }
+  var stack = Stack<Step, Int>.new(0, List.filled(100_000, step), budget)
+  render_and_retain_all(edit stack, quality)
+  stack.pin(99_999)
+  stack.change(0, step)
+  render_and_retain_all(edit stack, quality)
+  if stack.spare_size(quality) != 100_000 { panic("a spare that fits was freed") }
+}
+
 fn main() {
+  for quality in Quality.all {
+    tasks.isolated(
+      limits: tasks.Limits { cpu: :total(1s) },
+      () => render_a_step_for_each_brush_stroke(quality),
+    )
+  }
+
   tasks.isolated(limits: tasks.Limits { cpu: :total(10s) }, () => try_every_combination(size: 1))
   tasks.isolated(limits: tasks.Limits { cpu: :total(10s) }, () => try_every_combination(size: 0))
   tasks.isolated(limits: tasks.Limits { cpu: :total(20s) }, () => pin_more_results_than_fit())
