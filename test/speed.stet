@@ -138,7 +138,42 @@ fn render_a_step_for_each_brush_stroke(quality: Quality) {
   if stack.spare_size(quality) != 100_000 { panic("a spare that fits was freed") }
 }
 
+// While the valid results fit, no mix of sizes, pins and disabled steps should make a render slow,
+// whether the spares all stay, give way from its middle on, or give way from its start.
+fn render_a_drawn_stack_that_fits(seed: Int) {
+  var rng = random.new(seed), steps = List<Step>()
+  size_digits = [0, 3, 20][seed % 3]
+  zeros_in_ten = [0, 5, 9][rng.below(3)]
+  for _ in 0..100_000 {
+    size = if rng.below(10) < zeros_in_ten { 0 } else { any_scale(edit rng, size_digits) }
+    steps.push(Step { cost: any_scale(edit rng, 20), size })
+  }
+
+  room = steps.sum(step => step.size) * [2, 3, 20][seed / 3 % 3] / 2
+  var stack = Stack<Step, Int>.new(0, steps, Budget { full: room, preview: 0 })
+  for _ in 0..rng.below(50) { stack.set_enabled(1 + rng.below(steps.size - 1), false) }
+  for _ in 0..any_scale(edit rng, 18) - 1 { stack.pin(rng.below(steps.size)) }
+  for _ in 0..3 {
+    render_and_retain_all(edit stack, :full)
+
+    // These leave a spare or two in each of many batches, and then one batch of all the rest.
+    for _ in 0..rng.below(50) {
+      stack.change(steps.size - 2, steps[steps.size - 2])
+      _ = stack.render(:full, run)
+    }
+
+    stack.change(0, steps[0])
+  }
+}
+
 fn main() {
+  for seed in 0..27 {
+    tasks.isolated(
+      limits: tasks.Limits { cpu: :total(3s) },
+      () => render_a_drawn_stack_that_fits(seed),
+    )
+  }
+
   for quality in Quality.all {
     tasks.isolated(
       limits: tasks.Limits { cpu: :total(1s) },
