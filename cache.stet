@@ -13,17 +13,19 @@ import ./spares { Spares }
 pub type Cache<Value: Owned> {
   pub readonly budget: Size,
   pub readonly checkpoints: List<Checkpoint<Value>>,
-  // These only get the room that the valid results leave.
+  // The room that the valid results leave, which is all that the spares get.
+  room: Size,
   pub readonly spares: Spares<Value>,
 }
   // Valid and spare results together never exceed the budget.
   claim size_of(@checkpoints) + @spares.size <= @budget
+  claim @room == @budget - size_of(@checkpoints)
   claim is_in_order(@checkpoints)
   claim every checkpoint in @checkpoints { checkpoint.is_on(@spares.path) }
   claim every spare: Checkpoint<Value> { not (@spares.holds(spare) and spare.is_on(@spares.path)) }
 
 pub fn Cache.new(budget: Size, take path: List<Version>) -> Cache<Value> {
-  Cache { budget, checkpoints: [], spares: Spares.new(path) }
+  Cache { budget, checkpoints: [], room: budget, spares: Spares.new(path) }
 }
 
 // Retains a result if there's room, or if it comes before those that it would replace, by its pin
@@ -63,8 +65,16 @@ pub fn Cache.offer(
 
   claim @budget == old @budget and @spares.is_part_of(old @spares)
 
-  @checkpoints = retention.select(@checkpoints + [checkpoint], @budget, survival, pinned)
-  if @spares.size > 0 { @spares.fit(room_beside(@checkpoints, @budget)) }
+  // This runs after every step, so it only goes through the others if one of them may have to go.
+  if checkpoint.size <= @room {
+    @room -= checkpoint.size
+    @checkpoints.push(checkpoint)
+  } else {
+    @checkpoints = retention.select(@checkpoints + [checkpoint], @budget, survival, pinned)
+    @room = room_beside(@checkpoints, @budget)
+  }
+
+  @spares.fit(@room)
 }
 
 pub fn Cache.set_budget(edit self, budget: Size, survival: [F64], pinned: PinnedDepths) {
@@ -75,7 +85,8 @@ pub fn Cache.set_budget(edit self, budget: Size, survival: [F64], pinned: Pinned
   claim @spares.is_part_of(old @spares)
 
   @checkpoints = retention.select(@checkpoints, budget, survival, pinned)
-  @spares.fit(room_beside(@checkpoints, budget))
+  @room = room_beside(@checkpoints, budget)
+  @spares.fit(@room)
   @budget = budget
 }
 
@@ -92,7 +103,10 @@ pub fn Cache.follow(edit self, depth: Size, later: [Version]) {
   kept = depth + shared
   count = @checkpoints.partition_point(checkpoint => checkpoint.depth <= kept)
   stale = @checkpoints.split_off(count)
-  @checkpoints.append(@spares.follow(kept, later[shared..], stale))
+  @room += total_size(stale)
+  revived = @spares.follow(kept, later[shared..], stale)
+  @room -= total_size(revived)
+  @checkpoints.append(revived)
   prove every spare: Checkpoint<Value> { not (@spares.holds(spare) and spare.is_on(@spares.path)) }
 }
 

@@ -297,10 +297,18 @@ pub fn Stack.retained(self, quality: Quality) -> List<Retained> {
   // The retained results never exceed the budget.
   claim result.sum(retained => retained.size) <= @budget().room_for(quality)
 
-  @cache(quality).checkpoints.map(checkpoint => Retained {
-    position: position_at(@entries, checkpoint.depth - 1),
-    size: checkpoint.size,
-  })
+  var listed = List<Retained>(), position = 0, passed = 0
+  for index, checkpoint in @cache(quality).checkpoints {
+    invariant 0 <= position <= @entries.size and passed == enabled_count(@entries[..position])
+    invariant passed == if index == 0 { 0 } else { @checkpoints(quality)[index - 1].depth - 1 }
+
+    // Each search goes on from the last, so the whole listing is one pass over the steps.
+    position += position_at(@entries[position..], checkpoint.depth - 1 - passed)
+    passed = checkpoint.depth - 1
+    listed.push(Retained { position, size: checkpoint.size })
+  }
+
+  listed
 }
 
 // The total size of the results that aren't valid now, but are kept in case their steps come back.
