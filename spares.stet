@@ -4,6 +4,7 @@ must only panic explicitly
 
 part proofs/spares
 
+import ./batch { Batch }
 import ./recipe { Version }
 import ./retention {
   Checkpoint, have_distinct_depths, in_order, includes, is_in_order, is_subset, size_of, total_size,
@@ -12,10 +13,9 @@ import ./retention {
 // Each edit goes through all the branches, so with no limit a long session would keep slowing down.
 const max_branches = 200
 
-// The results that stopped being valid together, in order of depth. Their steps are the path's up
-// to the fork, and then those of the tail. Only the part that differs is stored, so an edit near
-// the end of a long stack stays cheap.
-data Branch<Value: Owned> { fork: Size, tail: List<Version>, checkpoints: List<Checkpoint<Value>> }
+// A batch, and the steps that made it. Those are the path's up to the fork, and then the tail's.
+// Only the part that differs is stored, so an edit near the end of a long stack stays cheap.
+data Branch<Value: Owned> { fork: Size, tail: List<Version>, batch: Batch<Value> }
 
 pub type Spares<Value: Owned> {
   // The versions of the steps that are enabled now, in order.
@@ -92,13 +92,14 @@ pub fn Spares.fit(edit self, room: Size) {
     invariant 0 <= start <= @branches.size and used == size_of_all(@branches[..start])
 
     start -= 1
-    used -= total_size(@branches[start].checkpoints)
+    used -= @branches[start].batch.size
   }
 
   for index in start..@branches.size {
     invariant used == size_of_all(@branches[..index]) and used <= room
 
-    used += @branches[index].fit(room - used)
+    @branches[index].batch.fit(room - used)
+    used += @branches[index].batch.size
   }
 
   @size = used
@@ -128,7 +129,7 @@ pub fn Spares.limit_batches(edit self) {
   claim @batch_count() <= 200 and @size <= old @size and @is_part_of(old self)
 
   if @branches.size <= max_branches { return }
-  @size -= @branches.split_off(max_branches).sum(branch => total_size(branch.checkpoints))
+  @size -= @branches.split_off(max_branches).sum(branch => branch.batch.size)
 }
 
 // Moves each branch to a new path, which is `path[..kept] + added`, and takes out what's on that.
@@ -155,13 +156,13 @@ fn revive<Value: Owned>(
     // Each branch so far has moved to the new path, and has only lost results.
     invariant every done in 0..index {
       branches[done].leaves(next)
-        and is_subset(branches[done].checkpoints, before[done].checkpoints)
+        and is_subset(branches[done].batch.checkpoints, before[done].batch.checkpoints)
     }
 
     invariant have_distinct_depths(revived)
     invariant every checkpoint in revived { checkpoint.is_on(next) and checkpoint.depth > kept }
     invariant every checkpoint in revived {
-      any done in 0..index { includes(before[done].checkpoints, checkpoint) }
+      any done in 0..index { includes(before[done].batch.checkpoints, checkpoint) }
     }
 
     branches[index].move_fork(path, kept, added)
@@ -179,7 +180,7 @@ fn drop_empty<Value: Owned>(edit branches: List<Branch<Value>>, path: ProofOnly<
     any_holds(branches, spare) == any_holds(old branches, spare)
   }
 
-  branches.retain(branch => not branch.checkpoints.is_empty())
+  branches.retain(branch => not branch.batch.is_empty())
 }
 
 // Makes a branch of the results that are on a path, after its first `kept` steps.
@@ -190,16 +191,17 @@ fn Branch.new(
   take stale: List<Checkpoint<Value>>,
 ) -> Branch<Value> {
   proved require parts_at(path, kept, added), stale.size > 0, is_in_order(stale)
+  proved require size_of(stale) <= Size.largest()
   proved require every checkpoint in stale { checkpoint.is_on(path) and checkpoint.depth > kept }
-  claim identical(result.checkpoints, old stale) and result.leaves(path[..kept] + added)
+  claim identical(result.batch.checkpoints, old stale) and result.leaves(path[..kept] + added)
 
-  Branch { fork: kept, tail: copy path[kept..stale[stale.size - 1].depth], checkpoints: stale }
+  Branch { fork: kept, tail: copy path[kept..stale[stale.size - 1].depth], batch: Batch.new(stale) }
 }
 
 // Finds where the branch leaves a new path, which is `path[..kept] + added`.
 fn Branch.move_fork(edit self, path: [Version], kept: Size, added: [Version]) {
   proved require parts_at(path, kept, added), @forks_from(path)
-  claim @forks_from(path[..kept] + added) and identical(@checkpoints, old @checkpoints)
+  claim @forks_from(path[..kept] + added) and identical(@batch.checkpoints, old @batch.checkpoints)
 
   if @fork > kept {
     @tail = path[kept..@fork] + @tail
@@ -214,47 +216,20 @@ fn Branch.move_fork(edit self, path: [Version], kept: Size, added: [Version]) {
 // Takes out the results that were made before the fork.
 fn Branch.take_valid(edit self, path: ProofOnly<List<Version>>) -> List<Checkpoint<Value>> {
   proved require @forks_from(path)
-  claim identical(result + @checkpoints, old @checkpoints) and @leaves(path)
+  claim identical(result + @batch.checkpoints, old @batch.checkpoints) and @leaves(path)
   claim every checkpoint in result { checkpoint.is_on(path) }
 
-  count = @checkpoints.partition_point(checkpoint => checkpoint.depth <= @fork)
-  valid = copy @checkpoints[..count]
-  @checkpoints.remove_range(0, count)
-  valid
-}
-
-// Keeps each result that there's still room for, deepest first, and returns their size.
-fn Branch.fit(edit self, room: Size) -> Size {
-  proved require is_in_order(@checkpoints)
-  claim @is_part_of(old self) and result == size_of(@checkpoints) and result <= room
-
-  var kept = List<Checkpoint<Value>>(), used = 0
-  while @checkpoints.pop() is some(checkpoint) {
-    invariant @checkpoints.size <= old @checkpoints.size
-      and identical(@checkpoints[..], (old @checkpoints)[..@checkpoints.size])
-
-    invariant every deeper in kept {
-      every other in @checkpoints { other.depth < deeper.depth }
-    }
-
-    if checkpoint.size > room - used { continue }
-    used += checkpoint.size
-    kept.push(checkpoint)
-  }
-
-  kept.reverse()
-  @checkpoints = kept
-  used
+  @batch.take_up_to(@fork)
 }
 
 // Drops the results that a lost version helped to make, and returns their size.
 fn Branch.forget(edit self, lost: Set<Version>) -> Size {
-  proved require is_in_order(@checkpoints), size_of(@checkpoints) <= Size.largest()
-  claim @is_part_of(old self) and result == size_of(old @checkpoints) - size_of(@checkpoints)
+  claim @is_part_of(old self) and result == old @batch.size - @batch.size
 
   intact = @tail.find_where(version => lost.has(version)) else return 0
-  count = @checkpoints.partition_point(checkpoint => checkpoint.depth <= @fork + intact)
-  total_size(@checkpoints.split_off(count))
+  size_before = @batch.size
+  @batch.drop_after(@fork + intact)
+  size_before - @batch.size
 }
 
 // The claims are written in terms of these definitions.
@@ -281,22 +256,21 @@ pub spec fn parts_at(path: [Version], count: Int, other: [Version]) -> Bool {
 
 spec fn any_holds<Value: Owned>(branches: [Branch<Value>], checkpoint: Checkpoint<Value>) -> Bool {
   opaque
-  any branch in branches { includes(branch.checkpoints, checkpoint) }
+  any branch in branches { includes(branch.batch.checkpoints, checkpoint) }
 }
 
 spec fn size_of_all<Value: Owned>(branches: [Branch<Value>]) -> Int {
-  branches.sum(branch => size_of(branch.checkpoints))
+  branches.sum(branch => size_of(branch.batch.checkpoints))
 }
 
 // The path up to the fork, and then the tail, are the steps that made each result.
 spec fn Branch.forks_from(self, path: [Version]) -> Bool {
   parts_at(path, @fork, @tail)
-    and is_in_order(@checkpoints)
-    and every checkpoint in @checkpoints { checkpoint.is_on(path[..@fork] + @tail) }
+    and every checkpoint in @batch.checkpoints { checkpoint.is_on(path[..@fork] + @tail) }
 }
 
 spec fn Branch.leaves(self, path: [Version]) -> Bool {
-  @forks_from(path) and every checkpoint in @checkpoints { checkpoint.depth > @fork }
+  @forks_from(path) and every checkpoint in @batch.checkpoints { checkpoint.depth > @fork }
 }
 
 spec fn all_leave<Value: Owned>(branches: [Branch<Value>], path: [Version]) -> Bool {
@@ -314,16 +288,15 @@ spec fn are_distinct<Value: Owned>(branches: [Branch<Value>]) -> Bool {
 
 spec fn Branch.shares_nothing_with(self, other: Branch<Value>) -> Bool {
   opaque
-  every mine in @checkpoints {
-    every theirs in other.checkpoints { not identical(mine.made_by, theirs.made_by) }
+  every mine in @batch.checkpoints {
+    every theirs in other.batch.checkpoints { not identical(mine.made_by, theirs.made_by) }
   }
 }
 
 spec fn Branch.is_part_of(self, whole: Branch<Value>) -> Bool {
   @fork == whole.fork
     and identical(@tail, whole.tail)
-    and is_in_order(@checkpoints)
-    and is_subset(@checkpoints, whole.checkpoints)
+    and is_subset(@batch.checkpoints, whole.batch.checkpoints)
 }
 
 spec fn are_parts<Value: Owned>(parts: [Branch<Value>], wholes: [Branch<Value>]) -> Bool {

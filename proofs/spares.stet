@@ -32,7 +32,7 @@ proof fn one_more_branch<Value: Owned>(
   after: [Version],
 ) {
   require branch.leaves(after), all_leave(others, after), are_distinct(others)
-  require every checkpoint in branch.checkpoints { checkpoint.is_on(before) }
+  require every checkpoint in branch.batch.checkpoints { checkpoint.is_on(before) }
   require every spare: Checkpoint<Value> {
     if any_holds(others, spare) {
       not spare.is_on(before) and spare.made_by.size == spare.depth
@@ -42,10 +42,10 @@ proof fn one_more_branch<Value: Owned>(
   claim all_leave([branch] + others, after) and are_distinct([branch] + others)
   claim every spare: Checkpoint<Value> {
     any_holds([branch] + others, spare)
-      == (includes(branch.checkpoints, spare) or any_holds(others, spare))
+      == (includes(branch.batch.checkpoints, spare) or any_holds(others, spare))
   }
 
   prove every other in others {
-    every spare in other.checkpoints { any_holds(others, spare) }
+    every spare in other.batch.checkpoints { any_holds(others, spare) }
   }
 }

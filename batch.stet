@@ -1,0 +1,93 @@
+// The results that one edit, undo or redo made spare.
+
+must only panic explicitly
+
+import ./retention { Checkpoint, is_in_order, is_subset, size_of, total_size }
+
+// A render may free a spare from the middle after each step. So the results are kept in two lists
+// that meet where the last one was freed, and the next is usually found close by.
+pub type Batch<Value: Owned> {
+  // In order of depth.
+  shallow: List<Checkpoint<Value>>,
+  // The deepest is first.
+  deep: List<Checkpoint<Value>> = [],
+  deep_size: Size = 0,
+  pub readonly size: Size,
+  // All the results, in order of depth.
+  pub readonly checkpoints: ProofOnly<List<Checkpoint<Value>>>,
+}
+  claim identical(@checkpoints[..], @shallow + @deep.reversed()) and is_in_order(@checkpoints)
+  claim @deep_size == size_of(@deep) and @size == size_of(@checkpoints)
+
+pub fn Batch.new(take checkpoints: List<Checkpoint<Value>>) -> Batch<Value> {
+  proved require is_in_order(checkpoints), size_of(checkpoints) <= Size.largest()
+  claim identical(result.checkpoints, old checkpoints)
+
+  Batch {
+    checkpoints: proof_only(checkpoints),
+    size: total_size(checkpoints),
+    shallow: checkpoints,
+  }
+}
+
+pub fn Batch.is_empty(self) -> Bool {
+  claim result == (@checkpoints.size == 0)
+
+  @shallow.is_empty() and @deep.is_empty()
+}
+
+// Keeps each result that there's still room for, deepest first.
+pub fn Batch.fit(edit self, room: Size) {
+  claim @size <= room and is_subset(@checkpoints, old @checkpoints)
+
+  while @deep_size > room and @deep.pop() is some(checkpoint) {
+    @deep_size -= checkpoint.size
+    @shallow.push(checkpoint)
+  }
+
+  // The deep ones all fit. As soon as all the rest do too, there's no need to look at them.
+  while @size > room and @shallow.pop() is some(checkpoint) {
+    if checkpoint.size <= room - @deep_size {
+      @deep_size += checkpoint.size
+      @deep.push(checkpoint)
+    } else {
+      @size -= checkpoint.size
+    }
+  }
+
+  @checkpoints = proof_only(@shallow + @deep.reversed())
+}
+
+// Takes out the results that were made by at most this many steps.
+pub fn Batch.take_up_to(edit self, depth: Int) -> List<Checkpoint<Value>> {
+  claim identical(result + @checkpoints, old @checkpoints)
+  claim every checkpoint in result { checkpoint.depth <= depth }
+  claim every checkpoint in @checkpoints { checkpoint.depth > depth }
+
+  @join()
+  count = @shallow.partition_point(checkpoint => checkpoint.depth <= depth)
+  taken = copy @shallow[..count]
+  @shallow.remove_range(0, count)
+  @size -= total_size(taken)
+  @checkpoints = proof_only(@shallow)
+  taken
+}
+
+// Frees the results that were made by more steps than this.
+pub fn Batch.drop_after(edit self, depth: Int) {
+  claim @size <= old @size and is_subset(@checkpoints, old @checkpoints)
+
+  @join()
+  count = @shallow.partition_point(checkpoint => checkpoint.depth <= depth)
+  @size -= total_size(@shallow.split_off(count))
+  @checkpoints = proof_only(@shallow)
+}
+
+fn Batch.join(edit self) {
+  claim @deep.is_empty() and identical(@checkpoints, old @checkpoints)
+
+  if @deep.is_empty() { return }
+  @deep.reverse()
+  @shallow.append(@deep.take())
+  @deep_size = 0
+}
