@@ -1,6 +1,7 @@
 // The proofs are about the results that a stack lists. This script checks that it holds on to no
 // others: it makes gigabytes of them, and is stopped if it uses too much memory at once. That
-// limit is a loose one, so it also counts the values in memory during a short session.
+// limit is a loose one, so it also counts the values in memory during a short session, and measures
+// what spares cost outside the budget.
 
 import runtime
 import stepstack { Budget, Output, Quality, Stack }
@@ -26,15 +27,22 @@ fn edit_and_render() {
   }
 }
 
+fn memory_in_use() -> Int {
+  runtime.read(:memory) else panic("the runtime reports its memory")
+}
+
 // The runtime's figure is a sample, so this waits for a fresh one. Nothing is freed meanwhile.
-fn check_values_in_memory(most: Int) {
+fn check_memory(most_bytes: Int, problem: Str) {
   for _ in 0..50 {
     _ = tasks.sleep(30ms)
-    bytes = runtime.read(:memory) else panic("the runtime reports its memory")
-    if bytes / value_size <= most { return }
+    if memory_in_use() <= most_bytes { return }
   }
 
-  panic("a value that was dropped is still in memory")
+  panic("{problem}: {memory_in_use()} bytes are in use, where {most_bytes} are allowed")
+}
+
+fn check_values_in_memory(most: Int) {
+  check_memory((most + 1) * value_size - 1, "a value that was dropped is still in memory")
 }
 
 // Beside those that are retained, there's the original, and the input of a step that's running.
@@ -79,7 +87,35 @@ fn count_values_during_a_drag() {
   if not stack.undo() or stack.retained(:full).size != 1 { panic("the first result was lost") }
 }
 
+// In these stacks a step is just the size of its result, and a result is a plain number.
+type Numbers = Stack<Size, Int>
+
+fn add_one(size: Size, input: Int, _quality: Quality) -> Output<Int> {
+  Output { value: input + 1, cost: 1, size }
+}
+
+fn memory_at_rest() -> Int {
+  _ = tasks.sleep(100ms)
+  memory_in_use()
+}
+
+fn measure_spares_that_mostly_came_back(quality: Quality) {
+  var stack = Numbers.new(0, List.filled(10_000, 1), Budget { full: 10_030, preview: 10_030 })
+  _ = stack.render(quality, add_one)
+  at_first = memory_at_rest()
+  for _ in 0..30 {
+    stack.set_enabled(0, false)
+    stack.change(9_999, 1)
+    stack.set_enabled(0, true)
+    _ = stack.render(quality, add_one)
+  }
+
+  check_memory(at_first + 30 * 10_000 * 8, "thirty spares take too much memory")
+  if stack.spare_size(quality) != 30 { panic("a spare that fits was freed") }
+}
+
 fn main() {
+  for quality in Quality.all { measure_spares_that_mostly_came_back(quality) }
   count_values_after_each_call()
   count_values_during_a_drag()
 
