@@ -3,6 +3,7 @@
 // limit is a loose one, so it also counts the values in memory during a short session, and measures
 // what spares cost outside the budget.
 
+import random
 import runtime
 import stepstack { Budget, Output, Quality, Stack }
 import tasks
@@ -32,18 +33,17 @@ fn memory_in_use() -> Int {
 }
 
 // The runtime's figure is a sample, so this waits for a fresh one. Nothing is freed meanwhile.
-fn check_memory(most_bytes: Int, problem: Str) {
+fn check_memory(most_bytes: Int) {
   for _ in 0..50 {
     _ = tasks.sleep(30ms)
     if memory_in_use() <= most_bytes { return }
   }
 
-  panic("{problem}: {memory_in_use()} bytes are in use, where {most_bytes} are allowed")
+  Log.line("{memory_in_use()} bytes are in use, where {most_bytes} are allowed")
+  panic("something that was dropped is still in memory")
 }
 
-fn check_values_in_memory(most: Int) {
-  check_memory((most + 1) * value_size - 1, "a value that was dropped is still in memory")
-}
+fn check_values_in_memory(most: Int) { check_memory((most + 1) * value_size - 1) }
 
 // Beside those that are retained, there's the original, and the input of a step that's running.
 fn count_values_after_each_call() {
@@ -110,11 +110,74 @@ fn measure_spares_that_mostly_came_back(quality: Quality) {
     _ = stack.render(quality, add_one)
   }
 
-  check_memory(at_first + 30 * 10_000 * 8, "thirty spares take too much memory")
+  check_memory(at_first + 30 * 10_000 * 8)
   if stack.spare_size(quality) != 30 { panic("a spare that fits was freed") }
 }
 
+// The ways in which a batch can lose most of its results.
+type Loss = coming_back | render | canceled_render | smaller_budget | lost_step
+
+data Canceled {}
+
+fn render_both(edit stack: Numbers, canceled_at: Int? = none) {
+  for quality in Quality.all {
+    _ = stack.render(quality, (size, input, asked) => {
+      if input == canceled_at { fail Canceled {} }
+      add_one(size, input, asked)
+    }) catch _ {
+      continue
+    }
+  }
+}
+
+// Makes a batch of nearly all the results, and then leaves little of it but those of size 0.
+fn leave_a_small_batch(edit stack: Numbers, loss: Loss, edit rng: random.Rng) {
+  (early, last) = (rng.below(20), stack.entries.size - 1)
+  match loss {
+    :coming_back => {
+      stack.set_enabled(early, false)
+      stack.move(last - 1 - rng.below(9), last)
+      stack.set_enabled(early, true)
+    }
+    :render | :canceled_render => stack.move(early, 20)
+    :smaller_budget => {
+      stack.move(early, 20)
+      budget = stack.budget()
+      stack.set_budget(Budget { full: 0, preview: 0 })
+      stack.set_budget(budget)
+    }
+    :lost_step => {
+      stack.move(early, 20)
+      stack.change(30, 1)
+    }
+  }
+
+  render_both(edit stack, canceled_at: if loss is :canceled_render { last } else { none })
+}
+
+// Both qualities have spares for the same 200 lists, each of which ends up differing from the
+// stack's in its first step.
+fn measure_the_most_lists_with_spares(loss: Loss) {
+  length = 4_096
+  sizes: List<Size> = List.filled_by(
+    length,
+    position => if position == 25 or position >= length - 10 { 0 } else { 1 },
+  )
+  var stack = Numbers.new(0, sizes, Budget { full: length, preview: length })
+  var rng = random.new(Int(loss))
+  render_both(edit stack)
+  at_first = memory_at_rest()
+  stack.open_group()
+  for _ in 0..250 { leave_a_small_batch(edit stack, loss, edit rng) }
+  stack.move(100, 0)
+
+  // The megabyte is for the spare results themselves, and the edits that can be undone.
+  check_memory(at_first + 200 * length * 8 + (1 << 20))
+  if not stack.undo() { panic("the group was lost") }
+}
+
 fn main() {
+  for loss in Loss.all { measure_the_most_lists_with_spares(loss) }
   for quality in Quality.all { measure_spares_that_mostly_came_back(quality) }
   count_values_after_each_call()
   count_values_during_a_drag()
