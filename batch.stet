@@ -12,12 +12,15 @@ pub type Batch<Value: Owned> {
   // The deepest is first.
   deep: List<Checkpoint<Value>> = [],
   deep_size: Size = 0,
+  // Whether `fit` has left the lists split, or with capacity that they don't use.
+  is_loose: Bool = false,
   pub readonly size: Size,
   // All the results, in order of depth.
   pub readonly checkpoints: ProofOnly<List<Checkpoint<Value>>>,
 }
   claim identical(@checkpoints[..], @shallow + @deep.reversed()) and is_in_order(@checkpoints)
   claim @deep_size == size_of(@deep) and @size == size_of(@checkpoints)
+  claim @is_loose or @deep.is_empty()
 
 pub fn Batch.new(take checkpoints: List<Checkpoint<Value>>) -> Batch<Value> {
   proved require is_in_order(checkpoints), size_of(checkpoints) <= Size.largest()
@@ -36,10 +39,13 @@ pub fn Batch.is_empty(self) -> Bool {
   @shallow.is_empty() and @deep.is_empty()
 }
 
-// Keeps each result that there's still room for, deepest first.
+// Keeps each result that there's still room for, deepest first. Call `pack` after the last of a
+// series of these.
 pub fn Batch.fit(edit self, room: Size) {
   claim @size <= room and is_subset(@checkpoints, old @checkpoints)
 
+  if @size <= room { return }
+  @is_loose = true
   while @deep_size > room and @deep.pop() is some(checkpoint) {
     @deep_size -= checkpoint.size
     @shallow.push(checkpoint)
@@ -64,10 +70,11 @@ pub fn Batch.take_up_to(edit self, depth: Int) -> List<Checkpoint<Value>> {
   claim every checkpoint in result { checkpoint.depth <= depth }
   claim every checkpoint in @checkpoints { checkpoint.depth > depth }
 
-  @join()
+  @pack()
   count = @shallow.partition_point(checkpoint => checkpoint.depth <= depth)
-  taken = copy @shallow[..count]
-  @shallow.remove_range(0, count)
+  if count == 0 { return [] }
+  rest = @shallow.split_off(count)
+  taken = replace(edit @shallow, rest)
   @size -= total_size(taken)
   @checkpoints = proof_only(@shallow)
   taken
@@ -77,17 +84,21 @@ pub fn Batch.take_up_to(edit self, depth: Int) -> List<Checkpoint<Value>> {
 pub fn Batch.drop_after(edit self, depth: Int) {
   claim @size <= old @size and is_subset(@checkpoints, old @checkpoints)
 
-  @join()
+  @pack()
   count = @shallow.partition_point(checkpoint => checkpoint.depth <= depth)
   @size -= total_size(@shallow.split_off(count))
+  @shallow.shrink_to_fit()
   @checkpoints = proof_only(@shallow)
 }
 
-fn Batch.join(edit self) {
-  claim @deep.is_empty() and identical(@checkpoints, old @checkpoints)
+// Gives back the memory that `fit` left unused, which the budget doesn't cover.
+pub fn Batch.pack(edit self) {
+  claim not @is_loose and identical(@checkpoints, old @checkpoints)
 
-  if @deep.is_empty() { return }
+  if not @is_loose { return }
   @deep.reverse()
-  @shallow.append(@deep.take())
+  @shallow.append(replace(edit @deep, []))
+  @shallow.shrink_to_fit()
   @deep_size = 0
+  @is_loose = false
 }

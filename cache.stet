@@ -77,6 +77,14 @@ pub fn Cache.offer(
   @spares.fit(@room)
 }
 
+// Tidies up after a series of offers, which would be too slow to do after each.
+pub fn Cache.end_offers(edit self) {
+  claim identical(@checkpoints, old @checkpoints) and @budget == old @budget
+  claim @spares.is_part_of(old @spares)
+
+  @spares.pack()
+}
+
 pub fn Cache.set_budget(edit self, budget: Size, survival: [F64], pinned: PinnedDepths) {
   proved require has_survival(@checkpoints, survival)
   claim is_selection(@checkpoints, old @checkpoints, budget) and @budget == budget
@@ -87,6 +95,7 @@ pub fn Cache.set_budget(edit self, budget: Size, survival: [F64], pinned: Pinned
   @checkpoints = retention.select(@checkpoints, budget, survival, pinned)
   @room = room_beside(@checkpoints, budget)
   @spares.fit(@room)
+  @spares.pack()
   @budget = budget
 }
 

@@ -107,6 +107,14 @@ pub fn Spares.fit(edit self, room: Size) {
   drop_empty(edit @branches, proof_only(@path))
 }
 
+// Gives back the memory that a series of calls of `fit` left unused.
+pub fn Spares.pack(edit self) {
+  claim @size == old @size and @is_part_of(old self)
+
+  for edit branch in @branches { branch.batch.pack() }
+  proof parts_are_sound(@branches, old @branches, @path)
+}
+
 // Frees each spare that one of these versions helped to make. None of them is on the path.
 pub fn Spares.forget(edit self, lost: Set<Version>) {
   claim @size <= old @size and @is_part_of(old self)
@@ -205,10 +213,11 @@ fn Branch.move_fork(edit self, path: [Version], kept: Size, added: [Version]) {
 
   if @fork > kept {
     @tail = path[kept..@fork] + @tail
+    @tail.shrink_to_fit()
     @fork = kept
   } else if @fork == kept {
     rejoined = @tail.common_prefix(added).size
-    @tail.remove_range(0, rejoined)
+    if rejoined > 0 { @tail = copy @tail[rejoined..] }
     @fork += rejoined
   }
 }

@@ -241,7 +241,11 @@ pub fn Stack.render<Step: Owned, Value: Owned, E>(
     if not @entries[position].is_enabled { continue }
     proof recipe.is_next_step(@entries, position)
     proof failure_spreads(@original.value, steps, depth + 1, quality, run)
-    output = run_step(@entries[position].step, value.value, quality, run)
+    output = run_step(@entries[position].step, value.value, quality, run) catch e {
+      @cache(quality).end_offers()
+      fail e
+    }
+
     value = Frozen.of(take output.value)
     depth += 1
     prove if was_faithful {
@@ -255,6 +259,7 @@ pub fn Stack.render<Step: Owned, Value: Owned, E>(
       .offer(Checkpoint { depth, size: output.size, total_cost, value, made_by }, survival, pinned)
   }
 
+  @cache(quality).end_offers()
   value
 }
 
