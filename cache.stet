@@ -129,6 +129,12 @@ pub fn Cache.free_spares(edit self, lost: Set<Version>) {
   @spares.limit_batches()
 }
 
+pub fn Cache.share_tails(edit self, other: Cache<Value>) {
+  claim identical(self, old self)
+
+  @spares.share_tails(other.spares)
+}
+
 fn room_beside<Value: Owned>(checkpoints: [Checkpoint<Value>], budget: Size) -> Size {
   proved require size_of(checkpoints) <= budget
 

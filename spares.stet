@@ -13,9 +13,15 @@ import ./retention {
 // Each edit goes through all the branches, so with no limit a long session would keep slowing down.
 const max_branches = 200
 
-// A batch, and the steps that made it. Those are the path's up to the fork, and then the tail's.
+// A batch, and the list that it was made for. That's the path up to the fork, and then the tail.
 // Only the part that differs is stored, so an edit near the end of a long stack stays cheap.
-data Branch<Value: Owned> { fork: Size, tail: List<Version>, batch: Batch<Value> }
+data Branch<Value: Owned> {
+  fork: Size,
+  tail: Frozen<List<Version>>,
+  batch: Batch<Value>,
+  // Which change of the path made it. Both qualities see the same changes.
+  made_at: Int,
+}
 
 pub type Spares<Value: Owned> {
   // The versions of the steps that are enabled now, in order.
@@ -23,6 +29,7 @@ pub type Spares<Value: Owned> {
   // The most recently valid is first.
   branches: List<Branch<Value>>,
   pub readonly size: Size,
+  change_count: Int = 0,
 }
   claim @size == size_of_all(@branches)
   claim all_leave(@branches, @path)
@@ -60,7 +67,7 @@ pub fn Spares.follow(
   revived = in_order(revive(edit @branches, @path, kept, added))
   @size = @size - total_size(revived) + total_size(stale)
   if not stale.is_empty() {
-    branch = Branch.new(@path, kept, proof_only(added), stale)
+    branch = Branch.new(@path, kept, proof_only(added), stale, @change_count)
     prove every checkpoint: Checkpoint<Value> {
       if any_holds(@branches, checkpoint) {
         not checkpoint.is_on(@path) and checkpoint.made_by.size == checkpoint.depth
@@ -73,6 +80,7 @@ pub fn Spares.follow(
     @branches.insert(0, branch)
   }
 
+  @change_count += 1
   @path.truncate(kept)
   @path.extend(added)
   drop_empty(edit @branches, proof_only(@path))
@@ -140,6 +148,21 @@ pub fn Spares.limit_batches(edit self) {
   @size -= @branches.split_off(max_branches).sum(branch => branch.batch.size)
 }
 
+// Where the other quality has spares for the same list, one copy of its steps serves both.
+pub fn Spares.share_tails(edit self, other: Spares<Value>) {
+  claim identical(self, old self)
+
+  var index = 0
+  for edit branch in @branches {
+    while index < other.branches.size and other.branches[index].made_at > branch.made_at {
+      index += 1
+    }
+
+    twin = other.branches.get(index) else return
+    if twin.made_at == branch.made_at and twin.tail == branch.tail { branch.tail = twin.tail }
+  }
+}
+
 // Moves each branch to a new path, which is `path[..kept] + added`, and takes out what's on that.
 fn revive<Value: Owned>(
   edit branches: List<Branch<Value>>,
@@ -197,13 +220,14 @@ fn Branch.new(
   kept: Size,
   added: ProofOnly<List<Version>>,
   take stale: List<Checkpoint<Value>>,
+  made_at: Int,
 ) -> Branch<Value> {
   proved require parts_at(path, kept, added), stale.size > 0, is_in_order(stale)
   proved require size_of(stale) <= Size.largest()
   proved require every checkpoint in stale { checkpoint.is_on(path) and checkpoint.depth > kept }
   claim identical(result.batch.checkpoints, old stale) and result.leaves(path[..kept] + added)
 
-  Branch { fork: kept, tail: copy path[kept..stale[stale.size - 1].depth], batch: Batch.new(stale) }
+  Branch { fork: kept, tail: Frozen.of(copy path[kept..]), batch: Batch.new(stale), made_at }
 }
 
 // Finds where the branch leaves a new path, which is `path[..kept] + added`.
@@ -212,12 +236,16 @@ fn Branch.move_fork(edit self, path: [Version], kept: Size, added: [Version]) {
   claim @forks_from(path[..kept] + added) and identical(@batch.checkpoints, old @batch.checkpoints)
 
   if @fork > kept {
-    @tail = path[kept..@fork] + @tail
-    @tail.shrink_to_fit()
+    // A plain `+` would leave room for twice as many.
+    var tail = List<Version>()
+    tail.reserve_exact(@fork - kept + @tail.size)
+    tail.extend(path[kept..@fork])
+    tail.extend(@tail.value)
+    @tail = Frozen.of(tail)
     @fork = kept
   } else if @fork == kept {
     rejoined = @tail.common_prefix(added).size
-    if rejoined > 0 { @tail = copy @tail[rejoined..] }
+    if rejoined > 0 { @tail = Frozen.of(copy @tail.value[rejoined..]) }
     @fork += rejoined
   }
 }
@@ -274,8 +302,8 @@ spec fn size_of_all<Value: Owned>(branches: [Branch<Value>]) -> Int {
 
 // The path up to the fork, and then the tail, are the steps that made each result.
 spec fn Branch.forks_from(self, path: [Version]) -> Bool {
-  parts_at(path, @fork, @tail)
-    and every checkpoint in @batch.checkpoints { checkpoint.is_on(path[..@fork] + @tail) }
+  parts_at(path, @fork, @tail.value)
+    and every checkpoint in @batch.checkpoints { checkpoint.is_on(path[..@fork] + @tail.value) }
 }
 
 spec fn Branch.leaves(self, path: [Version]) -> Bool {

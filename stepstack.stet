@@ -698,6 +698,7 @@ fn follow_steps<Step: Owned, Value: Owned>(
   previews.follow(depth, later)
   full.free_spares(lost)
   previews.free_spares(lost)
+  previews.share_tails(full)
 }
 
 // The claims are written in terms of these definitions.

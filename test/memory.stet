@@ -119,8 +119,8 @@ type Loss = coming_back | render | canceled_render | smaller_budget | lost_step
 
 data Canceled {}
 
-fn render_both(edit stack: Numbers, canceled_at: Int? = none) {
-  for quality in Quality.all {
+fn render_each(edit stack: Numbers, qualities: [Quality], canceled_at: Int? = none) {
+  for quality in qualities {
     _ = stack.render(quality, (size, input, asked) => {
       if input == canceled_at { fail Canceled {} }
       add_one(size, input, asked)
@@ -131,7 +131,12 @@ fn render_both(edit stack: Numbers, canceled_at: Int? = none) {
 }
 
 // Makes a batch of nearly all the results, and then leaves little of it but those of size 0.
-fn leave_a_small_batch(edit stack: Numbers, loss: Loss, edit rng: random.Rng) {
+fn leave_a_small_batch(
+  edit stack: Numbers,
+  qualities: [Quality],
+  loss: Loss,
+  edit rng: random.Rng,
+) {
   (early, last) = (rng.below(20), stack.entries.size - 1)
   match loss {
     :coming_back => {
@@ -152,12 +157,16 @@ fn leave_a_small_batch(edit stack: Numbers, loss: Loss, edit rng: random.Rng) {
     }
   }
 
-  render_both(edit stack, canceled_at: if loss is :canceled_render { last } else { none })
+  render_each(
+    edit stack,
+    qualities,
+    canceled_at: if loss is :canceled_render { last } else { none },
+  )
 }
 
-// Both qualities have spares for the same 200 lists, each of which ends up differing from the
-// stack's in its first step.
-fn measure_the_most_lists_with_spares(loss: Loss) {
+// The qualities have spares for the same 200 lists, which all end up differing from the stack's in
+// their first step.
+fn measure_the_most_lists_with_spares(qualities: [Quality], loss: Loss, bytes_a_step: Int) {
   length = 4_096
   sizes: List<Size> = List.filled_by(
     length,
@@ -165,19 +174,26 @@ fn measure_the_most_lists_with_spares(loss: Loss) {
   )
   var stack = Numbers.new(0, sizes, Budget { full: length, preview: length })
   var rng = random.new(Int(loss))
-  render_both(edit stack)
+  render_each(edit stack, qualities)
   at_first = memory_at_rest()
   stack.open_group()
-  for _ in 0..250 { leave_a_small_batch(edit stack, loss, edit rng) }
+  for _ in 0..250 { leave_a_small_batch(edit stack, qualities, loss, edit rng) }
   stack.move(100, 0)
 
   // The megabyte is for the spare results themselves, and the edits that can be undone.
-  check_memory(at_first + 200 * length * 8 + (1 << 20))
+  check_memory(at_first + 200 * length * bytes_a_step + (1 << 20))
   if not stack.undo() { panic("the group was lost") }
 }
 
 fn main() {
-  for loss in Loss.all { measure_the_most_lists_with_spares(loss) }
+  for loss in Loss.all {
+    measure_the_most_lists_with_spares([:full], loss, bytes_a_step: 8)
+
+    // An edit briefly has two copies of the steps that the qualities share, and the runtime's
+    // figure includes the gaps that those leave. Without sharing, this takes 16.
+    measure_the_most_lists_with_spares(Quality.all, loss, bytes_a_step: 12)
+  }
+
   for quality in Quality.all { measure_spares_that_mostly_came_back(quality) }
   count_values_after_each_call()
   count_values_during_a_drag()
