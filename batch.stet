@@ -47,21 +47,28 @@ pub fn Batch.fit(edit self, room: Size) {
   if @size <= room { return }
   @is_loose = true
   while @deep_size > room and @deep.pop() is some(checkpoint) {
+    invariant identical(@checkpoints[..], @shallow + @deep.reversed())
+    invariant @deep_size == size_of(@deep)
+
     @deep_size -= checkpoint.size
     @shallow.push(checkpoint)
   }
 
   // The deep ones all fit. As soon as all the rest do too, there's no need to look at them.
   while @size > room and @shallow.pop() is some(checkpoint) {
+    invariant identical(@checkpoints[..], @shallow + @deep.reversed())
+    invariant is_in_order(@checkpoints) and is_subset(@checkpoints, old @checkpoints)
+    invariant @deep_size == size_of(@deep) and @deep_size <= room
+    invariant @size == size_of(@shallow) + @deep_size
+
     if checkpoint.size <= room - @deep_size {
       @deep_size += checkpoint.size
       @deep.push(checkpoint)
     } else {
       @size -= checkpoint.size
+      @checkpoints = proof_only(@checkpoints.without(@shallow.size))
     }
   }
-
-  @checkpoints = proof_only(@shallow + @deep.reversed())
 }
 
 // Takes out the results that were made by at most this many steps.

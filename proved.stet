@@ -144,6 +144,33 @@ pub fn undo_and_redo_a_group(edit stack: Stack<Step, Trail>, actions: [Action]) 
   stack.entries == before or undo_and_redo(edit stack, before)
 }
 
+// In any stack, an undo and then a redo leave every pin as it was.
+pub fn keep_pins_through_undo_and_redo(edit stack: Stack<Step, Trail>) {
+  proved require stack.undo_count() > 0
+  claim stack.has_the_pins_of(old stack)
+
+  _ = stack.undo()
+  _ = stack.redo()
+}
+
+// So do a redo and then an undo.
+pub fn keep_pins_through_redo_and_undo(edit stack: Stack<Step, Trail>) {
+  proved require stack.redo_count() > 0
+  claim stack.has_the_pins_of(old stack)
+
+  _ = stack.redo()
+  _ = stack.undo()
+}
+
+// So does undoing a removal.
+pub fn keep_pins_through_a_removal(edit stack: Stack<Step, Trail>, position: Int) {
+  claim stack.has_the_pins_of(old stack)
+
+  stack.close_group()
+  stack.discard(position)
+  _ = stack.undo()
+}
+
 fn undo_and_redo(edit stack: Stack<Step, Trail>, before: [Entry<Step>]) -> Bool {
   edited = copy stack.entries
   stack.undo() and stack.entries == before and stack.redo() and stack.entries == edited

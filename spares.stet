@@ -144,8 +144,13 @@ pub fn Spares.forget(edit self, lost: Set<Version>) {
 pub fn Spares.limit_batches(edit self) {
   claim @batch_count() <= 200 and @size <= old @size and @is_part_of(old self)
 
-  if @branches.size <= max_branches { return }
-  @size -= @branches.split_off(max_branches).sum(branch => branch.batch.size)
+  while @branches.size > max_branches and @branches.pop() is some(oldest) {
+    invariant @branches.size <= old @branches.size
+      and identical(@branches[..], (old @branches)[..@branches.size])
+    invariant @size == size_of_all(@branches) and @size <= old @size
+
+    @size -= oldest.batch.size
+  }
 }
 
 // Where the other quality has spares for the same list, one copy of its steps serves both.
@@ -197,7 +202,14 @@ fn revive<Value: Owned>(
     }
 
     branches[index].move_fork(path, kept, added)
-    revived.append(branches[index].take_valid(proof_only(next)))
+    valid = branches[index].take_valid(proof_only(next))
+    prove is_subset(valid, before[index].batch.checkpoints) and is_in_order(valid)
+    prove every done in 0..index { before[done].shares_nothing_with(before[index]) }
+    prove every earlier in revived {
+      every later in valid { not identical(earlier.made_by, later.made_by) }
+    }
+
+    revived.append(valid)
   }
 
   revived

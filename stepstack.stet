@@ -580,6 +580,7 @@ pub fn Stack.discard(edit self, position: Int) fails BadPosition {
 // Takes back the latest edit, and says whether there was one.
 pub fn Stack.undo(edit self) -> Bool {
   claim result == ((old self).undo_count() > 0) and @log.has_traveled(:back, old @log)
+  claim if result { @has_carried_pins(:back, old self) }
 
   @travel(:back)
 }
@@ -587,6 +588,7 @@ pub fn Stack.undo(edit self) -> Bool {
 // Makes the latest undone edit again, and says whether there was one.
 pub fn Stack.redo(edit self) -> Bool {
   claim result == ((old self).redo_count() > 0) and @log.has_traveled(:forward, old @log)
+  claim if result { @has_carried_pins(:forward, old self) }
 
   @travel(:forward)
 }
@@ -629,6 +631,7 @@ fn Stack.perform(edit self, take operation: Operation<Step>) {
   claim @log.has_one_more_edit_than(old @log) and identical(@log.catalog, old @log.catalog)
   claim @has_tally((old @history).tally().following(old operation))
   claim identical(@pins.flags[..], (old operation).pins_after(old @pins.flags))
+  claim (old @log).has_started_group() or @would_restore_pins_of(old self, :back)
   claim identical(@original, old @original) and @budget() == (old self).budget()
   claim @holds_only_results_of(old self) and @retains_each_valid_result_of(old self)
   claim @retains_before((old operation).first_position(), old self)
@@ -941,11 +944,27 @@ spec fn Stack.is_after_removal_at(self, position: Int, before: Stack<Step, Value
     and @log.has_one_more_edit_than(before.log)
     and @has_tally(before.history.tally().without(position))
     and identical(@pins.flags, before.pins.flags.without(position))
+    and (before.log.has_started_group() or @would_restore_pins_of(before, :back))
     and if before.entries[position].is_enabled {
       @retains_before(position, before)
     } else {
       @retains_all_of(before)
     }
+}
+
+pub spec fn Stack.has_the_pins_of(self, other: Stack<Step, Value>) -> Bool {
+  identical(@pins.flags, other.pins.flags)
+}
+
+// An undo, or a redo, would now leave the steps pinned just as they were then.
+spec fn Stack.would_restore_pins_of(self, then: Stack<Step, Value>, direction: Direction) -> Bool {
+  identical(@log.pins_toward(direction, @pins.flags), then.pins.flags[..])
+}
+
+// The pins are those that the undo or redo was to give, and going the other way would restore them.
+spec fn Stack.has_carried_pins(self, direction: Direction, before: Stack<Step, Value>) -> Bool {
+  before.would_restore_pins_of(self, direction)
+    and @would_restore_pins_of(before, direction.opposite())
 }
 
 // The steps, the results, the counts and what can be undone or redone are all as they were.

@@ -91,6 +91,7 @@ pub fn UndoLog.record(
   proved require edited.agrees_with(@catalog), inverse.takes(edited, @now)
   claim identical(@now, edited) and identical(@catalog, old @catalog)
   claim @has_one_more_edit_than(old self)
+  claim (old self).has_started_group() or identical(@next_operations(:back), [old inverse])
 
   spec before = @now
   @now = edited
@@ -139,14 +140,21 @@ pub fn UndoLog.travel(
   claim identical(@catalog, old @catalog)
   claim result == ((old self).count(direction) > 0) and @has_traveled(direction, old self)
   claim result or identical(self, old self)
+  claim identical(pins.flags[..], (old self).pins_toward(direction, old pins.flags))
+  claim if result {
+    identical(@pins_toward(direction.opposite(), pins.flags), (old pins.flags)[..])
+  }
 
   var jump = @side(direction).pop() else return false
   spec start = @now
+  spec last_pins = pins_through(jump.operations, pins.flags)
   var inverses = List<Operation<Step>>()
   while jump.operations.pop() is some(operation) {
     invariant reaches(jump.operations, Lineup { entries, versions }, jump.target)
     invariant reaches(inverses, Lineup { entries, versions }, start)
     invariant pins.flags.size == entries.size
+    invariant identical(pins_through(jump.operations, pins.flags), last_pins)
+    invariant identical(pins_through(inverses, pins.flags), (old pins.flags)[..])
 
     history.follow(operation)
     inverse = operation.apply(edit entries, edit versions, edit pins)
@@ -173,6 +181,16 @@ pub spec fn UndoLog.lists(self, direction: Direction) -> [List<Entry<Step>>] {
     :back => @past.map(jump => jump.target.entries)
     :forward => @future.map(jump => jump.target.entries)
   }
+}
+
+// Takes whether each step is pinned now, and says the same for after one undo or redo.
+pub spec fn UndoLog.pins_toward(self, direction: Direction, flags: [Bool]) -> [Bool] {
+  pins_through(@next_operations(direction), flags)
+}
+
+pub spec fn UndoLog.next_operations(self, direction: Direction) -> [Operation<Step>] {
+  jumps = if direction is :back { @past } else { @future }
+  if jumps.size == 0 { [] } else { jumps[jumps.size - 1].operations }
 }
 
 // An open group has had an edit, so the next one joins it.
@@ -216,6 +234,13 @@ spec fn reaches<Step: Owned>(
   from.versions.size == from.entries.size
     and next.fits(from.entries.size)
     and reaches(operations[..operations.size - 1], next.applied_to(from), to)
+}
+
+spec fn pins_through<Step: Owned>(operations: [Operation<Step>], flags: [Bool]) -> [Bool] {
+  if operations.size == 0 { return flags }
+  next = operations[operations.size - 1]
+  if not next.fits(flags.size) { return flags }
+  pins_through(operations[..operations.size - 1], next.pins_after(flags))
 }
 
 // Making the jumps, last to first, reaches each one's target in turn.

@@ -87,11 +87,11 @@ fn count_values_during_a_drag() {
   if not stack.undo() or stack.retained(:full).size != 1 { panic("the first result was lost") }
 }
 
-// In these stacks a step is just the size of its result, and a result is a plain number.
+// In these stacks a step is just the size of its result, and that number is the result too.
 type Numbers = Stack<Size, Int>
 
-fn add_one(size: Size, input: Int, _quality: Quality) -> Output<Int> {
-  Output { value: input + 1, cost: 1, size }
+fn echo(size: Size, _input: Int, _quality: Quality) -> Output<Int> {
+  Output { value: size, cost: 1, size }
 }
 
 fn memory_at_rest() -> Int {
@@ -101,13 +101,13 @@ fn memory_at_rest() -> Int {
 
 fn measure_spares_that_mostly_came_back(quality: Quality) {
   var stack = Numbers.new(0, List.filled(10_000, 1), Budget { full: 10_030, preview: 10_030 })
-  _ = stack.render(quality, add_one)
+  _ = stack.render(quality, echo)
   at_first = memory_at_rest()
   for _ in 0..30 {
     stack.set_enabled(0, false)
     stack.change(9_999, 1)
     stack.set_enabled(0, true)
-    _ = stack.render(quality, add_one)
+    _ = stack.render(quality, echo)
   }
 
   check_memory(at_first + 30 * 10_000 * 8)
@@ -119,11 +119,12 @@ type Loss = coming_back | render | canceled_render | smaller_budget | lost_step
 
 data Canceled {}
 
-fn render_each(edit stack: Numbers, qualities: [Quality], canceled_at: Int? = none) {
+// A canceled render stops near the end, where results of size 0 follow one another.
+fn render_each(edit stack: Numbers, qualities: [Quality], is_canceled: Bool = false) {
   for quality in qualities {
     _ = stack.render(quality, (size, input, asked) => {
-      if input == canceled_at { fail Canceled {} }
-      add_one(size, input, asked)
+      if is_canceled and size == 0 and input == 0 { fail Canceled {} }
+      echo(size, input, asked)
     }) catch _ {
       continue
     }
@@ -157,11 +158,7 @@ fn leave_a_small_batch(
     }
   }
 
-  render_each(
-    edit stack,
-    qualities,
-    canceled_at: if loss is :canceled_render { last } else { none },
-  )
+  render_each(edit stack, qualities, is_canceled: loss is :canceled_render)
 }
 
 // The qualities have spares for the same 200 lists, which all end up differing from the stack's in

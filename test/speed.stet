@@ -111,7 +111,7 @@ fn try_every_combination(size: Size) {
       expected ^= 1 << position
     }
 
-    result = stack.render(:full, (bit, input, _) => Output { value: input + bit, cost: 1, size })
+    result = stack.render(:full, (bit, input, _) => Output { value: input | bit, cost: 1, size })
     if result.value != expected { panic("a combination gave the wrong result") }
   }
 }
