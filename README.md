@@ -102,9 +102,11 @@ Once it's made, a pinned step's result is retained for as long as it's valid, ho
 ## Which results are retained
 All the valid ones, while they fit. After that, the pinned ones come first. Any other is valued by the cost that it saves since the previous retained one, pinned or not, times the chance that the next edit resumes from it. That chance is a guess from where recent edits made work resume. Those that are worth least for their size go first. This is a greedy choice, made one step at a time. In the tests, on ten steps with no pins, it saves on average at least 97% of what the best possible choice would. There's no guarantee for a single stack: the worst of 60,000 random ones saved 54%.
 
-The bookkeeping for a render grows a little faster than the steps run times the results retained. It usually takes about 0.1 ms for 100 steps, and half a second for 10,000. The slowest case that's known, in which each large result is weighed against thousands of small ones, takes 20 times as long at that size. Pinning more results than fit can double the time.
+While everything fits, the bookkeeping for a render takes time in proportion to the number of steps, with or without pins and spares, and so does `retained`. For 100,000 steps, each takes under 10 ms. That usually holds when spares have to give way too. The slowest case that's known, in which 100,000 results are tiny and huge by turns, and push out spares that were tiny and then huge, takes 6 s.
 
-Each list that still has spares also costs up to 8 bytes a step, outside the budget, and an edit may go through all of that. With 10,000 steps, an edit or an undo usually takes about 0.05 ms. After 1,000 moves, each rendered and with room for spares, turning off the first step took 9 ms.
+When the valid results don't all fit, the bookkeeping grows a little faster than the steps run times the results retained. It usually takes about 0.1 ms for 100 steps, and half a second for 10,000. The slowest case that's known, in which each large result is weighed against thousands of small ones, takes 20 times as long at that size. Pinning more results than fit can double the time.
+
+Each list that still has spares also costs up to 8 bytes a step, outside the budget, even if it has them at both qualities. That's beside a fixed record for each result and each batch, and the allocator's own overhead. An edit may go through all of those lists, and briefly hold a second copy of those that the qualities share. With 10,000 steps, an edit or an undo usually takes about 0.05 ms. With 200 batches of spares, turning off the first step took 5 ms.
 
 A result that comes back keeps the total cost that was reported when it was made. If the steps before it have run again since then, at very different costs, it can be valued too high or too low.
 
@@ -146,19 +148,22 @@ These hold after any series of edits, undos, redos, groups, pins, budget changes
 - Undo gives exactly the list from before the latest edit or group, and redo exactly the one that was undone, however many there are in a row.
 - Just the latest 100 edits can be undone, and a new edit leaves nothing to redo. Only an edit, an undo or a redo changes what can be undone or redone.
 - After an edit, an undo or a redo, each result that was retained or spare, and is valid now, is retained.
-- Each call other than `undo` and `redo` changes the counts of recent edits just as "How edits count" says, and a step's count stays with it. Changing or moving a disabled step leaves every step's count as it was.
+- Each call other than `undo` and `redo` changes the counts of recent edits and the repeats just as "How edits count" says, and a step's stay with it. Changing or moving a disabled step leaves every step's count as it was.
+- A repeat changes no count. Once a group is closed, in any way, there are no repeats, and each place's weight comes from its count alone. Closing drops no result. How much a repeat weighs, and the choice that's made from the weights, are only tested.
 
 **The budget**
 - The sizes that `run` reported for the retained and spare results never add up to more than the budget.
 - A valid result is dropped only if it wouldn't fit beside the valid ones that stay at that moment. So a spare never costs you one.
 - A render that succeeds retains all its results, if they fit beside those that were retained already.
 - `set_budget` drops no valid result of a quality whose budget isn't smaller.
+- Each quality has at most 200 batches of spares. What goes into a batch, and that it's the oldest that's freed, are only tested.
 
 **Pins**
 - An unpinned result never pushes out a valid pinned one. That's dropped only if it wouldn't fit beside the pinned ones that stay at that moment.
 - A render that succeeds keeps the pinned results that were retained, and those that it makes, if they all fit together.
 - `pin` and `unpin` change one step's pin. They leave the steps, the results, the counts, any open group and what can be undone or redone as they were.
 - Each edit keeps the pins with their steps, and a new step has none.
+- An undo and then a redo leave every pin as it was. So do a redo and then an undo, and undoing a removal that's outside a group. That a step keeps its pin through any longer series is only tested.
 
 ### Where the proofs stop
 - **A `run` that cancels, or times itself, is outside the proofs.** They take a `run` that always gives the same value, cost and size, or always fails, for the same step, input and quality. Canceling and then resuming is only tested, and no test has a cost that varies.
@@ -174,8 +179,8 @@ Beyond putting the pinned ones first, which results are favored is only tested, 
 - against a search of every subset, for the figures above, and against a slow, plain version of the greedy choice (retention.tests)
 - in generated sessions, beside a plain log of the edits. There each choice, after a step or a new budget, has to save at least as much as making room by dropping any one result that the pins allow (tests/model.tests).
 
-Which spares stay, when they're freed, and what undo and redo do to the counts and the pins are only tested too, by examples (tests/spares.tests, tests/pins.tests and stepstack.tests) and in generated sessions. Those are compared with a plain list that's run from the start each time, and copied whole for each undo.
+Which spares stay, when they're freed, and the rest of what undo and redo do to the counts and the pins are only tested too, by examples (tests/spares.tests, tests/pins.tests and stepstack.tests) and in generated sessions. Those are compared with a plain list that's run from the start each time, and copied whole for each undo.
 
-How fast the counts fade is only tested (history.tests). The times above were measured by hand, and test/speed.stet holds long stacks to looser limits.
+How fast the counts fade is only tested (history.tests). The times above were measured by hand, and test/speed.stet holds long stacks and long sessions to looser limits. test/memory.stet measures what lists with spares cost. It allows 8 bytes a step at one quality, and 12 at both, for the gaps that the second copy leaves in the allocator.
 
 Nothing checks that `run` is repeatable, or that the sizes and costs that it reports are true.

@@ -163,6 +163,7 @@ pub fn Spares.share_tails(edit self, other: Spares<Value>) {
       index += 1
     }
 
+    // The tails are quick to compare if they're already shared.
     twin = other.branches.get(index) else return
     if twin.made_at == branch.made_at and twin.tail == branch.tail { branch.tail = twin.tail }
   }
