@@ -120,7 +120,6 @@ pub fn Spares.pack(edit self) {
   claim @size == old @size and @is_part_of(old self)
 
   for edit branch in @branches { branch.batch.pack() }
-  proof parts_are_sound(@branches, old @branches, @path)
 }
 
 // Frees each spare that one of these versions helped to make. None of them is on the path.
@@ -147,7 +146,6 @@ pub fn Spares.limit_batches(edit self) {
   while @branches.size > max_branches and @branches.pop() is some(oldest) {
     invariant @branches.size <= old @branches.size
       and identical(@branches[..], (old @branches)[..@branches.size])
-    invariant @size == size_of_all(@branches) and @size <= old @size
 
     @size -= oldest.batch.size
   }

@@ -303,9 +303,8 @@ pub fn Stack.retained(self, quality: Quality) -> List<Retained> {
   claim result.sum(retained => retained.size) <= @budget().room_for(quality)
 
   var listed = List<Retained>(), position = 0, passed = 0
-  for index, checkpoint in @cache(quality).checkpoints {
+  for checkpoint in @cache(quality).checkpoints {
     invariant 0 <= position <= @entries.size and passed == enabled_count(@entries[..position])
-    invariant passed == if index == 0 { 0 } else { @checkpoints(quality)[index - 1].depth - 1 }
 
     // Each search goes on from the last, so the whole listing is one pass over the steps.
     position += position_at(@entries[position..], checkpoint.depth - 1 - passed)

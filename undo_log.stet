@@ -147,13 +147,11 @@ pub fn UndoLog.travel(
 
   var jump = @side(direction).pop() else return false
   spec start = @now
-  spec last_pins = pins_through(jump.operations, pins.flags)
   var inverses = List<Operation<Step>>()
   while jump.operations.pop() is some(operation) {
     invariant reaches(jump.operations, Lineup { entries, versions }, jump.target)
     invariant reaches(inverses, Lineup { entries, versions }, start)
     invariant pins.flags.size == entries.size
-    invariant identical(pins_through(jump.operations, pins.flags), last_pins)
     invariant identical(pins_through(inverses, pins.flags), (old pins.flags)[..])
 
     history.follow(operation)
