@@ -93,7 +93,7 @@ The results that one edit, undo or redo makes spare are a *batch*, and each edit
 ## Pins
 Once it's made, a pinned step's result is retained for as long as it's valid, however little it saves, and the unpinned ones make way. One pin serves both qualities.
 
-- **A pin doesn't raise the budget.** If the pinned results don't all fit, they're weighed against each other as below, and the unpinned ones get what's left. One that's larger than the budget is never retained. Nothing fails then, so look at `retained` if you need to be sure.
+- **A pin doesn't raise the budget.** If the pinned results don't all fit, they're weighed against each other as below, and the unpinned ones get what's left. One that's larger than the budget is never retained, and pushes nothing out. A step whose result loses stays pinned. Nothing fails then, so look at `retained` if you need to be sure.
 - **Pinning and unpinning run nothing and drop nothing.** A retained result is protected at once. Any other is retained the next time that its step runs, and a render doesn't go back for it.
 - **They aren't edits.** They don't count, can't be undone, discard nothing that could be redone, and leave a group open.
 - **A pin stays with its step** when that's changed, moved, disabled or enabled, also by an undo or a redo. It does nothing while the step is disabled, so for the final result, pin the last enabled step. A step that comes back by an undo or a redo has the pin that it had when it last left the list, and a newly added one has none.
