@@ -1,46 +1,7 @@
-// Pinned steps, and their results. Each test runs once at each quality.
+// Pinned steps, and their results.
 
-import stepstack { BadPosition, Budget, Output, Quality, Stack }
-
-data Step { id: Int, cost: Size = 1, size: Size = 1 }
-
-// A value lists the steps that made it.
-type Editor { stack: Stack<Step, List<Step>>, quality: Quality }
-
-fn editor_of(steps: List<Step>, budget: Size) -> Editor {
-  stack = Stack<Step, List<Step>>.new([], steps, Budget { full: budget, preview: budget })
-  Editor { stack, quality: each(Quality.all) }
-}
-
-// Has twelve steps of cost 1 and size 1, and hasn't been rendered.
-fn editor_with(budget: Size) -> Editor { editor_of(List.filled_by(12, id => Step { id }), budget) }
-
-// Checks the result, and returns how many steps ran.
-fn Editor.render(edit self) -> Int {
-  var steps_run = 0
-  result = @stack.render(@quality, (step, input, _) => {
-    steps_run += 1
-    Output { value: input + [step], cost: step.cost, size: step.size }
-  })
-
-  expect result.value == @stack.entries.filter(entry => entry.is_enabled).map(entry => entry.step)
-  steps_run
-}
-
-fn Editor.set_budget(edit self, room: Size) {
-  @stack.set_budget(Budget { full: room, preview: room })
-}
-
-fn Editor.retained(self) -> List<Size> {
-  @stack.retained(@quality).map(retained => retained.position)
-}
-
-fn Editor.spare_size(self) -> Size { @stack.spare_size(@quality) }
-
-fn Editor.change(edit self, position: Size) {
-  step = @stack.entries[position].step
-  @stack.change(position, Step { ..step, id: step.id + 100 })
-}
+import stepstack { BadPosition }
+import ./editor { Step, editor_of, editor_with }
 
 test "steps start unpinned, and pinning or unpinning twice is the same as once" {
   var editor = editor_with(budget: 1)
@@ -121,7 +82,7 @@ test "pinning the last step keeps the final result, at both qualities" {
   expect editor.stack.unpin(-1) fails BadPosition { .. }
   expect editor.stack.pinned() == [11]
   expect editor.render() == 12 and editor.retained() == [11] and editor.render() == 0
-  editor.quality = if editor.quality is :full { :preview } else { :full }
+  editor.switch_quality()
   expect editor.render() == 12 and editor.retained() == [11]
 }
 
