@@ -2,13 +2,18 @@
 // time, and are more than ten times what the work should take.
 
 import random
-import stepstack { Budget, Output, Quality, Stack }
+import stepstack { BadPosition, Budget, Output, Quality, Stack }
 import tasks
 
 data Step { cost: Size, size: Size }
 
 fn run(step: Step, input: Int, _quality: Quality) -> Output<Int> {
   Output { value: input + 1, cost: step.cost, size: step.size }
+}
+
+// Fails if the work fails, panics or takes more CPU time than this.
+fn limit_cpu(limit: Duration, work: fn() fails BadPosition) {
+  tasks.isolated(limits: tasks.Limits { cpu: :total(limit) }, () => work())
 }
 
 // Each large result is weighed against all of the small ones, and loses.
@@ -49,14 +54,14 @@ fn make_room_in_drawn_cases(seed: Int, cost_digits: Int, size_digits: Int) {
   room = stack.budget().full
   for _ in 0..20 {
     step = Step { cost: any_scale(edit rng, 50), size: 1 + rng.below(room) }
-    tasks.isolated(limits: tasks.Limits { cpu: :total(300ms) }, () => {
+    limit_cpu(300ms, () => {
       var longer = copy stack
       longer.push(step)
       _ = longer.render(:full, run)
     })
 
     budget = Budget { full: rng.below(room), preview: 0 }
-    tasks.isolated(limits: tasks.Limits { cpu: :total(300ms) }, () => {
+    limit_cpu(300ms, () => {
       var tighter = copy stack
       tighter.set_budget(budget)
     })
@@ -167,30 +172,18 @@ fn render_a_drawn_stack_that_fits(seed: Int) {
 }
 
 fn main() {
-  for seed in 0..27 {
-    tasks.isolated(
-      limits: tasks.Limits { cpu: :total(3s) },
-      () => render_a_drawn_stack_that_fits(seed),
-    )
-  }
-
+  for seed in 0..27 { limit_cpu(3s, () => render_a_drawn_stack_that_fits(seed)) }
   for quality in Quality.all {
-    tasks.isolated(
-      limits: tasks.Limits { cpu: :total(1s) },
-      () => render_a_step_for_each_brush_stroke(quality),
-    )
+    limit_cpu(1s, () => render_a_step_for_each_brush_stroke(quality))
   }
 
-  tasks.isolated(limits: tasks.Limits { cpu: :total(10s) }, () => try_every_combination(size: 1))
-  tasks.isolated(limits: tasks.Limits { cpu: :total(10s) }, () => try_every_combination(size: 0))
-  tasks.isolated(limits: tasks.Limits { cpu: :total(20s) }, () => pin_more_results_than_fit())
-  tasks.isolated(limits: tasks.Limits { cpu: :total(20s) }, () => undo_and_redo_among_many_spares())
+  limit_cpu(10s, () => try_every_combination(size: 1))
+  limit_cpu(10s, () => try_every_combination(size: 0))
+  limit_cpu(20s, () => pin_more_results_than_fit())
+  limit_cpu(20s, () => undo_and_redo_among_many_spares())
   for seed, (cost_digits, size_digits) in [(0, 0), (20, 0), (0, 20), (20, 20)] {
     make_room_in_drawn_cases(seed, cost_digits, size_digits)
   }
 
-  tasks.isolated(
-    limits: tasks.Limits { cpu: :total(20s) },
-    () => render_large_results_after_small_ones(),
-  )
+  limit_cpu(20s, () => render_large_results_after_small_ones())
 }
