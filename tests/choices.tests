@@ -387,3 +387,30 @@ test "repeats have a say until their group closes, in whichever way" {
 
   expect outcome(edit editor) == Outcome { steps_run: 12, retained: [8] }
 }
+
+test "repeats go with a step that's moved, and are forgotten with one that's removed" {
+  (is_moved, steps_run, favored) = each((true, 12, 5), (false, 11, 7))
+  var editor = editor_with(budget: 1)
+  for _ in 0..10 { editor.change(9) }
+  editor.stack.open_group()
+  for _ in 0..60 { editor.change(3) }
+  if is_moved { editor.stack.move(3, 6) } else { _ = editor.stack.remove(3) }
+  expect outcome(edit editor) == Outcome { steps_run, retained: [favored] }
+}
+
+// README.md gives this as a limit.
+test "a result that comes back keeps its total cost, though an earlier step's has changed" {
+  (reported, favored, steps_run) = each((2_001, 0, 2), (501, 1, 1))
+  steps = [Step { id: 0, size: 2 }, Step { id: 1, cost: 1_000 }, Step { id: 2, size: 9 }]
+  var editor = editor_of(steps, budget: 1)
+  for _ in 0..10 { editor.change(2) }
+  expect outcome(edit editor) == Outcome { steps_run: 3, retained: [1] }
+
+  editor.set_budget(3)
+  editor.stack.set_enabled(1, false)
+  expect editor.render_with_costs(step => if step.id == 0 { reported } else { step.cost }) == 2
+  expect editor.retained() == [0]
+  expect editor.stack.undo() and editor.retained() == [0, 1]
+  editor.set_budget(2)
+  expect editor.retained() == [favored] and editor.render() == steps_run
+}

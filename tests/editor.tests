@@ -48,11 +48,14 @@ pub fn Editor.change(edit self, position: Size) {
 }
 
 // Checks the result, and returns how many steps ran.
-pub fn Editor.render(edit self) -> Int {
+pub fn Editor.render(edit self) -> Int { @render_with_costs(step => step.cost) }
+
+// Does the same, but asks for each step's cost as it runs. If that fails, it cancels the render.
+pub fn Editor.render_with_costs<E>(edit self, cost_of: fn(Step) -> Size fails E) -> Int fails E {
   var steps_run = 0
   result = @stack.render(@quality, (step, input, _) => {
     steps_run += 1
-    Output { value: input + [step], cost: step.cost, size: step.size }
+    Output { value: input + [step], cost: cost_of(step), size: step.size }
   })
 
   expect result.value == @stack.entries.filter(entry => entry.is_enabled).map(entry => entry.step)

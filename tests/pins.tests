@@ -204,3 +204,27 @@ test "pinned results that don't all fit are weighed against each other, ahead of
   editor.set_budget(3)
   expect editor.retained() == [1, 4] and editor.stack.pinned() == [0, 1, 2]
 }
+
+// README.md gives this as a limit.
+test "no room is held for a pinned result that's still to be made" {
+  steps = [Step { id: 0, cost: 1_000 }, Step { id: 1, cost: 100, size: 2 }, Step { id: 2 }]
+  var editor = editor_of(steps, budget: 2)
+  editor.stack.pin(2)
+  expect editor.render() == 3 and editor.retained() == [0, 2]
+  for done, steps_run in [2, 2, 2, 3, 3, 3] {
+    editor.change(2)
+    expect editor.render() == steps_run
+    if done < 2 { expect editor.retained() == [0, 2] } else { expect editor.retained() == [2] }
+  }
+}
+
+// README.md gives this as a limit.
+test "a second pin can cost the final result" {
+  var editor = editor_with(budget: 1)
+  editor.stack.pin(5)
+  editor.stack.pin(11)
+  expect editor.render() == 12 and editor.retained() == [5] and editor.render() == 6
+  expect editor.stack.pinned() == [5, 11]
+  editor.stack.unpin(5)
+  expect editor.render() == 6 and editor.retained() == [11] and editor.render() == 0
+}

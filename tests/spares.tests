@@ -1,6 +1,6 @@
 // Results that become spare and come back.
 
-import stepstack { BadPosition }
+import stepstack { BadPosition, Quality }
 import ./editor { Editor, Step, editor_of, editor_with }
 
 const twelve: List<Size> = [0, 1, 2, 3, 4, 5, 6, 7, 8, 9, 10, 11]
@@ -165,5 +165,49 @@ test "a batch that the same call brings back or frees doesn't count toward the 2
   // This tick's batch is freed at once, since no undo could restore its step.
   editor.stack.change(201, Step { id: 301 })
   expect editor.render() == 1
+  expect editor.stack.undo() and editor.render() == 0
+}
+
+data Canceled {}
+
+test "what a canceled render retained goes spare on an undo, and comes back on a redo" {
+  var editor = rendered_editor_with(budget: 15), finished = 0
+  editor.change(2)
+  expect editor.render_with_costs(step => {
+    if finished == 5 { fail Canceled {} }
+    finished += 1
+    step.cost
+  }) fails Canceled {}
+
+  expect editor.retained() == twelve[..=6] and editor.spare_size() == 8
+  expect editor.stack.undo() and editor.retained() == twelve[..=1] + twelve[4..]
+  expect editor.spare_size() == 5 and editor.render() == 0
+  expect editor.stack.redo() and editor.retained() == twelve[..=6] and editor.render() == 5
+}
+
+fn render_both_qualities(edit editor: Editor) {
+  for _ in Quality.all {
+    editor.switch_quality()
+    _ = editor.render()
+  }
+}
+
+test "a copy of a stack goes its own way" {
+  var editor = editor_with(budget: 30)
+  render_both_qualities(edit editor)
+  editor.stack.open_group()
+  editor.change(2)
+  render_both_qualities(edit editor)
+
+  var other = copy editor
+  other.stack.pin(5)
+  expect other.stack.undo()
+  other.set_budget(0)
+  expect other.render() == 12
+
+  expect editor.stack.pinned().is_empty()
+  expect editor.retained() == twelve and editor.spare_size() == 10
+  editor.change(9)
+  expect editor.stack.undo_count() == 1
   expect editor.stack.undo() and editor.render() == 0
 }
