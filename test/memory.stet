@@ -5,7 +5,7 @@
 
 import random
 import runtime
-import stepstack { Budget, Output, Quality, Stack }
+import stepstack { Budget, Output, Quality, Retained, Stack }
 import tasks
 
 const value_size = 4 << 20
@@ -182,7 +182,34 @@ fn measure_the_most_lists_with_spares(qualities: [Quality], loss: Loss, bytes_a_
   if not stack.undo() { panic("the group was lost") }
 }
 
+// The second render frees every spare but the last, one after each step. No edit follows it, since
+// that would give their memory back too.
+fn measure_a_render_that_frees_its_spares(quality: Quality, is_canceled: Bool) {
+  sizes: List<Size> = List.filled_by(100_000, position => if position < 99_999 { 1 } else { 0 })
+  var stack = Numbers.new(0, sizes, Budget { full: 99_999, preview: 99_999 })
+  _ = stack.render(quality, echo)
+  at_first = memory_at_rest()
+  stack.move(0, 1)
+  _ = stack.render(quality, (size, input, asked) => {
+    if is_canceled and size == 0 { fail Canceled {} }
+    echo(size, input, asked)
+  }) catch _ {}
+
+  check_memory(at_first + (4 << 20))
+  if not stack.undo() or stack.retained(quality) != [Retained { position: 99_999, size: 0 }] {
+    panic("the undo should bring back just the last result")
+  }
+
+  _ = stack.render(quality, (_, _, _) => panic("the final result was retained"))
+}
+
 fn main() {
+  for quality in Quality.all {
+    for is_canceled in [false, true] {
+      measure_a_render_that_frees_its_spares(quality, is_canceled)
+    }
+  }
+
   for loss in Loss.all {
     measure_the_most_lists_with_spares([:full], loss, bytes_a_step: 8)
 
