@@ -2,7 +2,7 @@
 
 must only panic explicitly
 
-import ./retention { Checkpoint, is_in_order, is_subset, size_of, total_size }
+import ./checkpoint { Checkpoint, is_in_order, is_subset, size_of, total_size }
 
 // A render may free a spare from the middle after each step. So the results are kept in two lists
 // that meet where the last one was freed, and the next is usually found close by.

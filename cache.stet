@@ -2,11 +2,11 @@
 
 must only panic explicitly
 
+import ./checkpoint { Checkpoint, includes, is_in_order, size_of, total_size }
 import ./pins { PinnedDepths }
 import ./recipe { Version, are_known }
 import ./retention {
-  Checkpoint, has_each_pinned_result, has_survival, includes, is_in_order, is_selection,
-  pinned_size_of, puts_pins_first, size_of, total_size,
+  has_each_pinned_result, has_survival, is_selection, pinned_size_of, puts_pins_first,
 }
 import ./spares { Spares }
 

@@ -10,21 +10,9 @@
 
 must only panic explicitly
 
+import ./checkpoint { Checkpoint, in_order, includes, is_in_order, is_subset, size_of, total_size }
 import ./eviction { Candidate, drop_order }
 import ./pins { PinnedDepths }
-import ./recipe { Version }
-
-// A retained result. Its depth is the number of enabled steps that were run to make it, so it
-// doesn't depend on where the disabled steps are.
-pub data Checkpoint<Value: Owned> {
-  depth: Size,
-  size: Size,
-  // The cost of all of those steps. It's a float so that no total can overflow.
-  total_cost: F64,
-  value: Frozen<Value>,
-  // The versions of those steps.
-  made_by: ProofOnly<List<Version>> = proof_only([]),
-}
 
 // Returns the checkpoints that are worth retaining, out of those that are offered.
 pub fn select<Value: Owned>(
@@ -240,23 +228,6 @@ fn expected_saving<Value: Owned>(checkpoints: [Checkpoint<Value>], survival: [F6
   saving
 }
 
-pub fn in_order<Value: Owned>(
-  take checkpoints: List<Checkpoint<Value>>,
-) -> List<Checkpoint<Value>> {
-  proved require have_distinct_depths(checkpoints)
-  claim is_in_order(result) and size_of(result) == size_of(old checkpoints)
-  claim is_subset(result, old checkpoints) and is_subset(old checkpoints, result)
-
-  checkpoints.sort_by(checkpoint => checkpoint.depth)
-  checkpoints
-}
-
-pub fn total_size<Value: Owned>(checkpoints: [Checkpoint<Value>]) -> Int {
-  proved require size_of(checkpoints) <= Int.max_value()
-
-  checkpoints.sum(checkpoint => checkpoint.size)
-}
-
 fn total_pinned_size<Value: Owned>(checkpoints: [Checkpoint<Value>], pinned: PinnedDepths) -> Int {
   proved require pinned_size_of(checkpoints, pinned) <= Int.max_value()
   claim result == pinned_size_of(checkpoints, pinned)
@@ -289,11 +260,6 @@ fn cost_since_previous<Value: Owned>(checkpoints: [Checkpoint<Value>], index: Si
 }
 
 // The claims are written in terms of these definitions.
-
-// The steps that made the result are the first of these, so it's valid when these are enabled.
-pub spec fn Checkpoint.is_on(self, path: [Version]) -> Bool {
-  1 <= @depth <= path.size and identical(@made_by[..], path[..@depth])
-}
 
 // What's kept fits the budget, and nothing is left out that there's room for.
 pub spec fn is_selection<Value: Owned>(
@@ -335,10 +301,6 @@ spec fn keeps_all_pinned<Value: Owned>(
   }
 }
 
-pub spec fn size_of<Value: Owned>(checkpoints: [Checkpoint<Value>]) -> Int {
-  checkpoints.sum(checkpoint => checkpoint.size)
-}
-
 pub spec fn pinned_size_of<Value: Owned>(
   checkpoints: [Checkpoint<Value>],
   pinned: PinnedDepths,
@@ -348,31 +310,8 @@ pub spec fn pinned_size_of<Value: Owned>(
   checkpoints.sum(checkpoint => if pinned.has(checkpoint.depth) { checkpoint.size } else { 0 })
 }
 
-pub spec fn is_in_order<Value: Owned>(checkpoints: [Checkpoint<Value>]) -> Bool {
-  every later in 0..checkpoints.size {
-    every earlier in 0..later { checkpoints[earlier].depth < checkpoints[later].depth }
-  }
-}
-
-pub spec fn includes<Value: Owned>(
-  checkpoints: [Checkpoint<Value>],
-  wanted: Checkpoint<Value>,
-) -> Bool {
-  any checkpoint in checkpoints { identical(checkpoint, wanted) }
-}
-
-pub spec fn is_subset<Value: Owned>(part: [Checkpoint<Value>], whole: [Checkpoint<Value>]) -> Bool {
-  every checkpoint in part { includes(whole, checkpoint) }
-}
-
 pub spec fn has_survival<Value: Owned>(checkpoints: [Checkpoint<Value>], survival: [F64]) -> Bool {
   every checkpoint in checkpoints { checkpoint.depth < survival.size }
-}
-
-pub spec fn have_distinct_depths<Value: Owned>(checkpoints: [Checkpoint<Value>]) -> Bool {
-  every later in 0..checkpoints.size {
-    every earlier in 0..later { checkpoints[earlier].depth != checkpoints[later].depth }
-  }
 }
 
 // Each pinned result is there, of those that were held and those of the steps that have run since.

@@ -5,10 +5,10 @@ must only panic explicitly
 part proofs/spares
 
 import ./batch { Batch }
-import ./recipe { Version }
-import ./retention {
+import ./checkpoint {
   Checkpoint, have_distinct_depths, in_order, includes, is_in_order, is_subset, size_of, total_size,
 }
+import ./recipe { Version }
 
 // Each edit goes through all the branches, so with no limit a long session would keep slowing down.
 const max_branches = 200

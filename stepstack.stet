@@ -8,6 +8,7 @@ must only panic explicitly
 part proofs/stepstack
 
 import ./cache { Cache }
+import ./checkpoint { Checkpoint, includes, size_of }
 import ./history { EditHistory, Tally }
 import ./operation { Operation, with_inserted, with_moved }
 import ./pins { PinnedDepths, Pins }
@@ -15,10 +16,7 @@ import ./recipe {
   Lineup, Version, depth_at, enabled_count, enabled_steps, enabled_versions, first_enabled_from,
   path_of, position_at, reorders_enabled_steps, steps_of, survival_by_depth,
 }
-import ./retention {
-  Checkpoint, has_each_pinned_result, includes, is_selection, pinned_size_of, puts_pins_first,
-  size_of,
-}
+import ./retention { has_each_pinned_result, is_selection, pinned_size_of, puts_pins_first }
 import ./undo_log { Direction, UndoLog }
 
 pub type Entry<Step: Owned> = recipe.Entry<Step>
