@@ -3,10 +3,9 @@
 must only panic explicitly
 
 import ./checkpoint { Checkpoint, includes, is_in_order, size_of, total_size }
-import ./pins { PinnedDepths }
 import ./recipe { Version, are_known }
 import ./retention {
-  has_each_pinned_result, has_survival, is_selection, pinned_size_of, puts_pins_first,
+  Priorities, has_each_pinned_result, is_selection, pinned_size_of, puts_pins_first,
 }
 import ./spares { Spares }
 
@@ -30,14 +29,10 @@ pub fn Cache.new(budget: Size, take path: List<Version>) -> Cache<Value> {
 
 // Retains a result if there's room, or if it comes before those that it would replace, by its pin
 // or its worth. It has to be deeper than all the others.
-pub fn Cache.offer(
-  edit self,
-  take checkpoint: Checkpoint<Value>,
-  survival: [F64],
-  pinned: PinnedDepths,
-) {
+pub fn Cache.offer(edit self, take checkpoint: Checkpoint<Value>, priorities: Priorities) {
+  spec pinned = priorities.pinned
   proved require every other in @checkpoints { other.depth < checkpoint.depth }
-  proved require checkpoint.depth < survival.size, checkpoint.is_on(@spares.path)
+  proved require checkpoint.depth < priorities.survival.size, checkpoint.is_on(@spares.path)
   claim is_selection(@checkpoints, old @checkpoints + [old checkpoint], @budget)
   claim puts_pins_first(@checkpoints, old @checkpoints + [old checkpoint], @budget, pinned)
   claim if size_of(old @checkpoints) + (old checkpoint).size <= @budget {
@@ -70,7 +65,7 @@ pub fn Cache.offer(
     @room -= checkpoint.size
     @checkpoints.push(checkpoint)
   } else {
-    @checkpoints = retention.select(@checkpoints + [checkpoint], @budget, survival, pinned)
+    @checkpoints = retention.select(@checkpoints + [checkpoint], @budget, priorities)
     @room = room_beside(@checkpoints, @budget)
   }
 
@@ -85,14 +80,14 @@ pub fn Cache.end_offers(edit self) {
   @spares.pack()
 }
 
-pub fn Cache.set_budget(edit self, budget: Size, survival: [F64], pinned: PinnedDepths) {
-  proved require has_survival(@checkpoints, survival)
+pub fn Cache.set_budget(edit self, budget: Size, priorities: Priorities) {
+  proved require priorities.covers(@checkpoints)
   claim is_selection(@checkpoints, old @checkpoints, budget) and @budget == budget
-  claim puts_pins_first(@checkpoints, old @checkpoints, budget, pinned)
+  claim puts_pins_first(@checkpoints, old @checkpoints, budget, priorities.pinned)
   claim if size_of(old @checkpoints) <= budget { identical(@checkpoints, old @checkpoints) }
   claim @spares.is_part_of(old @spares)
 
-  @checkpoints = retention.select(@checkpoints, budget, survival, pinned)
+  @checkpoints = retention.select(@checkpoints, budget, priorities)
   @room = room_beside(@checkpoints, budget)
   @spares.fit(@room)
   @spares.pack()

@@ -5,8 +5,7 @@
 // that may come next. Finding the best set is a knapsack problem, so this is a greedy search.
 // Pinned results get their room first, and the search is among the others.
 //
-// Checkpoints are in order of depth throughout. `survival[depth]` is proportional to the chance
-// that the next edit leaves a result of that depth valid.
+// Checkpoints are in order of depth throughout.
 
 must only panic explicitly
 
@@ -14,31 +13,36 @@ import ./checkpoint { Checkpoint, in_order, includes, is_in_order, is_subset, si
 import ./eviction { Candidate, drop_order }
 import ./pins { PinnedDepths }
 
+// All that a choice goes by, apart from the results themselves.
+pub data Priorities {
+  // For each depth, in proportion to the chance that the next edit leaves such a result valid.
+  survival: Frozen<List<F64>>,
+  pinned: PinnedDepths,
+}
+
+fn Priorities.without_pins(self) -> Priorities {
+  Priorities { survival: @survival, pinned: PinnedDepths.empty() }
+}
+
 // Returns the checkpoints that are worth retaining, out of those that are offered.
 pub fn select<Value: Owned>(
   offered: [Checkpoint<Value>],
   budget: Size,
-  survival: [F64],
-  pinned: PinnedDepths,
+  priorities: Priorities,
 ) -> List<Checkpoint<Value>> {
-  proved require is_in_order(offered), has_survival(offered, survival)
+  proved require is_in_order(offered), priorities.covers(offered)
   proved require size_of(offered) <= Int.max_value()
   claim is_selection(result, offered, budget)
   claim if size_of(offered) <= budget { identical(result[..], offered) }
-  claim puts_pins_first(result, offered, budget, pinned)
+  claim puts_pins_first(result, offered, budget, priorities.pinned)
   claim never panics
   claim terminates
 
-  if total_pinned_size(offered, pinned) <= budget {
-    return select_beside_pins(offered, budget, survival, pinned)
+  if total_pinned_size(offered, priorities.pinned) <= budget {
+    return select_beside_pins(offered, budget, priorities)
   }
 
-  select_beside_pins(
-    without_excess_pins(offered, budget, survival, pinned),
-    budget,
-    survival,
-    pinned,
-  )
+  select_beside_pins(without_excess_pins(offered, budget, priorities), budget, priorities)
 }
 
 // The budget outranks the pins, so this drops pinned checkpoints until those fit. They're weighed
@@ -46,10 +50,10 @@ pub fn select<Value: Owned>(
 fn without_excess_pins<Value: Owned>(
   offered: [Checkpoint<Value>],
   budget: Size,
-  survival: [F64],
-  pinned: PinnedDepths,
+  priorities: Priorities,
 ) -> List<Checkpoint<Value>> {
-  proved require is_in_order(offered), has_survival(offered, survival)
+  spec pinned = priorities.pinned
+  proved require is_in_order(offered), priorities.covers(offered)
   proved require size_of(offered) <= Int.max_value(), pinned_size_of(offered, pinned) > budget
   claim is_in_order(result) and is_subset(result, offered) and size_of(result) <= size_of(offered)
   claim pinned_size_of(result, pinned) <= budget
@@ -59,9 +63,9 @@ fn without_excess_pins<Value: Owned>(
         and pinned_size_of(result, pinned) + checkpoint.size > budget)
   }
 
-  rivals = offered.filter(checkpoint => pinned.has(checkpoint.depth))
-  unpinned = offered.filter(checkpoint => not pinned.has(checkpoint.depth))
-  winners = select_beside_pins(rivals, budget, survival, PinnedDepths.empty())
+  rivals = offered.filter(checkpoint => priorities.pinned.has(checkpoint.depth))
+  unpinned = offered.filter(checkpoint => not priorities.pinned.has(checkpoint.depth))
+  winners = select_beside_pins(rivals, budget, priorities.without_pins())
   spec used = size_of(winners)
   prove every checkpoint in winners { pinned.has(checkpoint.depth) }
   prove pinned_size_of(winners, pinned) == used
@@ -78,34 +82,35 @@ fn without_excess_pins<Value: Owned>(
 fn select_beside_pins<Value: Owned>(
   offered: [Checkpoint<Value>],
   budget: Size,
-  survival: [F64],
-  pinned: PinnedDepths,
+  priorities: Priorities,
 ) -> List<Checkpoint<Value>> {
-  proved require is_in_order(offered), has_survival(offered, survival)
+  spec pinned = priorities.pinned
+  proved require is_in_order(offered), priorities.covers(offered)
   proved require size_of(offered) <= Int.max_value(), pinned_size_of(offered, pinned) <= budget
   claim is_selection(result, offered, budget)
   claim if size_of(offered) <= budget { identical(result[..], offered) }
   claim keeps_all_pinned(result, offered, pinned)
 
-  room = budget - total_pinned_size(offered, pinned)
-  candidates = offered.filter(checkpoint => checkpoint.size <= room or pinned.has(checkpoint.depth))
+  room = budget - total_pinned_size(offered, priorities.pinned)
+  candidates =
+    offered.filter(checkpoint => checkpoint.size <= room or priorities.pinned.has(checkpoint.depth))
   prove pinned_size_of(candidates, pinned) == pinned_size_of(offered, pinned)
   excess = total_size(candidates) - budget
   if excess <= 0 { return candidates }
 
-  single = cheapest_to_drop(candidates, excess, survival, pinned, min_size: excess)
-    else return drop_until_fit(candidates, budget, survival, pinned)
+  single = cheapest_to_drop(candidates, excess, priorities, min_size: excess)
+    else return drop_until_fit(candidates, budget, priorities)
   var direct = copy candidates
   _ = direct.remove(single)
   prove pinned_size_of(direct, pinned) == pinned_size_of(offered, pinned)
   prove is_selection(direct, offered, budget) and keeps_all_pinned(direct, offered, pinned)
 
   // Usually the cheapest of all frees enough by itself, and there's no need to rank the others.
-  if cheapest_to_drop(candidates, excess, survival, pinned, min_size: 1) == single { return direct }
+  if cheapest_to_drop(candidates, excess, priorities, min_size: 1) == single { return direct }
 
   // Dropping the cheapest first can lose more in all than dropping one that frees enough by itself.
-  gradual = drop_until_fit(candidates, budget, survival, pinned)
-  if expected_saving(direct, survival) > expected_saving(gradual, survival) {
+  gradual = drop_until_fit(candidates, budget, priorities)
+  if expected_saving(direct, priorities) > expected_saving(gradual, priorities) {
     direct
   } else {
     gradual
@@ -115,17 +120,21 @@ fn select_beside_pins<Value: Owned>(
 fn drop_until_fit<Value: Owned>(
   offered: [Checkpoint<Value>],
   budget: Size,
-  survival: [F64],
-  pinned: PinnedDepths,
+  priorities: Priorities,
 ) -> List<Checkpoint<Value>> {
-  proved require is_in_order(offered), has_survival(offered, survival)
+  spec pinned = priorities.pinned
+  proved require is_in_order(offered), priorities.covers(offered)
   proved require size_of(offered) <= Int.max_value(), pinned_size_of(offered, pinned) <= budget
   claim is_selection(result, offered, budget) and keeps_all_pinned(result, offered, pinned)
 
   // A pinned one offers no room, but its neighbors are still valued beside it.
   candidates = List.filled_by(offered.size, index => {
-    candidate = candidate_at(offered, index, survival)
-    if pinned.has(offered[index].depth) { Candidate { ..candidate, size: 0 } } else { candidate }
+    candidate = candidate_at(offered, index, priorities)
+    if priorities.pinned.has(offered[index].depth) {
+      Candidate { ..candidate, size: 0 }
+    } else {
+      candidate
+    }
   })
 
   dropped = drop_order(candidates, total_size(offered) - budget)
@@ -144,7 +153,7 @@ fn drop_until_fit<Value: Owned>(
   }
 
   // A large one may have freed enough room for smaller ones that were dropped before it.
-  fill(offered, budget, pinned, turns + dropped.reversed())
+  fill(offered, budget, priorities.pinned, turns + dropped.reversed())
 }
 
 data Choice<Value: Owned> { checkpoint: Checkpoint<Value>, is_kept: Bool }
@@ -188,26 +197,27 @@ fn fill<Value: Owned>(
 fn cheapest_to_drop<Value: Owned>(
   checkpoints: [Checkpoint<Value>],
   excess: Int,
-  survival: [F64],
-  pinned: PinnedDepths,
+  priorities: Priorities,
   min_size: Int,
 ) -> Size? {
-  proved require has_survival(checkpoints, survival)
+  proved require priorities.covers(checkpoints)
   claim if result is some(index) {
     index < checkpoints.size
       and checkpoints[index].size >= min_size
-      and not pinned.has(checkpoints[index].depth)
+      and not priorities.pinned.has(checkpoints[index].depth)
   }
 
   claim if result is none {
-    every checkpoint in checkpoints { checkpoint.size < min_size or pinned.has(checkpoint.depth) }
+    every checkpoint in checkpoints {
+      checkpoint.size < min_size or priorities.pinned.has(checkpoint.depth)
+    }
   }
 
   var cheapest: Size? = none, lowest_price = 0.0
   for index, checkpoint in checkpoints {
     if checkpoint.size < min_size { continue }
-    price = candidate_at(checkpoints, index, survival).worth() / F64(min(checkpoint.size, excess))
-    if (cheapest is none or price < lowest_price) and not pinned.has(checkpoint.depth) {
+    price = candidate_at(checkpoints, index, priorities).worth() / F64(min(checkpoint.size, excess))
+    if (cheapest is none or price < lowest_price) and not priorities.pinned.has(checkpoint.depth) {
       cheapest = index
       lowest_price = price
     }
@@ -217,12 +227,12 @@ fn cheapest_to_drop<Value: Owned>(
 }
 
 // Returns the work that these checkpoints can be expected to save after the next edit.
-fn expected_saving<Value: Owned>(checkpoints: [Checkpoint<Value>], survival: [F64]) -> F64 {
-  proved require has_survival(checkpoints, survival)
+fn expected_saving<Value: Owned>(checkpoints: [Checkpoint<Value>], priorities: Priorities) -> F64 {
+  proved require priorities.covers(checkpoints)
 
   var saving = 0.0
   for index, checkpoint in checkpoints {
-    saving += cost_since_previous(checkpoints, index) * survival[checkpoint.depth]
+    saving += cost_since_previous(checkpoints, index) * priorities.survival[checkpoint.depth]
   }
 
   saving
@@ -241,10 +251,11 @@ fn total_pinned_size<Value: Owned>(checkpoints: [Checkpoint<Value>], pinned: Pin
 fn candidate_at<Value: Owned>(
   checkpoints: [Checkpoint<Value>],
   index: Size,
-  survival: [F64],
+  priorities: Priorities,
 ) -> Candidate {
-  proved require index < checkpoints.size, has_survival(checkpoints, survival)
+  proved require index < checkpoints.size, priorities.covers(checkpoints)
 
+  survival = priorities.survival.value
   next_survival = if checkpoints.get(index + 1) is some(next) { survival[next.depth] } else { 0.0 }
   Candidate {
     size: checkpoints[index].size,
@@ -310,8 +321,9 @@ pub spec fn pinned_size_of<Value: Owned>(
   checkpoints.sum(checkpoint => if pinned.has(checkpoint.depth) { checkpoint.size } else { 0 })
 }
 
-pub spec fn has_survival<Value: Owned>(checkpoints: [Checkpoint<Value>], survival: [F64]) -> Bool {
-  every checkpoint in checkpoints { checkpoint.depth < survival.size }
+// There's a chance of survival for each of these checkpoints.
+pub spec fn Priorities.covers<Value: Owned>(self, checkpoints: [Checkpoint<Value>]) -> Bool {
+  every checkpoint in checkpoints { checkpoint.depth < @survival.size }
 }
 
 // Each pinned result is there, of those that were held and those of the steps that have run since.

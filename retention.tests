@@ -52,11 +52,12 @@ fn best_saving(case: Case) -> F64 {
 fn share_of_best(case: Case) -> F64 {
   var survival = copy case.weights
   for depth in reverse 0..10 { survival[depth] += survival[depth + 1] }
+  priorities = Priorities { survival: Frozen.of(survival), pinned: PinnedDepths.empty() }
   var kept = cache.Cache<Int>.new(case.budget, List.filled_by(10, version => version))
-  for checkpoint in case.offered { kept.offer(checkpoint, survival, PinnedDepths.empty()) }
+  for checkpoint in case.offered { kept.offer(checkpoint, priorities) }
 
   saving = plain_saving(kept.checkpoints, case.weights)
-  expect expected_saving(kept.checkpoints, survival) == saving
+  expect expected_saving(kept.checkpoints, priorities) == saving
   best = best_saving(case)
   if best == 0.0 { 1.0 } else { saving / best }
 }
@@ -164,7 +165,7 @@ fn case_of(figures: [Figures], tenths: Digit) -> Case {
 
 fn selected(case: Case, pinned: PinnedDepths) -> List<Plain> {
   survival = List.filled_by(case.weights.size, depth => case.weights[depth..].sum())
-  select(case.offered, case.budget, survival, pinned)
+  select(case.offered, case.budget, Priorities { survival: Frozen.of(survival), pinned })
 }
 
 test "the choice is the same as if every result were priced again after each drop" (

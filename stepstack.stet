@@ -16,7 +16,9 @@ import ./recipe {
   Lineup, Version, depth_at, enabled_count, enabled_steps, enabled_versions, first_enabled_from,
   path_of, position_at, reorders_enabled_steps, steps_of, survival_by_depth,
 }
-import ./retention { has_each_pinned_result, is_selection, pinned_size_of, puts_pins_first }
+import ./retention {
+  Priorities, has_each_pinned_result, is_selection, pinned_size_of, puts_pins_first,
+}
 import ./undo_log { Direction, UndoLog }
 
 pub type Entry<Step: Owned> = recipe.Entry<Step>
@@ -154,7 +156,7 @@ pub fn Stack.render<Step: Owned, Value: Owned, E>(
 
   // Each new result is offered to the cache, at its true size, even if a later step fails.
   claim Cache.offer.calls.size == run_step.calls.size - if fails { 1 } else { 0 }
-  claim before Cache<Value>.offer(_, checkpoint, _, _) {
+  claim before Cache<Value>.offer(_, checkpoint, _) {
     checkpoint.depth == skipped + Cache.offer.calls.size + 1
       and any run_step<Step, Value> returned output {
         identical(checkpoint.value.value, output.value) and checkpoint.size == output.size
@@ -163,14 +165,14 @@ pub fn Stack.render<Step: Owned, Value: Owned, E>(
 
   // Nothing but those offers changes what's retained. So a result is only dropped if, just after
   // some step, it wouldn't fit beside those that stay.
-  claim before Cache<Value>.offer(target, _, _, _) {
+  claim before Cache<Value>.offer(target, _, _) {
     target.budget == room and is_as_offers_left(target.checkpoints, held)
   }
 
   claim is_as_offers_left(@checkpoints(quality), held)
 
   // Each offer goes by the stack's pins, so an unpinned result never pushes out a pinned one.
-  claim before Cache<Value>.offer(_, _, _, depths) { identical(depths, wanted) }
+  claim before Cache<Value>.offer(_, _, given) { identical(given.pinned, wanted) }
 
   // If there's room for the pinned results, old and new, they're all retained.
   claim if was_faithful and succeeds {
@@ -195,8 +197,7 @@ pub fn Stack.render<Step: Owned, Value: Owned, E>(
 
   ResumePoint { position: start, input } = @resume_point(quality)
   proof recipe.starts_name_steps(@entries, @versions, @log.catalog, skipped)
-  survival = @survival()
-  pinned = @pins.depths(@entries)
+  priorities = @priorities()
   var value = input, depth = depth_at(@entries, start)
   var total_cost = @cache(quality).checkpoints.last()?.total_cost else 0.0
   for position in start..@entries.size {
@@ -254,7 +255,7 @@ pub fn Stack.render<Step: Owned, Value: Owned, E>(
     proof recipe.starts_name_steps(@entries, @versions, @log.catalog, depth)
     made_by: ProofOnly<List<Version>> = proof_only(@full.spares.path[..depth])
     @cache(quality)
-      .offer(Checkpoint { depth, size: output.size, total_cost, value, made_by }, survival, pinned)
+      .offer(Checkpoint { depth, size: output.size, total_cost, value, made_by }, priorities)
   }
 
   @cache(quality).end_offers()
@@ -350,10 +351,9 @@ pub fn Stack.set_budget(edit self, budget: Budget) {
     )
   }
 
-  survival = @survival()
-  pinned = @pins.depths(@entries)
-  @full.set_budget(budget.full, survival, pinned)
-  @previews.set_budget(budget.preview, survival, pinned)
+  priorities = @priorities()
+  @full.set_budget(budget.full, priorities)
+  @previews.set_budget(budget.preview, priorities)
 }
 
 // Has a step's result retained ahead of all unpinned ones, at both qualities, as far as the budget
@@ -672,7 +672,10 @@ fn Stack.cache(self, quality: Quality) -> edit Cache<Value> {
   }
 }
 
-fn Stack.survival(self) -> List<F64> { survival_by_depth(@entries, @history.weights()) }
+fn Stack.priorities(self) -> Priorities {
+  survival = survival_by_depth(@entries, @history.weights())
+  Priorities { survival: Frozen.of(survival), pinned: @pins.depths(@entries) }
+}
 
 fn Stack.check_position(self, position: Int) fails BadPosition {
   if not 0 <= position < @entries.size { fail BadPosition { position, step_count: @entries.size } }
