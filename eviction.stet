@@ -8,16 +8,19 @@ must only panic explicitly
 
 // What matters about a result when it's weighed against the others.
 pub data Candidate {
-  // The room that can be had by dropping it. One that offers none is never dropped.
   size: Size,
   // The work that it saves, compared with resuming from the previous one.
   cost: F64,
   // How likely the next edit is to leave it valid, but not the next one.
   chance: F64,
+  // A pinned one is never dropped, but its neighbors are still valued beside it.
+  is_pinned: Bool,
 }
 
 // What dropping it would be expected to cost.
 pub fn Candidate.worth(self) -> F64 { @cost * @chance }
+
+fn Candidate.can_make_room(self) -> Bool { @size > 0 and not @is_pinned }
 
 // Takes candidates in order of depth, and returns the indexes of those to drop, cheapest first.
 pub fn drop_order(candidates: [Candidate], excess: Int) -> List<Size> {
@@ -68,7 +71,8 @@ fn DropQueue.new(candidates: [Candidate]) -> DropQueue {
   queue
 }
 
-// Returns the next to drop, or none if the rest free no room. `needed` mustn't grow between calls.
+// Returns the next to drop, or none if the rest can't make room. `needed` mustn't grow between
+// calls.
 fn DropQueue.cheapest(edit self, needed: Int) -> Size? {
   claim @slots.size == old @slots.size
   claim if result is some(index) { index < @slots.size }
@@ -122,7 +126,7 @@ fn DropQueue.add_bid(edit self, index: Size) {
   claim identical(@slots, old @slots)
 
   candidate = @slots[index].candidate
-  if candidate.size == 0 { return }  // Dropping it would free nothing.
+  if not candidate.can_make_room() { return }
   worth = candidate.worth()
   @by_size.push(Bid { price: worth / F64(candidate.size), index, worth }, is_lower)
 }

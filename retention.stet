@@ -127,16 +127,7 @@ fn drop_until_fit<Value: Owned>(
   proved require size_of(offered) <= Int.max_value(), pinned_size_of(offered, pinned) <= budget
   claim is_selection(result, offered, budget) and keeps_all_pinned(result, offered, pinned)
 
-  // A pinned one offers no room, but its neighbors are still valued beside it.
-  candidates = List.filled_by(offered.size, index => {
-    candidate = candidate_at(offered, index, priorities)
-    if priorities.pinned.has(offered[index].depth) {
-      Candidate { ..candidate, size: 0 }
-    } else {
-      candidate
-    }
-  })
-
+  candidates = List.filled_by(offered.size, index => candidate_at(offered, index, priorities))
   dropped = drop_order(candidates, total_size(offered) - budget)
   var is_dropped = List.filled(offered.size, false)
   for index in dropped {
@@ -261,6 +252,7 @@ fn candidate_at<Value: Owned>(
     size: checkpoints[index].size,
     cost: cost_since_previous(checkpoints, index),
     chance: survival[checkpoints[index].depth] - next_survival,
+    is_pinned: priorities.pinned.has(checkpoints[index].depth),
   }
 }
 
