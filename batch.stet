@@ -1,111 +1,103 @@
-// The results that one edit, undo or redo made spare.
+// The results that one edit, undo or redo made spare, and the steps that would bring them back.
 
 must only panic explicitly
 
-import ./checkpoint { Checkpoint, is_in_order, is_subset, size_of, total_size }
+import ./checkpoint { Checkpoint, is_in_order, is_subset, size_of }
+import ./gap_buffer { GapBuffer }
+import ./recipe { Version }
 
-// A render may free a spare from the middle after each step. So the results are kept in two lists
-// that meet where the last one was freed, and the next is usually found close by.
-pub type Batch<Value: Owned> {
-  // In order of depth.
-  shallow: List<Checkpoint<Value>>,
-  // The deepest is first.
-  deep: List<Checkpoint<Value>> = [],
-  deep_size: Size = 0,
-  // Whether `fit` has left the lists split, or with capacity that they don't use.
-  is_loose: Bool = false,
-  pub readonly size: Size,
-  // All the results, in order of depth.
-  pub readonly checkpoints: ProofOnly<List<Checkpoint<Value>>>,
+// Its results were made by the path up to the fork, and then the tail. Only the part that differs
+// is stored, so an edit near the end of a long stack stays cheap.
+pub data Batch<Value: Owned> {
+  fork: Size,
+  tail: Frozen<List<Version>>,
+  results: GapBuffer<Value>,
+  // Which change of the path made it. Both qualities see the same changes.
+  made_at: Int,
 }
-  claim identical(@checkpoints[..], @shallow + @deep.reversed()) and is_in_order(@checkpoints)
-  claim @deep_size == size_of(@deep) and @size == size_of(@checkpoints)
-  claim @is_loose or @deep.is_empty()
 
-pub fn Batch.new(take checkpoints: List<Checkpoint<Value>>) -> Batch<Value> {
-  proved require is_in_order(checkpoints), size_of(checkpoints) <= Size.largest()
-  claim identical(result.checkpoints, old checkpoints)
+// Makes a batch of the results that are on a path, after its first `kept` steps.
+pub fn Batch.new(
+  path: [Version],
+  kept: Size,
+  added: ProofOnly<List<Version>>,
+  take stale: List<Checkpoint<Value>>,
+  made_at: Int,
+) -> Batch<Value> {
+  proved require parts_at(path, kept, added), stale.size > 0, is_in_order(stale)
+  proved require size_of(stale) <= Size.largest()
+  proved require every checkpoint in stale { checkpoint.is_on(path) and checkpoint.depth > kept }
+  claim identical(result.results.checkpoints, old stale) and result.leaves(path[..kept] + added)
 
-  Batch {
-    checkpoints: proof_only(checkpoints),
-    size: total_size(checkpoints),
-    shallow: checkpoints,
+  Batch { fork: kept, tail: Frozen.of(copy path[kept..]), results: GapBuffer.new(stale), made_at }
+}
+
+// Finds where the batch leaves a new path, which is `path[..kept] + added`.
+pub fn Batch.move_fork(edit self, path: [Version], kept: Size, added: [Version]) {
+  proved require parts_at(path, kept, added), @forks_from(path)
+  claim @forks_from(path[..kept] + added)
+    and identical(@results.checkpoints, old @results.checkpoints)
+
+  if @fork > kept {
+    // A plain `+` would leave room for twice as many.
+    var tail = List<Version>()
+    tail.reserve_exact(@fork - kept + @tail.size)
+    tail.extend(path[kept..@fork])
+    tail.extend(@tail.value)
+    @tail = Frozen.of(tail)
+    @fork = kept
+  } else if @fork == kept {
+    rejoined = @tail.common_prefix(added).size
+    if rejoined > 0 { @tail = Frozen.of(copy @tail.value[rejoined..]) }
+    @fork += rejoined
   }
 }
 
-pub fn Batch.is_empty(self) -> Bool {
-  claim result == (@checkpoints.size == 0)
+// Takes out the results that were made before the fork.
+pub fn Batch.take_valid(edit self, path: ProofOnly<List<Version>>) -> List<Checkpoint<Value>> {
+  proved require @forks_from(path)
+  claim identical(result + @results.checkpoints, old @results.checkpoints) and @leaves(path)
+  claim every checkpoint in result { checkpoint.is_on(path) }
 
-  @shallow.is_empty() and @deep.is_empty()
+  @results.take_up_to(@fork)
 }
 
-// Keeps each result that there's still room for, deepest first. Call `pack` after the last of a
-// series of these.
-pub fn Batch.fit(edit self, room: Size) {
-  claim @size <= room and is_subset(@checkpoints, old @checkpoints)
+// Drops the results that a lost version helped to make, and returns their size.
+pub fn Batch.forget(edit self, lost: Set<Version>) -> Size {
+  claim @is_part_of(old self) and result == old @results.size - @results.size
 
-  if @size <= room { return }
-  @is_loose = true
-  while @deep_size > room and @deep.pop() is some(checkpoint) {
-    invariant identical(@checkpoints[..], @shallow + @deep.reversed())
-    invariant @deep_size == size_of(@deep)
+  intact = @tail.find_where(version => lost.has(version)) else return 0
+  size_before = @results.size
+  @results.drop_after(@fork + intact)
+  size_before - @results.size
+}
 
-    @deep_size -= checkpoint.size
-    @shallow.push(checkpoint)
+// The claims are written in terms of these definitions.
+
+// After its first `count` steps, the path doesn't go on as `other` starts.
+pub spec fn parts_at(path: [Version], count: Int, other: [Version]) -> Bool {
+  0 <= count <= path.size and (count == path.size or other.size == 0 or path[count] != other[0])
+}
+
+// The path up to the fork, and then the tail, are the steps that made each result.
+pub spec fn Batch.forks_from(self, path: [Version]) -> Bool {
+  parts_at(path, @fork, @tail.value)
+    and every checkpoint in @results.checkpoints { checkpoint.is_on(path[..@fork] + @tail.value) }
+}
+
+pub spec fn Batch.leaves(self, path: [Version]) -> Bool {
+  @forks_from(path) and every checkpoint in @results.checkpoints { checkpoint.depth > @fork }
+}
+
+pub spec fn Batch.shares_nothing_with(self, other: Batch<Value>) -> Bool {
+  opaque
+  every mine in @results.checkpoints {
+    every theirs in other.results.checkpoints { not identical(mine.made_by, theirs.made_by) }
   }
-
-  // The deep ones all fit. As soon as all the rest do too, there's no need to look at them.
-  while @size > room and @shallow.pop() is some(checkpoint) {
-    invariant identical(@checkpoints[..], @shallow + @deep.reversed())
-    invariant is_in_order(@checkpoints) and is_subset(@checkpoints, old @checkpoints)
-    invariant @deep_size == size_of(@deep) and @deep_size <= room
-    invariant @size == size_of(@shallow) + @deep_size
-
-    if checkpoint.size <= room - @deep_size {
-      @deep_size += checkpoint.size
-      @deep.push(checkpoint)
-    } else {
-      @size -= checkpoint.size
-      @checkpoints = proof_only(@checkpoints.without(@shallow.size))
-    }
-  }
 }
 
-// Takes out the results that were made by at most this many steps.
-pub fn Batch.take_up_to(edit self, depth: Int) -> List<Checkpoint<Value>> {
-  claim identical(result + @checkpoints, old @checkpoints)
-  claim every checkpoint in result { checkpoint.depth <= depth }
-  claim every checkpoint in @checkpoints { checkpoint.depth > depth }
-
-  @pack()
-  count = @shallow.partition_point(checkpoint => checkpoint.depth <= depth)
-  if count == 0 { return [] }
-  rest = @shallow.split_off(count)
-  taken = replace(edit @shallow, rest)
-  @size -= total_size(taken)
-  @checkpoints = proof_only(@shallow)
-  taken
-}
-
-// Frees the results that were made by more steps than this.
-pub fn Batch.drop_after(edit self, depth: Int) {
-  claim @size <= old @size and is_subset(@checkpoints, old @checkpoints)
-
-  @pack()
-  count = @shallow.partition_point(checkpoint => checkpoint.depth <= depth)
-  @size -= total_size(@shallow.split_off(count))
-  @shallow.shrink_to_fit()
-  @checkpoints = proof_only(@shallow)
-}
-
-// Gives back the memory that `fit` left unused, which the budget doesn't cover.
-pub fn Batch.pack(edit self) {
-  claim not @is_loose and identical(@checkpoints, old @checkpoints)
-
-  if not @is_loose { return }
-  @deep.reverse()
-  @shallow.append(replace(edit @deep, []))
-  @shallow.shrink_to_fit()
-  @deep_size = 0
-  @is_loose = false
+pub spec fn Batch.is_part_of(self, whole: Batch<Value>) -> Bool {
+  @fork == whole.fork
+    and identical(@tail, whole.tail)
+    and is_subset(@results.checkpoints, whole.results.checkpoints)
 }

@@ -1,4 +1,4 @@
-// Lemmas about the branches of spare results.
+// Lemmas about the batches of spare results.
 
 part of spares
 
@@ -11,10 +11,10 @@ pub proof fn spare_is_not_valid<Value: Owned>(
   }
 }
 
-// Freeing some results keeps the rules that the branches follow.
+// Freeing some results keeps the rules that the batches follow.
 proof fn parts_are_sound<Value: Owned>(
-  parts: [Branch<Value>],
-  wholes: [Branch<Value>],
+  parts: [Batch<Value>],
+  wholes: [Batch<Value>],
   path: [Version],
 ) {
   require are_parts(parts, wholes), all_leave(wholes, path), are_distinct(wholes)
@@ -25,27 +25,27 @@ proof fn parts_are_sound<Value: Owned>(
 }
 
 // Results that were valid until now can't be among the spares already.
-proof fn one_more_branch<Value: Owned>(
-  branch: Branch<Value>,
-  others: [Branch<Value>],
+proof fn one_more_batch<Value: Owned>(
+  batch: Batch<Value>,
+  others: [Batch<Value>],
   before: [Version],
   after: [Version],
 ) {
-  require branch.leaves(after), all_leave(others, after), are_distinct(others)
-  require every checkpoint in branch.batch.checkpoints { checkpoint.is_on(before) }
+  require batch.leaves(after), all_leave(others, after), are_distinct(others)
+  require every checkpoint in batch.results.checkpoints { checkpoint.is_on(before) }
   require every spare: Checkpoint<Value> {
     if any_holds(others, spare) {
       not spare.is_on(before) and spare.made_by.size == spare.depth
     }
   }
 
-  claim all_leave([branch] + others, after) and are_distinct([branch] + others)
+  claim all_leave([batch] + others, after) and are_distinct([batch] + others)
   claim every spare: Checkpoint<Value> {
-    any_holds([branch] + others, spare)
-      == (includes(branch.batch.checkpoints, spare) or any_holds(others, spare))
+    any_holds([batch] + others, spare)
+      == (includes(batch.results.checkpoints, spare) or any_holds(others, spare))
   }
 
   prove every other in others {
-    every spare in other.batch.checkpoints { any_holds(others, spare) }
+    every spare in other.results.checkpoints { any_holds(others, spare) }
   }
 }
