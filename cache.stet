@@ -28,7 +28,7 @@ pub fn Cache.new(budget: Size, take path: List<Version>) -> Cache<Value> {
 }
 
 // Retains a result if there's room, or if it comes before those that it would replace, by its pin
-// or its worth. It has to be deeper than all the others.
+// or its worth. It has to be deeper than all the others. Call `pack` after the last offer.
 pub fn Cache.offer(edit self, take checkpoint: Checkpoint<Value>, priorities: Priorities) {
   spec pinned = priorities.pinned
   proved require every other in @checkpoints { other.depth < checkpoint.depth }
@@ -72,8 +72,9 @@ pub fn Cache.offer(edit self, take checkpoint: Checkpoint<Value>, priorities: Pr
   @spares.fit(@room)
 }
 
-// Tidies up after a series of offers, which would be too slow to do after each.
-pub fn Cache.end_offers(edit self) {
+// Gives back the memory of the spares that a series of offers freed. It would be too slow to do
+// after each.
+pub fn Cache.pack(edit self) {
   claim identical(@checkpoints, old @checkpoints) and @budget == old @budget
   claim @spares.is_part_of(old @spares)
 

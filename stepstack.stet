@@ -200,6 +200,7 @@ pub fn Stack.render<Step: Owned, Value: Owned, E>(
   priorities = @priorities()
   var value = input, depth = depth_at(@entries, start)
   var total_cost = @cache(quality).checkpoints.last()?.total_cost else 0.0
+  var failure: E? = none
   for position in start..@entries.size {
     invariant depth == enabled_count(@entries[..position])
     invariant every checkpoint in @cache(quality).checkpoints { checkpoint.depth <= depth }
@@ -241,8 +242,8 @@ pub fn Stack.render<Step: Owned, Value: Owned, E>(
     proof recipe.is_next_step(@entries, position)
     proof failure_spreads(@original.value, steps, depth + 1, quality, run)
     output = run_step(@entries[position].step, value.value, quality, run) catch e {
-      @cache(quality).end_offers()
-      fail e
+      failure = e
+      break
     }
 
     value = Frozen.of(take output.value)
@@ -258,7 +259,8 @@ pub fn Stack.render<Step: Owned, Value: Owned, E>(
       .offer(Checkpoint { depth, size: output.size, total_cost, value, made_by }, priorities)
   }
 
-  @cache(quality).end_offers()
+  @cache(quality).pack()
+  if take failure is some(e) { fail e }
   value
 }
 
