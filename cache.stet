@@ -2,6 +2,7 @@
 
 must only panic explicitly
 
+import ./batch { parts_at }
 import ./checkpoint { Checkpoint, includes, is_in_order, size_of, total_size }
 import ./recipe { Version, are_known }
 import ./retention {
@@ -23,7 +24,7 @@ pub type Cache<Value: Owned> {
   claim every checkpoint in @checkpoints { checkpoint.is_on(@spares.path) }
   claim every spare: Checkpoint<Value> { not (@spares.holds(spare) and spare.is_on(@spares.path)) }
 
-pub fn Cache.new(budget: Size, take path: List<Version>) -> Cache<Value> {
+pub fn Cache.new(budget: Size, path: ProofOnly<List<Version>>) -> Cache<Value> {
   Cache { budget, checkpoints: [], room: budget, spares: Spares.new(path) }
 }
 
@@ -95,21 +96,42 @@ pub fn Cache.set_budget(edit self, budget: Size, priorities: Priorities) {
   @budget = budget
 }
 
-// Notes that the enabled steps after the first `depth` of them are now `later`. The results that
-// stop being valid become spare, and the spares that are valid again are retained.
-pub fn Cache.follow(edit self, depth: Size, later: [Version]) {
-  proved require depth <= @spares.path.size
-  claim identical(@spares.path[..], (old @spares.path)[..depth] + later) and @budget == old @budget
-  claim every checkpoint: Checkpoint<Value> { @holds(checkpoint) == (old self).holds(checkpoint) }
-  claim identical(@up_to(depth), (old self).up_to(depth))
+// Follows an edit, an undo or a redo, which makes the path `path[..kept] + added`. The versions in
+// `lost` are gone for good.
+pub fn Cache.follow(edit self, path: [Version], kept: Size, added: [Version], lost: Set<Version>) {
+  proved require identical(path, @spares.path[..]), parts_at(path, kept, added)
+  claim identical(@spares.path[..], path[..kept] + added) and @budget == old @budget
+  claim @spares.batch_count() <= 200
+  claim every checkpoint: Checkpoint<Value> {
+    if @holds(checkpoint) { (old self).holds(checkpoint) }
+  }
+
+  claim every checkpoint: Checkpoint<Value> {
+    if (old self).holds(checkpoint) and checkpoint.is_on(@spares.path) {
+      includes(@checkpoints, checkpoint)
+    }
+  }
+
+  claim every depth in 0..=kept { identical(@up_to(depth), (old self).up_to(depth)) }
   claim if identical(@spares.path, old @spares.path) { identical(@checkpoints, old @checkpoints) }
 
-  shared = @spares.path[depth..].common_prefix(later).size
-  kept = depth + shared
+  // The order matters. A result that a lost version made has to be spare before it can be freed.
+  @exchange_results(path, kept, added)
+  @free_spares(lost)
+}
+
+// The results that stop being valid become spare, and the spares that are valid again are retained.
+fn Cache.exchange_results(edit self, path: [Version], kept: Size, added: [Version]) {
+  proved require identical(path, @spares.path[..]), parts_at(path, kept, added)
+  claim identical(@spares.path[..], path[..kept] + added) and @budget == old @budget
+  claim every checkpoint: Checkpoint<Value> { @holds(checkpoint) == (old self).holds(checkpoint) }
+  claim every depth in 0..=kept { identical(@up_to(depth), (old self).up_to(depth)) }
+  claim if identical(@spares.path, old @spares.path) { identical(@checkpoints, old @checkpoints) }
+
   count = @checkpoints.partition_point(checkpoint => checkpoint.depth <= kept)
   stale = @checkpoints.split_off(count)
   @room += total_size(stale)
-  revived = @spares.follow(kept, later[shared..], stale)
+  revived = @spares.follow(path, kept, added, stale)
   @room -= total_size(revived)
   @checkpoints.append(revived)
   prove every spare: Checkpoint<Value> { not (@spares.holds(spare) and spare.is_on(@spares.path)) }
@@ -117,7 +139,7 @@ pub fn Cache.follow(edit self, depth: Size, later: [Version]) {
 
 // Frees each spare that can't come back, now that these versions are gone for good. Only the
 // batches that still have spares after that count toward the limit.
-pub fn Cache.free_spares(edit self, lost: Set<Version>) {
+fn Cache.free_spares(edit self, lost: Set<Version>) {
   claim identical(@checkpoints, old @checkpoints) and @budget == old @budget
   claim @spares.is_part_of(old @spares) and @spares.batch_count() <= 200
 
@@ -125,6 +147,7 @@ pub fn Cache.free_spares(edit self, lost: Set<Version>) {
   @spares.limit_batches()
 }
 
+// Where the other quality has spares for the same list, one copy of its steps serves both.
 pub fn Cache.share_tails(edit self, other: Cache<Value>) {
   claim identical(self, old self)
 

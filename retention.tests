@@ -53,7 +53,7 @@ fn share_of_best(case: Case) -> F64 {
   var survival = copy case.weights
   for depth in reverse 0..10 { survival[depth] += survival[depth + 1] }
   priorities = Priorities { survival: Frozen.of(survival), pinned: PinnedDepths.empty() }
-  var kept = cache.Cache<Int>.new(case.budget, List.filled_by(10, version => version))
+  var kept = cache.Cache<Int>.new(case.budget, proof_only(range_list(0, 10)))
   for checkpoint in case.offered { kept.offer(checkpoint, priorities) }
 
   saving = plain_saving(kept.checkpoints, case.weights)

@@ -14,8 +14,8 @@ import ./recipe { Version }
 const max_batches = 200
 
 pub type Spares<Value: Owned> {
-  // The versions of the steps that are enabled now, in order.
-  pub readonly path: List<Version>,
+  // The stack's path, which is the versions of its enabled steps. Only the claims need it here.
+  pub readonly path: ProofOnly<List<Version>>,
   // The most recently valid is first.
   batches: List<Batch<Value>>,
   pub readonly size: Size,
@@ -25,22 +25,23 @@ pub type Spares<Value: Owned> {
   claim all_leave(@batches, @path)
   claim are_distinct(@batches)
 
-pub fn Spares.new(take path: List<Version>) -> Spares<Value> {
-  claim identical(result.path, old path) and result.size == 0
+pub fn Spares.new(path: ProofOnly<List<Version>>) -> Spares<Value> {
+  claim identical(result.path, path) and result.size == 0
   claim every spare: Checkpoint<Value> { not result.holds(spare) }
 
   Spares { path, batches: [], size: 0 }
 }
 
-// Replaces the path after its first `kept` steps. It takes the results that this makes stale, and
-// returns those that it makes valid again, in order of depth.
+// Notes that the path is about to become `path[..kept] + added`. It takes the results that this
+// makes stale, and returns those that it makes valid again, in order of depth.
 pub fn Spares.follow(
   edit self,
+  path: [Version],
   kept: Size,
   added: [Version],
   take stale: List<Checkpoint<Value>>,
 ) -> List<Checkpoint<Value>> {
-  proved require parts_at(@path, kept, added), is_in_order(stale)
+  proved require identical(path, @path[..]), parts_at(@path, kept, added), is_in_order(stale)
   proved require every checkpoint in stale { checkpoint.is_on(@path) and checkpoint.depth > kept }
   proved require @size + size_of(stale) <= Size.largest()
   claim identical(@path[..], (old @path)[..kept] + added)
@@ -54,10 +55,10 @@ pub fn Spares.follow(
       == ((old self).holds(checkpoint) or includes(old stale, checkpoint))
   }
 
-  revived = in_order(revive(edit @batches, @path, kept, added))
+  revived = in_order(revive(edit @batches, path, kept, added))
   @size = @size - total_size(revived) + total_size(stale)
   if not stale.is_empty() {
-    batch = Batch.new(@path, kept, proof_only(added), stale, @change_count)
+    batch = Batch.new(path, kept, proof_only(added), stale, @change_count)
     prove every checkpoint: Checkpoint<Value> {
       if any_holds(@batches, checkpoint) {
         not checkpoint.is_on(@path) and checkpoint.made_by.size == checkpoint.depth
@@ -71,9 +72,8 @@ pub fn Spares.follow(
   }
 
   @change_count += 1
-  @path.truncate(kept)
-  @path.extend(added)
-  drop_empty(edit @batches, proof_only(@path))
+  @path = proof_only(path[..kept] + added)
+  drop_empty(edit @batches, @path)
   revived
 }
 
@@ -102,7 +102,7 @@ pub fn Spares.fit(edit self, room: Size) {
 
   @size = used
   proof parts_are_sound(@batches, old @batches, @path)
-  drop_empty(edit @batches, proof_only(@path))
+  drop_empty(edit @batches, @path)
 }
 
 // Gives back the memory that a series of calls of `fit` left unused.
@@ -126,7 +126,7 @@ pub fn Spares.forget(edit self, lost: Set<Version>) {
   }
 
   proof parts_are_sound(@batches, old @batches, @path)
-  drop_empty(edit @batches, proof_only(@path))
+  drop_empty(edit @batches, @path)
 }
 
 // Frees the oldest batches, whatever their size, if there are too many.

@@ -46,6 +46,8 @@ pub type Stack<Step: Owned, Value: Owned> {
   pub readonly entries: List<Entry<Step>>,
   // The version of each entry's step.
   versions: List<Version>,
+  // The versions of the enabled steps, in order.
+  path: List<Version>,
   full: Cache<Value>,
   previews: Cache<Value>,
   history: EditHistory,
@@ -60,8 +62,9 @@ pub type Stack<Step: Owned, Value: Owned> {
   claim @pins.flags.size == @entries.size
   claim @log.has_open_group() or @history.is_outside_group()
   claim identical(@log.now, Lineup { entries: @entries, versions: @versions })
-  claim identical(@full.spares.path[..], path_of(@entries, @versions))
-  claim identical(@previews.spares.path, @full.spares.path)
+  claim identical(@path[..], path_of(@entries, @versions))
+  claim identical(@full.spares.path[..], @path[..])
+    and identical(@previews.spares.path[..], @path[..])
   claim @full.is_older_than(@log.version_count) and @previews.is_older_than(@log.version_count)
   claim @full.spares.batch_count() <= 200 and @previews.spares.batch_count() <= 200
 
@@ -118,10 +121,11 @@ pub fn Stack.new(
     original: Frozen.of(original),
     history: EditHistory.new(entries.size),
     pins: Pins.new(entries.size),
-    full: Cache.new(budget.full, versions),
-    previews: Cache.new(budget.preview, versions),
+    full: Cache.new(budget.full, proof_only(versions)),
+    previews: Cache.new(budget.preview, proof_only(versions)),
     log: UndoLog.new(entries, versions),
     entries,
+    path: versions,
     versions,
   }
 }
@@ -254,7 +258,7 @@ pub fn Stack.render<Step: Owned, Value: Owned, E>(
 
     total_cost += F64(output.cost)
     proof recipe.starts_name_steps(@entries, @versions, @log.catalog, depth)
-    made_by: ProofOnly<List<Version>> = proof_only(@full.spares.path[..depth])
+    made_by: ProofOnly<List<Version>> = proof_only(@path[..depth])
     @cache(quality)
       .offer(Checkpoint { depth, size: output.size, total_cost, value, made_by }, priorities)
   }
@@ -634,14 +638,16 @@ fn Stack.perform(edit self, take operation: Operation<Step>) {
   claim identical(@original, old @original) and @budget() == (old self).budget()
   claim @holds_only_results_of(old self) and @retains_each_valid_result_of(old self)
   claim @retains_before((old operation).first_position(), old self)
-  claim if identical(@full.spares.path, old @full.spares.path) { @retains_all_of(old self) }
+  claim if identical(@path, old @path) { @retains_all_of(old self) }
 
   start = operation.first_position()
   @history.follow(operation)
   proof recipe.path_splits(@entries, @versions, start)
   inverse = operation.apply(edit @entries, edit @versions, edit @pins)
   lost = @log.record(inverse, proof_only(Lineup { entries: @entries, versions: @versions }))
-  follow_steps(edit @full, edit @previews, @entries, @versions, start, lost)
+  proof recipe.path_splits(@entries, @versions, start)
+  later = enabled_versions(@entries[start..], @versions[start..])
+  follow_steps(edit @path, edit @full, edit @previews, depth_at(@entries, start), later, lost)
 }
 
 fn Stack.count_edit(edit self, position: Size) {
@@ -657,7 +663,8 @@ fn Stack.travel(edit self, direction: Direction) -> Bool {
   }
 
   // The caches never see the lists that a group passes through on the way.
-  follow_steps(edit @full, edit @previews, @entries, @versions, 0, lost: Set())
+  enabled = enabled_versions(@entries, @versions)
+  follow_steps(edit @path, edit @full, edit @previews, 0, enabled, lost: Set())
   true
 }
 
@@ -683,27 +690,31 @@ fn Stack.check_position(self, position: Int) fails BadPosition {
   if not 0 <= position < @entries.size { fail BadPosition { position, step_count: @entries.size } }
 }
 
-// Tells both caches what the steps from a position on have become, and which are gone for good.
-fn follow_steps<Step: Owned, Value: Owned>(
+// Replaces the path after its first `depth` steps, and has both caches follow. The versions in
+// `lost` are gone for good.
+fn follow_steps<Value: Owned>(
+  edit path: List<Version>,
   edit full: Cache<Value>,
   edit previews: Cache<Value>,
-  entries: [Entry<Step>],
-  versions: [Version],
-  start: Size,
+  depth: Size,
+  later: [Version],
   lost: Set<Version>,
 ) {
-  spec head = path_of(entries[..start], versions[..start])
-  proved require start <= entries.size, versions.size == entries.size
-  proved require head.is_prefix_of(full.spares.path), head.is_prefix_of(previews.spares.path)
+  proved require depth <= path.size
+  proved require identical(full.spares.path[..], path[..]),
+    identical(previews.spares.path[..], path[..])
 
-  proof recipe.path_splits(entries, versions, start)
-  depth = depth_at(entries, start)
-  later = enabled_versions(entries[start..], versions[start..])
-  full.follow(depth, later)
-  previews.follow(depth, later)
-  full.free_spares(lost)
-  previews.free_spares(lost)
+  shared = path[depth..].common_prefix(later).size
+  kept = depth + shared
+  added = later[shared..]
+
+  // The order matters. Each cache needs the path as it was, and following may give each its own
+  // copy of a tail, so those are only shared once both have followed.
+  full.follow(path, kept, added, lost)
+  previews.follow(path, kept, added, lost)
   previews.share_tails(full)
+  path.truncate(kept)
+  path.extend(added)
 }
 
 // The claims are written in terms of these definitions.

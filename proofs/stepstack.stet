@@ -49,7 +49,7 @@ proof fn new_step_has_no_results<Step: Owned, Value: Owned>(
   claim identical(after.checkpoints(:preview), after.previews.up_to(depth))
 
   recipe.path_around(after.entries, after.versions, position)
-  prove after.full.spares.path[depth] == after.versions[position]
+  prove after.path[depth] == after.versions[position]
   prove every checkpoint in after.full.checkpoints {
     after.holds(:full, checkpoint) and before.full.holds(checkpoint)
   }
