@@ -3,56 +3,59 @@
 
 must only panic explicitly
 
-import ./pins { Pins }
-import ./recipe { Catalog, Entry, Lineup, Version }
+import ./recipe { Catalog, Entry, Lineup, Version, with_inserted, with_moved }
+import ./records { Records, StepRecord, Tally }
 
-// An insertion also says whether its step is pinned, so a step keeps its pin while it's out.
+// A step that's out of the list. It keeps its pin meanwhile, but not its count of edits.
+pub data LooseStep<Step: Owned> { entry: Entry<Step>, version: Version, is_pinned: Bool = false }
+
 pub type Operation<Step: Owned> =
-  | insert(Size, Entry<Step>, Version, Bool)
+  | insert(Size, LooseStep<Step>)
   | remove(Size)
   | change(Size, Step, Version)
   | set_enabled(Size, Bool)
   | move(Size, Size)
 
-// Carries out the operation, and returns the one that reverses it.
+// Carries out the operation, and returns the one that reverses it. A step's record goes with it,
+// whether or not the operation counts as an edit.
 pub fn Operation.apply(
   take self,
   edit entries: List<Entry<Step>>,
-  edit versions: List<Version>,
-  edit pins: Pins,
+  edit records: Records,
 ) -> Operation<Step> {
-  proved require @fits(entries.size), versions.size == entries.size, pins.flags.size == entries.size
-  spec before = Lineup { entries: old entries, versions: old versions }
+  proved require @fits(entries.size), records.versions.size == entries.size
+  spec before = Lineup { entries: old entries, versions: old records.versions }
   spec start = (old self).first_position()
-  claim (old self).takes(before, Lineup { entries, versions })
-  claim result.takes(Lineup { entries, versions }, before)
+  claim (old self).takes(before, Lineup { entries, versions: records.versions })
+  claim result.takes(Lineup { entries, versions: records.versions }, before)
   claim identical(entries[..start], before.entries[..start])
-  claim identical(versions[..start], before.versions[..start])
-  claim identical(pins.flags[..], (old self).pins_after(old pins.flags))
-  claim identical(result.pins_after(pins.flags), (old pins.flags)[..])
+  claim identical(records.versions[..start], before.versions[..start])
+  claim identical(records.pins[..], (old self).pins_after(old records.pins))
+  claim identical(result.pins_after(records.pins), (old records.pins)[..])
+  claim identical(records.tally(), (old self).tally_after((old records).tally()))
+  claim if (old records).is_outside_group() { records.is_outside_group() }
 
-  was_pinned = self is :remove(removed) and pins.flags[removed]
-  pins.follow(self)
   match take self {
-    :insert(position, entry, version, _) => {
+    :insert(position, LooseStep { entry, version, is_pinned }) => {
       entries.insert(position, entry)
-      versions.insert(position, version)
+      records.insert(position, StepRecord { version, is_pinned })
       :remove(position)
     }
     :remove(position) => {
-      :insert(position, entries.remove(position), versions.remove(position), was_pinned)
+      StepRecord { version, is_pinned, .. } = records.remove(position)
+      :insert(position, LooseStep { entry: entries.remove(position), version, is_pinned })
     }
     :change(position, step, version) => :change(
       position,
       replace(edit entries[position].step, step),
-      replace(edit versions[position], version),
+      records.replace_version(position, version),
     )
     :set_enabled(position, is_enabled) => {
       :set_enabled(position, replace(edit entries[position].is_enabled, is_enabled))
     }
     :move(from, to) => {
-      move_item(edit entries, from, to)
-      move_item(edit versions, from, to)
+      entries.insert(to, entries.remove(from))
+      records.insert(to, records.remove(from))
       :move(to, from)
     }
   }
@@ -61,7 +64,7 @@ pub fn Operation.apply(
 // The operation leaves the steps in front of this position alone.
 pub fn Operation.first_position(self) -> Size {
   match self {
-    :insert(position, _, _, _) | :remove(position) => position
+    :insert(position, _) | :remove(position) => position
     :change(position, _, _) | :set_enabled(position, _) => position
     :move(from, to) => min(from, to)
   }
@@ -70,17 +73,9 @@ pub fn Operation.first_position(self) -> Size {
 // The version that the operation would put in the list, if any.
 pub fn Operation.version(self) -> Version? {
   match self {
-    :insert(_, _, version, _) | :change(_, _, version) => version
+    :insert(_, LooseStep { version, .. }) | :change(_, _, version) => version
     :remove(_) | :set_enabled(_, _) | :move(_, _) => none
   }
-}
-
-// Moves an item so that it ends up at the index `to`. The others stay in order.
-pub fn move_item<Item: Owned>(edit items: List<Item>, from: Size, to: Size) {
-  require from < items.size, to < items.size
-
-  item = items.remove(from)
-  items.insert(to, item)
 }
 
 // The claims are written in terms of these definitions.
@@ -88,7 +83,7 @@ pub fn move_item<Item: Owned>(edit items: List<Item>, from: Size, to: Size) {
 // The operation's positions exist in a list of this size.
 pub spec fn Operation.fits(self, size: Int) -> Bool {
   match self {
-    :insert(position, _, _, _) => position <= size
+    :insert(position, _) => position <= size
     :remove(position) | :change(position, _, _) | :set_enabled(position, _) => position < size
     :move(from, to) => from < size and to < size
   }
@@ -97,7 +92,8 @@ pub spec fn Operation.fits(self, size: Int) -> Bool {
 // Any step that the operation would put in the list is the one that its version stands for.
 pub spec fn Operation.agrees_with(self, catalog: Catalog<Step>) -> Bool {
   match self {
-    :insert(_, Entry { step, .. }, version, _) | :change(_, step, version) => {
+    :insert(_, LooseStep { entry: Entry { step, .. }, version, .. })
+        | :change(_, step, version) => {
       0 <= version < catalog.listings.size and identical(step, catalog.listings[version].step)
     }
     :remove(_) | :set_enabled(_, _) | :move(_, _) => true
@@ -116,7 +112,7 @@ pub spec fn Operation.applied_to(self, lineup: Lineup<Step>) -> Lineup<Step> {
 
   Lineup { entries, versions } = lineup
   match self {
-    :insert(position, entry, version, _) => Lineup {
+    :insert(position, LooseStep { entry, version, .. }) => Lineup {
       entries: with_inserted(entries, position, entry),
       versions: with_inserted(versions, position, version),
     }
@@ -144,21 +140,21 @@ pub spec fn Operation.pins_after(self, flags: [Bool]) -> [Bool] {
   require @fits(flags.size)
 
   match self {
-    :insert(position, _, _, is_pinned) => with_inserted(flags, position, is_pinned)
+    :insert(position, step) => with_inserted(flags, position, step.is_pinned)
     :remove(position) => flags.without(position)
     :move(from, to) => with_moved(flags, from, to)
     :change(_, _, _) | :set_enabled(_, _) => flags
   }
 }
 
-pub spec fn with_inserted<Item: Exact>(items: [Item], index: Int, item: Item) -> [Item] {
-  require 0 <= index <= items.size
+// Does the same for the counts and the repeats. A step that comes into the list has none.
+pub spec fn Operation.tally_after(self, tally: Tally) -> Tally {
+  require @fits(tally.counts.size - 1), tally.group_edits.size == tally.counts.size
 
-  items[..index] + [item] + items[index..]
-}
-
-pub spec fn with_moved<Item: Exact>(items: [Item], from: Int, to: Int) -> [Item] {
-  require 0 <= from < items.size, 0 <= to < items.size
-
-  with_inserted(items.without(from), to, items[from])
+  match self {
+    :insert(position, _) => tally.with_new_step(position)
+    :remove(position) => tally.without(position)
+    :move(from, to) => tally.with_moved_step(from, to)
+    :change(_, _, _) | :set_enabled(_, _) => tally
+  }
 }

@@ -140,3 +140,15 @@ pub spec fn Lineup.agrees_with(self, catalog: Catalog<Step>) -> Bool {
 pub spec fn Lineup.is_older_than(self, first_new: Int) -> Bool {
   every version in @versions { version < first_new }
 }
+
+pub spec fn with_inserted<Item: Exact>(items: [Item], index: Int, item: Item) -> [Item] {
+  require 0 <= index <= items.size
+
+  items[..index] + [item] + items[index..]
+}
+
+pub spec fn with_moved<Item: Exact>(items: [Item], from: Int, to: Int) -> [Item] {
+  require 0 <= from < items.size, 0 <= to < items.size
+
+  with_inserted(items.without(from), to, items[from])
+}

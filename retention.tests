@@ -1,6 +1,5 @@
 import random
 import ./cache
-import ./pins { Pins }
 import ./recipe { Entry }
 
 type Plain = Checkpoint<Int>
@@ -181,9 +180,8 @@ test "that choice is made among the pinned results alone, and then among the res
   tenths: Digit,
   flags: [Bool; 20],
 ) {
-  var pinned = Pins.new(figures.size)
-  for position in 0..figures.size { pinned.set(position, flags[position]) }
-  depths = pinned.depths(figures.map(step => Entry { step, is_enabled: true }))
+  entries = figures.map(step => Entry { step, is_enabled: true })
+  depths = PinnedDepths.new(entries, flags[..figures.size])
 
   case = case_of(figures, tenths)
   rivals = case.offered.filter(checkpoint => flags[checkpoint.depth - 1])

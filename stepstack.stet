@@ -9,13 +9,14 @@ part proofs/stepstack
 
 import ./cache { Cache }
 import ./checkpoint { Checkpoint, includes, size_of }
-import ./history { EditHistory, Tally }
-import ./operation { Operation, with_inserted, with_moved }
-import ./pins { PinnedDepths, Pins }
+import ./operation { LooseStep, Operation }
+import ./pins { PinnedDepths }
 import ./recipe {
   Lineup, Version, depth_at, enabled_count, enabled_steps, enabled_versions, first_enabled_from,
-  path_of, position_at, reorders_enabled_steps, steps_of, survival_by_depth,
+  path_of, position_at, reorders_enabled_steps, steps_of, survival_by_depth, with_inserted,
+  with_moved,
 }
+import ./records { Records, Tally }
 import ./retention {
   Priorities, has_each_pinned_result, is_selection, pinned_size_of, puts_pins_first,
 }
@@ -44,25 +45,21 @@ pub data ResumePoint<Value: Owned> { position: Size, input: Frozen<Value> }
 pub type Stack<Step: Owned, Value: Owned> {
   pub readonly original: Frozen<Value>,
   pub readonly entries: List<Entry<Step>>,
-  // The version of each entry's step.
-  versions: List<Version>,
+  records: Records,
   // The versions of the enabled steps, in order.
   path: List<Version>,
   full: Cache<Value>,
   previews: Cache<Value>,
-  history: EditHistory,
-  pins: Pins,
   log: UndoLog<Step>,
 }
   claim every checkpoint in @full.checkpoints { 1 <= checkpoint.depth <= enabled_count(@entries) }
   claim every checkpoint in @previews.checkpoints {
     1 <= checkpoint.depth <= enabled_count(@entries)
   }
-  claim @history.counts.size == @entries.size + 1
-  claim @pins.flags.size == @entries.size
-  claim @log.has_open_group() or @history.is_outside_group()
-  claim identical(@log.now, Lineup { entries: @entries, versions: @versions })
-  claim identical(@path[..], path_of(@entries, @versions))
+  claim @records.versions.size == @entries.size
+  claim @log.has_open_group() or @records.is_outside_group()
+  claim identical(@log.now, Lineup { entries: @entries, versions: @records.versions })
+  claim identical(@path[..], path_of(@entries, @records.versions))
   claim identical(@full.spares.path[..], @path[..])
     and identical(@previews.spares.path[..], @path[..])
   claim @full.is_older_than(@log.version_count) and @previews.is_older_than(@log.version_count)
@@ -87,9 +84,9 @@ pub type Stack<Step: Owned, Value: Owned> {
     redo,
     open_group,
     close_group,
-  ] { identical(@history, old @history) }
+  ] { identical(@records.tally(), (old @records).tally()) }
   claim every pub method except [pin, unpin, push, insert, move, remove, discard, undo, redo] {
-    identical(@pins, old @pins)
+    @has_the_pins_of(old self)
   }
 
 // There's no step at a position, or no place for one. Positions count from 0.
@@ -110,23 +107,21 @@ pub fn Stack.new(
   claim identical(result.original.value, old original) and result.budget() == budget
   claim identical(result.entries, (old steps).map(step => Entry { step, is_enabled: true }))
   claim every quality: Quality { result.checkpoints(quality).is_empty() }
-  claim every count in result.history.counts { count == 0.0 }
-  claim every is_pinned in result.pins.flags { not is_pinned }
+  claim every count in result.records.counts { count == 0.0 }
+  claim every is_pinned in result.records.pins { not is_pinned }
   claim result.undo_count() == 0 and result.redo_count() == 0 and not result.log.has_open_group()
 
   var entries = List<Entry<Step>>()
   for step in take steps { entries.push(Entry { step, is_enabled: true }) }
-  versions: List<Version> = List.filled_by(entries.size, position => position)
+  records = Records.new(entries.size)
   Stack {
     original: Frozen.of(original),
-    history: EditHistory.new(entries.size),
-    pins: Pins.new(entries.size),
-    full: Cache.new(budget.full, proof_only(versions)),
-    previews: Cache.new(budget.preview, proof_only(versions)),
-    log: UndoLog.new(entries, versions),
+    full: Cache.new(budget.full, proof_only(records.versions)),
+    previews: Cache.new(budget.preview, proof_only(records.versions)),
+    log: UndoLog.new(entries, records.versions),
+    path: records.versions,
     entries,
-    path: versions,
-    versions,
+    records,
   }
 }
 
@@ -144,7 +139,7 @@ pub fn Stack.render<Step: Owned, Value: Owned, E>(
   spec held = (old self).checkpoints(quality)
   spec skipped = (old self).latest_depth(quality)
   spec room = (old self).budget().room_for(quality)
-  spec wanted = (old @pins).depths(old @entries)
+  spec wanted = PinnedDepths.new(old @entries, old @records.pins)
   claim if was_faithful { @agrees_with(run) }
   claim if was_faithful and succeeds {
     leads_to(@original.value, steps, quality, run, result.value)
@@ -200,7 +195,7 @@ pub fn Stack.render<Step: Owned, Value: Owned, E>(
   }
 
   ResumePoint { position: start, input } = @resume_point(quality)
-  proof recipe.starts_name_steps(@entries, @versions, @log.catalog, skipped)
+  proof recipe.starts_name_steps(@entries, @records.versions, @log.catalog, skipped)
   priorities = @priorities()
   var value = input, depth = depth_at(@entries, start)
   var total_cost = @cache(quality).checkpoints.last()?.total_cost else 0.0
@@ -257,7 +252,7 @@ pub fn Stack.render<Step: Owned, Value: Owned, E>(
     }
 
     total_cost += F64(output.cost)
-    proof recipe.starts_name_steps(@entries, @versions, @log.catalog, depth)
+    proof recipe.starts_name_steps(@entries, @records.versions, @log.catalog, depth)
     made_by: ProofOnly<List<Version>> = proof_only(@path[..depth])
     @cache(quality)
       .offer(Checkpoint { depth, size: output.size, total_cost, value, made_by }, priorities)
@@ -353,7 +348,7 @@ pub fn Stack.set_budget(edit self, budget: Budget) {
       @checkpoints(quality),
       held,
       budget.room_for(quality),
-      (old @pins).depths(old @entries),
+      PinnedDepths.new(old @entries, old @records.pins),
     )
   }
 
@@ -369,7 +364,7 @@ pub fn Stack.pin(edit self, position: Int) fails BadPosition {
   claim if succeeds { @only_set_a_pin_of(old self, position, true) }
 
   @check_position(position)
-  @pins.set(position, true)
+  @records.set_pin(position, true)
 }
 
 // Lets a step's result be weighed like any other again. It drops nothing and isn't an edit.
@@ -378,16 +373,16 @@ pub fn Stack.unpin(edit self, position: Int) fails BadPosition {
   claim if succeeds { @only_set_a_pin_of(old self, position, false) }
 
   @check_position(position)
-  @pins.set(position, false)
+  @records.set_pin(position, false)
 }
 
 // Lists the positions of the pinned steps in order, whether or not their results are retained.
 pub fn Stack.pinned(self) -> List<Size> {
   claim every position: Size {
-    result.has(position) == (position < @entries.size and @pins.flags[position])
+    result.has(position) == (position < @entries.size and @records.pins[position])
   }
 
-  @pins.positions()
+  @records.pinned_positions()
 }
 
 // Adds an enabled step at the end.
@@ -395,7 +390,7 @@ pub fn Stack.push(edit self, take step: Step) {
   claim identical(@entries, old @entries + [Entry { step: old step, is_enabled: true }])
   claim @retains_all_of(old self)
   claim @counts_an_insertion_at(old @entries.size, old self)
-  claim identical(@pins.flags, old @pins.flags + [false])
+  claim identical(@records.pins, old @records.pins + [false])
   claim @log.has_one_more_edit_than(old @log)
 
   @add(@entries.size, step)
@@ -414,7 +409,7 @@ pub fn Stack.insert(edit self, position: Int, take step: Step) fails BadPosition
 
   claim if succeeds { @counts_an_insertion_at(position, old self) }
   claim if succeeds {
-    identical(@pins.flags[..], with_inserted(old @pins.flags, position, false))
+    identical(@records.pins[..], with_inserted(old @records.pins, position, false))
   }
 
   claim if succeeds { @log.has_one_more_edit_than(old @log) }
@@ -430,7 +425,7 @@ fn Stack.add(edit self, position: Size, take step: Step) {
 
   is_at_end = position == @entries.size
   version = @new_version(step)
-  @perform(:insert(position, Entry { step, is_enabled: true }, version, false))
+  @perform(:insert(position, LooseStep { entry: Entry { step, is_enabled: true }, version }))
   proof new_step_has_no_results(self, old self, position)
   @count_edit(if is_at_end { position + 1 } else { position })
 }
@@ -450,7 +445,7 @@ pub fn Stack.change(edit self, position: Int, take step: Step) fails BadPosition
   }
 
   claim if succeeds {
-    tally = (old @history).tally()
+    tally = (old @records).tally()
     if before[position].is_enabled {
       @counts_an_edit_at(position, tally)
     } else {
@@ -465,9 +460,9 @@ pub fn Stack.change(edit self, position: Int, take step: Step) fails BadPosition
   @perform(:change(position, step, version))
   proof {
     prove identical(@entries.without(position), before.without(position))
-    prove identical(@versions.without(position), (old @versions).without(position))
-    recipe.path_around(before, old @versions, position)
-    recipe.path_around(@entries, @versions, position)
+    prove identical(@records.versions.without(position), (old @records.versions).without(position))
+    recipe.path_around(before, old @records.versions, position)
+    recipe.path_around(@entries, @records.versions, position)
     if @entries[position].is_enabled { new_step_has_no_results(self, old self, position) }
   }
 
@@ -486,7 +481,7 @@ pub fn Stack.set_enabled(edit self, position: Int, is_enabled: Bool) fails BadPo
 
   claim if succeeds {
     if is_enabled != before[position].is_enabled {
-      @counts_an_edit_at(position, (old @history).tally()) and @log.has_one_more_edit_than(old @log)
+      @counts_an_edit_at(position, (old @records).tally()) and @log.has_one_more_edit_than(old @log)
     } else {
       identical(self, old self)
     }
@@ -515,7 +510,7 @@ pub fn Stack.move(edit self, from: Int, to: Int) fails BadPosition {
   // The step's count goes with it. If it passed an enabled step while enabled itself, the move
   // then counts once, for the first step that has to run again.
   claim if succeeds {
-    moved = (old @history).tally().with_moved_step(from, to)
+    moved = (old @records).tally().with_moved_step(from, to)
     if reorders_enabled_steps(before, from, to) {
       any first in min(from, to)..@entries.size {
         @entries[first].is_enabled
@@ -529,12 +524,12 @@ pub fn Stack.move(edit self, from: Int, to: Int) fails BadPosition {
 
   // Moving a disabled step never makes any step look more or less often edited.
   claim if succeeds and not before[from].is_enabled {
-    identical(@history.counts[to], old @history.counts[from])
-      and identical(@history.counts.without(to), (old @history.counts).without(from))
+    identical(@records.counts[to], (old @records.counts)[from])
+      and identical(@records.counts.without(to), (old @records.counts).without(from))
   }
 
   claim if succeeds {
-    identical(@pins.flags[..], with_moved(old @pins.flags, from, to))
+    identical(@records.pins[..], with_moved(old @records.pins, from, to))
   }
 
   claim if succeeds {
@@ -547,8 +542,8 @@ pub fn Stack.move(edit self, from: Int, to: Int) fails BadPosition {
   is_reordering = reorders_enabled_steps(@entries, from, to)
   @perform(:move(from, to))
   proof {
-    recipe.path_around(before, old @versions, from)
-    recipe.path_around(@entries, @versions, to)
+    recipe.path_around(before, old @records.versions, from)
+    recipe.path_around(@entries, @records.versions, to)
     recipe.move_keeps_depth(before, @entries, from, to)
   }
 
@@ -576,7 +571,7 @@ pub fn Stack.discard(edit self, position: Int) fails BadPosition {
   claim if succeeds { @is_after_removal_at(position, old self) }
 
   @check_position(position)
-  proof recipe.path_around(@entries, @versions, position)
+  proof recipe.path_around(@entries, @records.versions, position)
   @perform(:remove(position))
 }
 
@@ -624,7 +619,7 @@ pub fn Stack.close_group(edit self) {
   claim not @log.has_open_group() and @only_ended_a_group_of(old self)
 
   @log.close_group()
-  @history.close_group()
+  @records.close_group()
 }
 
 // Makes a new edit. It's up to the caller to count it.
@@ -632,8 +627,8 @@ fn Stack.perform(edit self, take operation: Operation<Step>) {
   proved require operation.fits(@entries.size), operation.agrees_with(@log.catalog)
   claim (old operation).takes(old @log.now, @log.now)
   claim @log.has_one_more_edit_than(old @log) and identical(@log.catalog, old @log.catalog)
-  claim @has_tally((old @history).tally().following(old operation))
-  claim identical(@pins.flags[..], (old operation).pins_after(old @pins.flags))
+  claim @has_tally((old operation).tally_after((old @records).tally()))
+  claim identical(@records.pins[..], (old operation).pins_after(old @records.pins))
   claim (old @log).has_started_group() or @would_restore_pins_of(old self, :back)
   claim identical(@original, old @original) and @budget() == (old self).budget()
   claim @holds_only_results_of(old self) and @retains_each_valid_result_of(old self)
@@ -641,29 +636,26 @@ fn Stack.perform(edit self, take operation: Operation<Step>) {
   claim if identical(@path, old @path) { @retains_all_of(old self) }
 
   start = operation.first_position()
-  @history.follow(operation)
-  proof recipe.path_splits(@entries, @versions, start)
-  inverse = operation.apply(edit @entries, edit @versions, edit @pins)
-  lost = @log.record(inverse, proof_only(Lineup { entries: @entries, versions: @versions }))
-  proof recipe.path_splits(@entries, @versions, start)
-  later = enabled_versions(@entries[start..], @versions[start..])
+  proof recipe.path_splits(@entries, @records.versions, start)
+  inverse = operation.apply(edit @entries, edit @records)
+  lost = @log.record(inverse, proof_only(Lineup { entries: @entries, versions: @records.versions }))
+  proof recipe.path_splits(@entries, @records.versions, start)
+  later = enabled_versions(@entries[start..], @records.versions[start..])
   follow_steps(edit @path, edit @full, edit @previews, depth_at(@entries, start), later, lost)
 }
 
 fn Stack.count_edit(edit self, position: Size) {
   require position <= @entries.size
 
-  @history.record_edit(position, is_in_group: @log.has_open_group())
+  @records.count_edit(position, is_in_group: @log.has_open_group())
 }
 
 fn Stack.travel(edit self, direction: Direction) -> Bool {
   @close_group()
-  if not @log.travel(direction, edit @entries, edit @versions, edit @history, edit @pins) {
-    return false
-  }
+  if not @log.travel(direction, edit @entries, edit @records) { return false }
 
   // The caches never see the lists that a group passes through on the way.
-  enabled = enabled_versions(@entries, @versions)
+  enabled = enabled_versions(@entries, @records.versions)
   follow_steps(edit @path, edit @full, edit @previews, 0, enabled, lost: Set())
   true
 }
@@ -682,8 +674,8 @@ fn Stack.cache(self, quality: Quality) -> edit Cache<Value> {
 }
 
 fn Stack.priorities(self) -> Priorities {
-  survival = survival_by_depth(@entries, @history.weights())
-  Priorities { survival: Frozen.of(survival), pinned: @pins.depths(@entries) }
+  survival = survival_by_depth(@entries, @records.weights())
+  Priorities { survival: Frozen.of(survival), pinned: PinnedDepths.new(@entries, @records.pins) }
 }
 
 fn Stack.check_position(self, position: Int) fails BadPosition {
@@ -879,7 +871,8 @@ pub spec fn Stack.retains_what_run_would_make<Step: Owned, Value: Owned, E>(
 pub spec fn Stack.retains_each_valid_result_of(self, before: Stack<Step, Value>) -> Bool {
   every quality: Quality {
     every checkpoint: Checkpoint<Value> {
-      if before.holds(quality, checkpoint) and checkpoint.is_on(path_of(@entries, @versions)) {
+      if before.holds(quality, checkpoint)
+          and checkpoint.is_on(path_of(@entries, @records.versions)) {
         includes(@checkpoints(quality), checkpoint)
       }
     }
@@ -932,7 +925,7 @@ pub spec fn Stack.retains_just_before(self, position: Int, before: Stack<Step, V
     and identical(@checkpoints(:preview), before.previews.up_to(depth))
 }
 
-spec fn Stack.has_tally(self, tally: Tally) -> Bool { identical(@history.tally(), tally) }
+spec fn Stack.has_tally(self, tally: Tally) -> Bool { identical(@records.tally(), tally) }
 
 spec fn Stack.counts_an_edit_at(self, position: Int, before: Tally) -> Bool {
   require 0 <= position < before.counts.size, before.group_edits.size == before.counts.size
@@ -946,7 +939,7 @@ spec fn Stack.counts_an_insertion_at(self, position: Int, before: Stack<Step, Va
   require 0 <= position <= before.entries.size
 
   counted = if position < before.entries.size { position } else { before.entries.size + 1 }
-  @counts_an_edit_at(counted, before.history.tally().with_new_step(position))
+  @counts_an_edit_at(counted, before.records.tally().with_new_step(position))
 }
 
 // The step is out of the list, with its pin, and its count is gone.
@@ -955,8 +948,8 @@ spec fn Stack.is_after_removal_at(self, position: Int, before: Stack<Step, Value
 
   identical(@entries, before.entries.without(position))
     and @log.has_one_more_edit_than(before.log)
-    and @has_tally(before.history.tally().without(position))
-    and identical(@pins.flags, before.pins.flags.without(position))
+    and @has_tally(before.records.tally().without(position))
+    and identical(@records.pins, before.records.pins.without(position))
     and (before.log.has_started_group() or @would_restore_pins_of(before, :back))
     and if before.entries[position].is_enabled {
       @retains_before(position, before)
@@ -966,12 +959,12 @@ spec fn Stack.is_after_removal_at(self, position: Int, before: Stack<Step, Value
 }
 
 pub spec fn Stack.has_the_pins_of(self, other: Stack<Step, Value>) -> Bool {
-  identical(@pins.flags, other.pins.flags)
+  identical(@records.pins, other.records.pins)
 }
 
 // An undo, or a redo, would now leave the steps pinned just as they were then.
 spec fn Stack.would_restore_pins_of(self, then: Stack<Step, Value>, direction: Direction) -> Bool {
-  identical(@log.pins_toward(direction, @pins.flags), then.pins.flags[..])
+  identical(@log.pins_toward(direction, @records.pins), then.records.pins[..])
 }
 
 // The pins are those that the undo or redo was to give, and going the other way would restore them.
@@ -989,19 +982,19 @@ spec fn Stack.only_set_a_pin_of(
 ) -> Bool {
   require 0 <= position < before.entries.size
 
-  identical(@pins.flags, before.pins.flags.with_item_at(position, is_pinned))
+  identical(@records.pins, before.records.pins.with_item_at(position, is_pinned))
     and identical(@entries, before.entries)
     and identical(@full, before.full)
     and identical(@previews, before.previews)
-    and identical(@history, before.history)
+    and @has_tally(before.records.tally())
     and identical(@log, before.log)
 }
 
 // The next edit won't join an earlier one, and nothing else has changed.
 spec fn Stack.only_ended_a_group_of(self, before: Stack<Step, Value>) -> Bool {
   not @log.has_started_group()
-    and @history.is_outside_group()
-    and identical(@history.counts, before.history.counts)
+    and @records.is_outside_group()
+    and identical(@records.counts, before.records.counts)
     and identical(@entries, before.entries)
     and identical(@full, before.full)
     and identical(@previews, before.previews)

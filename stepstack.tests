@@ -176,9 +176,9 @@ test "a move counts for the first enabled step at or after the smaller of its po
   for (from, to, counted) in [(0, 3, 1), (0, 2, 1), (2, 3, 2), (3, 0, 0), (3, 1, 1)] {
     var stack = stack_of("axbc")
     stack.set_enabled(1, false)
-    stack.history = EditHistory.new(4)
+    stack.records = Records.new(4)
     stack.move(from, to)
-    expect stack.history.counts
+    expect stack.records.counts
       == List.filled_by(5, place => if place == counted { 1.0 } else { 0.0 })
   }
 }
@@ -187,14 +187,14 @@ test "an edit that doesn't count makes nothing fade, and counts still go with th
   var stack = stack_of("axb")
   stack.set_enabled(1, false)
   stack.change(0, 'A')
-  expect stack.history.counts == [1.0, 0.95, 0.0, 0.0]
+  expect stack.records.counts == [1.0, 0.95, 0.0, 0.0]
   stack.change(1, 'y')
   stack.move(0, 0)
-  expect stack.history.counts == [1.0, 0.95, 0.0, 0.0]
+  expect stack.records.counts == [1.0, 0.95, 0.0, 0.0]
   stack.move(0, 1)  // This only passes the disabled step.
-  expect stack.history.counts == [0.95, 1.0, 0.0, 0.0]
+  expect stack.records.counts == [0.95, 1.0, 0.0, 0.0]
   stack.move(0, 2)
-  expect stack.history.counts == [1.0, 0.0, 0.95, 0.0]
+  expect stack.records.counts == [1.0, 0.0, 0.95, 0.0]
 }
 
 test "each kind of edit can be undone and redone, for a disabled step too" {
@@ -241,11 +241,11 @@ test "undo and redo take counts along with their steps, and a removed step comes
   var stack = stack_of("abc")
   stack.change(0, 'A')
   stack.move(0, 2)
-  expect stack.history.counts == [1.0, 0.0, 0.95, 0.0]
-  expect stack.undo() and stack.undo() and stack.history.counts == [0.95, 1.0, 0.0, 0.0]
-  expect stack.redo() and stack.redo() and stack.history.counts == [1.0, 0.0, 0.95, 0.0]
+  expect stack.records.counts == [1.0, 0.0, 0.95, 0.0]
+  expect stack.undo() and stack.undo() and stack.records.counts == [0.95, 1.0, 0.0, 0.0]
+  expect stack.redo() and stack.redo() and stack.records.counts == [1.0, 0.0, 0.95, 0.0]
   stack.discard(0)
-  expect stack.undo() and stack.history.counts == [0.0, 0.0, 0.95, 0.0]
+  expect stack.undo() and stack.records.counts == [0.0, 0.0, 0.95, 0.0]
 }
 
 unique type Brush { width: Int } cleanup put_away(width)
@@ -317,14 +317,14 @@ test "a group counts once for each step, wherever that goes, and once for the en
   stack.change(1, 'B')
   stack.move(1, 0)
   stack.set_enabled(0, false)
-  expect stack.history.counts == [1.0, 0.0, 0.0]
+  expect stack.records.counts == [1.0, 0.0, 0.0]
   stack.push('c')
   stack.insert(3, 'd')
-  expect stack.history.counts == [0.95, 0.0, 0.0, 0.0, 1.0]
+  expect stack.records.counts == [0.95, 0.0, 0.0, 0.0, 1.0]
 
   stack.open_group()
   stack.push('e')
-  expect stack.history.counts == [0.95 * 0.95, 0.0, 0.0, 0.0, 0.0, 1.95]
+  expect stack.records.counts == [0.95 * 0.95, 0.0, 0.0, 0.0, 0.0, 1.95]
 }
 
 test "undoing a group whose edits cancel out loses nothing" {
@@ -351,5 +351,5 @@ test "pinning and unpinning don't count, and make nothing fade" {
   stack.change(0, 'A')
   stack.pin(1)
   stack.unpin(1)
-  expect stack.history.counts == [1.0, 0.0, 0.0]
+  expect stack.records.counts == [1.0, 0.0, 0.0]
 }

@@ -4,10 +4,9 @@ must only panic explicitly
 
 part proofs/undo_log
 
-import ./history { EditHistory }
 import ./operation { Operation }
-import ./pins { Pins }
 import ./recipe { Catalog, Entry, Lineup, Listing, Version }
+import ./records { Records }
 
 const max_undos = 100
 
@@ -128,35 +127,30 @@ pub fn UndoLog.travel(
   edit self,
   direction: Direction,
   edit entries: List<Entry<Step>>,
-  edit versions: List<Version>,
-  edit history: EditHistory,
-  edit pins: Pins,
+  edit records: Records,
 ) -> Bool {
-  proved require not @has_open_group(), identical(@now, Lineup { entries, versions })
-  proved require history.counts.size == entries.size + 1, history.is_outside_group()
-  proved require pins.flags.size == entries.size
-  claim identical(@now, Lineup { entries, versions }) and pins.flags.size == entries.size
-  claim history.counts.size == entries.size + 1 and history.is_outside_group()
+  proved require not @has_open_group(), records.is_outside_group()
+  proved require identical(@now, Lineup { entries, versions: records.versions })
+  claim identical(@now, Lineup { entries, versions: records.versions })
+  claim records.is_outside_group()
   claim identical(@catalog, old @catalog)
   claim result == ((old self).count(direction) > 0) and @has_traveled(direction, old self)
   claim result or identical(self, old self)
-  claim identical(pins.flags[..], (old self).pins_toward(direction, old pins.flags))
+  claim identical(records.pins[..], (old self).pins_toward(direction, old records.pins))
   claim if result {
-    identical(@pins_toward(direction.opposite(), pins.flags), (old pins.flags)[..])
+    identical(@pins_toward(direction.opposite(), records.pins), (old records.pins)[..])
   }
 
   var jump = @side(direction).pop() else return false
   spec start = @now
   var inverses = List<Operation<Step>>()
   while jump.operations.pop() is some(operation) {
-    invariant reaches(jump.operations, Lineup { entries, versions }, jump.target)
-    invariant reaches(inverses, Lineup { entries, versions }, start)
-    invariant pins.flags.size == entries.size
-    invariant identical(pins_through(inverses, pins.flags), (old pins.flags)[..])
+    invariant reaches(jump.operations, Lineup { entries, versions: records.versions }, jump.target)
+    invariant reaches(inverses, Lineup { entries, versions: records.versions }, start)
+    invariant records.versions.size == entries.size and records.is_outside_group()
+    invariant identical(pins_through(inverses, records.pins), (old records.pins)[..])
 
-    history.follow(operation)
-    inverse = operation.apply(edit entries, edit versions, edit pins)
-    inverses.push(inverse)
+    inverses.push(operation.apply(edit entries, edit records))
   }
 
   @now = jump.target

@@ -32,7 +32,9 @@ proof fn retained_results_are_valid<Step: Owned, Value: Owned>(
         enabled_steps(stack.entries)[..checkpoint.depth],
       )
   } by {
-    recipe.starts_name_steps(stack.entries, stack.versions, stack.log.catalog, checkpoint.depth)
+    recipe.starts_name_steps(
+      stack.entries, stack.records.versions, stack.log.catalog, checkpoint.depth,
+    )
   }
 }
 
@@ -42,14 +44,15 @@ proof fn new_step_has_no_results<Step: Owned, Value: Owned>(
   position: Int,
 ) {
   require 0 <= position < after.entries.size, after.entries[position].is_enabled
-  require after.versions[position] >= before.log.version_count, after.holds_only_results_of(before)
+  require after.records.versions[position] >= before.log.version_count,
+    after.holds_only_results_of(before)
 
   spec depth = enabled_count(after.entries[..position])
   claim identical(after.checkpoints(:full), after.full.up_to(depth))
   claim identical(after.checkpoints(:preview), after.previews.up_to(depth))
 
-  recipe.path_around(after.entries, after.versions, position)
-  prove after.path[depth] == after.versions[position]
+  recipe.path_around(after.entries, after.records.versions, position)
+  prove after.path[depth] == after.records.versions[position]
   prove every checkpoint in after.full.checkpoints {
     after.holds(:full, checkpoint) and before.full.holds(checkpoint)
   }
@@ -59,11 +62,11 @@ proof fn new_step_has_no_results<Step: Owned, Value: Owned>(
   }
 
   prove every checkpoint in after.full.checkpoints {
-    checkpoint.depth <= depth or checkpoint.made_by[depth] == after.versions[position]
+    checkpoint.depth <= depth or checkpoint.made_by[depth] == after.records.versions[position]
   }
 
   prove every checkpoint in after.previews.checkpoints {
-    checkpoint.depth <= depth or checkpoint.made_by[depth] == after.versions[position]
+    checkpoint.depth <= depth or checkpoint.made_by[depth] == after.records.versions[position]
   }
 
   prove every checkpoint in after.full.checkpoints { checkpoint.depth <= depth }
