@@ -133,113 +133,46 @@ pub fn Stack.render<Step: Owned, Value: Owned, E>(
   quality: Quality,
   run: fn(Step, Value, Quality) -> Output<Value> fails E,
 ) -> Frozen<Value> fails E {
-  spec was_faithful = (old self).agrees_with(run)
-  spec had_true_sizes = was_faithful and (old self).has_sizes_reported_by(run)
   spec steps = enabled_steps(old @entries)
-  spec held = (old self).checkpoints(quality)
-  spec skipped = (old self).latest_depth(quality)
-  spec room = (old self).budget().room_for(quality)
-  spec wanted = PinnedDepths.new(old @entries, old @records.pins)
-  claim if was_faithful { @agrees_with(run) }
+  spec pinned = PinnedDepths.new(old @entries, old @records.pins)
+  spec was_faithful = (old self).agrees_with(run)
+
+  // It gives what a run from the start would, or fails as that would, and retains nothing untrue.
   claim if was_faithful and succeeds {
-    leads_to(@original.value, steps, quality, run, result.value)
+    @has_rendered(steps.size, result, pinned, old self, quality, run)
   }
 
   claim if was_faithful and fails { replay(@original.value, steps, quality, run) fails }
+  claim if was_faithful { @stays_faithful(old self, run) }
+  claim @changed_only_results_of(old self, quality)
 
-  // The budget is kept by the recorded sizes, so those have to be the ones that run reported.
-  claim if had_true_sizes { @has_sizes_reported_by(run) }
+  // Only the steps after the latest retained result are run. Each new result is offered, by the
+  // stack's pins, and nothing else changes what's retained.
+  claim if succeeds {
+    run_step.calls.size == steps.size - (old self).latest_depth(quality)
+  }
 
-  // Only the steps after the latest retained result are run.
-  claim if succeeds { run_step.calls.size == steps.size - skipped }
-
-  // Each new result is offered to the cache, at its true size, even if a later step fails.
   claim Cache.offer.calls.size == run_step.calls.size - if fails { 1 } else { 0 }
-  claim before Cache<Value>.offer(_, checkpoint, _) {
-    checkpoint.depth == skipped + Cache.offer.calls.size + 1
-      and any run_step<Step, Value> returned output {
-        identical(checkpoint.value.value, output.value) and checkpoint.size == output.size
-      }
+  claim is_as_offers_left(@checkpoints(quality), (old self).checkpoints(quality))
+  claim before Cache<Value>.offer(target, made, given) {
+    (old self).is_next_offer(quality, target, made) and identical(given.pinned, pinned)
   }
 
-  // Nothing but those offers changes what's retained. So a result is only dropped if, just after
-  // some step, it wouldn't fit beside those that stay.
-  claim before Cache<Value>.offer(target, _, _) {
-    target.budget == room and is_as_offers_left(target.checkpoints, held)
-  }
-
-  claim is_as_offers_left(@checkpoints(quality), held)
-
-  // Each offer goes by the stack's pins, so an unpinned result never pushes out a pinned one.
-  claim before Cache<Value>.offer(_, _, given) { identical(given.pinned, wanted) }
-
-  // If there's room for the pinned results, old and new, they're all retained.
-  claim if was_faithful and succeeds {
-    pinned_size_made_after(skipped, wanted, @original.value, steps, quality, run) returns made
-      and if pinned_size_of(held, wanted) + made <= room {
-        has_each_pinned_result(@checkpoints(quality), wanted, held, skipped, steps.size)
-      }
-  }
-
-  // If there's room for everything, nothing is lost.
-  claim if was_faithful and succeeds {
-    size_made_after(skipped, @original.value, steps, quality, run) returns made
-      and if size_of(held) + made <= room {
-        @checkpoints(quality).size == held.size + steps.size - skipped
-      }
-  }
-
-  claim identical(@entries, old @entries) and identical(@log, old @log)
-  claim every other: Quality {
-    other == quality or identical(@checkpoints(other), (old self).checkpoints(other))
-  }
-
+  // It runs each enabled step from the resume point on, and offers each result to the cache.
   ResumePoint { position: start, input } = @resume_point(quality)
-  proof recipe.starts_name_steps(@entries, @records.versions, @log.catalog, skipped)
-  priorities = @priorities()
-  var value = input, depth = depth_at(@entries, start)
-  var total_cost = @cache(quality).checkpoints.last()?.total_cost else 0.0
+  latest = @cache(quality).checkpoints.last()
+  var value = input, depth = (latest?.depth else 0), total_cost = (latest?.total_cost else 0.0)
   var failure: E? = none
+  priorities = @priorities()
+  proof recipe.starts_name_steps(@entries, @records.versions, @log.catalog, depth)
   for position in start..@entries.size {
     invariant depth == enabled_count(@entries[..position])
-    invariant every checkpoint in @cache(quality).checkpoints { checkpoint.depth <= depth }
-    invariant run_step.calls.size == depth - skipped
-    invariant Cache.offer.calls.size == depth - skipped
-    invariant is_as_offers_left(@checkpoints(quality), held)
-    invariant if was_faithful {
-      size_made_after(skipped, @original.value, steps[..depth], quality, run) returns made
-        and if size_of(held) + made <= room {
-          @checkpoints(quality).size == held.size + depth - skipped
-            and size_of(@checkpoints(quality)) == size_of(held) + made
-        }
-    }
-
-    invariant if was_faithful {
-      pinned_size_made_after(
-        skipped,
-        wanted,
-        @original.value,
-        steps[..depth],
-        quality,
-        run,
-      ) returns made
-        and if pinned_size_of(held, wanted) + made <= room {
-          has_each_pinned_result(@checkpoints(quality), wanted, held, skipped, depth)
-            and pinned_size_of(@checkpoints(quality), wanted) == pinned_size_of(held, wanted) + made
-        }
-    }
-
-    // Both the retained results and the value in hand are what a fresh run would have made.
-    invariant if was_faithful { @agrees_with(run) }
-    invariant if was_faithful {
-      leads_to(@original.value, steps[..depth], quality, run, value.value)
-    }
-
-    invariant if had_true_sizes { @has_sizes_reported_by(run) }
+    invariant @has_offered_to(depth, old self, quality)
+    invariant if was_faithful { @stays_faithful(old self, run) }
+    invariant if was_faithful { @has_rendered(depth, value, pinned, old self, quality, run) }
 
     if not @entries[position].is_enabled { continue }
-    proof recipe.is_next_step(@entries, position)
-    proof failure_spreads(@original.value, steps, depth + 1, quality, run)
+    proof next_step_of_a_render(self, position, value.value, quality, run)
     output = run_step(@entries[position].step, value.value, quality, run) catch e {
       failure = e
       break
@@ -247,17 +180,13 @@ pub fn Stack.render<Step: Owned, Value: Owned, E>(
 
     value = Frozen.of(take output.value)
     depth += 1
-    prove if was_faithful {
-      leads_to(@original.value, steps[..depth], quality, run, value.value)
-    }
-
     total_cost += F64(output.cost)
-    proof recipe.starts_name_steps(@entries, @records.versions, @log.catalog, depth)
     made_by: ProofOnly<List<Version>> = proof_only(@path[..depth])
     @cache(quality)
       .offer(Checkpoint { depth, size: output.size, total_cost, value, made_by }, priorities)
   }
 
+  // The spares gave way step by step, so their memory is given back even if a step failed.
   @cache(quality).pack()
   if take failure is some(e) { fail e }
   value

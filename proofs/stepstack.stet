@@ -19,6 +19,37 @@ proof fn failure_spreads<Step: Owned, Value: Owned, E>(
   }
 }
 
+// An enabled step is the next of the steps to replay, and the next on the path.
+proof fn next_step_of_a_render<Step: Owned, Value: Owned, E>(
+  stack: Stack<Step, Value>,
+  position: Size,
+  input: Value,
+  quality: Quality,
+  run: fn(Step, Value, Quality) -> Output<Value> fails E,
+) {
+  require position < stack.entries.size, stack.entries[position].is_enabled
+
+  spec steps = enabled_steps(stack.entries)
+  spec depth = enabled_count(stack.entries[..position])
+  claim depth < steps.size and identical(steps[depth], stack.entries[position].step)
+  claim recipe.are_known(stack.path[..depth + 1], stack.log.catalog.listings.size)
+  claim identical(steps_of(stack.path[..depth + 1], stack.log.catalog), steps[..depth + 1])
+  claim if replay(stack.original.value, steps[..depth + 1], quality, run) fails {
+    replay(stack.original.value, steps, quality, run) fails
+  }
+
+  claim if leads_to(stack.original.value, steps[..depth], quality, run, input)
+      and run(stack.entries[position].step, input, quality) returns output {
+    leads_to(stack.original.value, steps[..depth + 1], quality, run, output.value)
+      and reported_size(stack.original.value, steps[..depth + 1], quality, run) returns size
+      and size == output.size
+  }
+
+  recipe.is_next_step(stack.entries, position)
+  recipe.starts_name_steps(stack.entries, stack.records.versions, stack.log.catalog, depth + 1)
+  failure_spreads(stack.original.value, steps, depth + 1, quality, run)
+}
+
 proof fn retained_results_are_valid<Step: Owned, Value: Owned>(
   stack: Stack<Step, Value>,
   quality: Quality,

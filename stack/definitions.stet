@@ -107,6 +107,113 @@ pub spec fn Stack.has_sizes_reported_by<Step: Owned, Value: Owned, E>(
   }
 }
 
+// The steps, what can be undone or redone, and the other quality's retained results are as they
+// were.
+spec fn Stack.changed_only_results_of(self, before: Stack<Step, Value>, quality: Quality) -> Bool {
+  identical(@entries, before.entries) and identical(@log, before.log) and every other: Quality {
+    other == quality or identical(@checkpoints(other), before.checkpoints(other))
+  }
+}
+
+// Each result was what run would make, and each still is. The budget is kept by the recorded sizes,
+// so if those were the ones that run reports, they still are too.
+spec fn Stack.stays_faithful<Step: Owned, Value: Owned, E>(
+  self,
+  before: Stack<Step, Value>,
+  run: fn(Step, Value, Quality) -> Output<Value> fails E,
+) -> Bool {
+  @agrees_with(run) and if before.has_sizes_reported_by(run) { @has_sizes_reported_by(run) }
+}
+
+// A render has got as far as a depth. The value is what a fresh run would have made by then, and
+// nothing has been dropped that there was room for.
+spec fn Stack.has_rendered<Step: Owned, Value: Owned, E>(
+  self,
+  depth: Int,
+  value: Frozen<Value>,
+  pinned: PinnedDepths,
+  before: Stack<Step, Value>,
+  quality: Quality,
+  run: fn(Step, Value, Quality) -> Output<Value> fails E,
+) -> Bool {
+  require 0 <= depth <= enabled_count(before.entries)
+
+  leads_to(@original.value, enabled_steps(before.entries)[..depth], quality, run, value.value)
+    and @keeps_all_that_fit(depth, before, quality, run)
+    and @keeps_pins_that_fit(depth, pinned, before, quality, run)
+}
+
+// If there's room for all the results so far, none is lost.
+spec fn Stack.keeps_all_that_fit<Step: Owned, Value: Owned, E>(
+  self,
+  depth: Int,
+  before: Stack<Step, Value>,
+  quality: Quality,
+  run: fn(Step, Value, Quality) -> Output<Value> fails E,
+) -> Bool {
+  require 0 <= depth <= enabled_count(before.entries)
+
+  steps = enabled_steps(before.entries)[..depth]
+  held = before.checkpoints(quality)
+  skipped = before.latest_depth(quality)
+  size_made_after(skipped, @original.value, steps, quality, run) returns made
+    and if size_of(held) + made <= before.budget().room_for(quality) {
+      @checkpoints(quality).size == held.size + depth - skipped
+        and size_of(@checkpoints(quality)) == size_of(held) + made
+    }
+}
+
+// If there's room for the pinned results so far, old and new, they're all retained.
+spec fn Stack.keeps_pins_that_fit<Step: Owned, Value: Owned, E>(
+  self,
+  depth: Int,
+  pinned: PinnedDepths,
+  before: Stack<Step, Value>,
+  quality: Quality,
+  run: fn(Step, Value, Quality) -> Output<Value> fails E,
+) -> Bool {
+  require 0 <= depth <= enabled_count(before.entries)
+
+  steps = enabled_steps(before.entries)[..depth]
+  held = before.checkpoints(quality)
+  skipped = before.latest_depth(quality)
+  pinned_size_made_after(skipped, pinned, @original.value, steps, quality, run) returns made
+    and if pinned_size_of(held, pinned) + made <= before.budget().room_for(quality) {
+      has_each_pinned_result(@checkpoints(quality), pinned, held, skipped, depth)
+        and pinned_size_of(@checkpoints(quality), pinned) == pinned_size_of(held, pinned) + made
+    }
+}
+
+// A render has run each step up to a depth once, and offered each result.
+spec fn Stack.has_offered_to(
+  self,
+  depth: Int,
+  before: Stack<Step, Value>,
+  quality: Quality,
+) -> Bool {
+  run_step.calls.size == depth - before.latest_depth(quality)
+    and Cache.offer.calls.size == depth - before.latest_depth(quality)
+    and is_as_offers_left(@checkpoints(quality), before.checkpoints(quality))
+    and every checkpoint in @checkpoints(quality) { checkpoint.depth <= depth }
+}
+
+// In a render of this stack, the offer is of the next step's result, at its true size. The cache is
+// as the last offer left it, so a result is only dropped if, just after some step, it wouldn't fit
+// beside those that stay.
+spec fn Stack.is_next_offer(
+  self,
+  quality: Quality,
+  target: Cache<Value>,
+  checkpoint: Checkpoint<Value>,
+) -> Bool {
+  checkpoint.depth == @latest_depth(quality) + Cache.offer.calls.size + 1
+    and (any run_step<Step, Value> returned output {
+      identical(checkpoint.value.value, output.value) and checkpoint.size == output.size
+    })
+    and target.budget == @budget().room_for(quality)
+    and is_as_offers_left(target.checkpoints, @checkpoints(quality))
+}
+
 // These are the results that the latest offer left, or the first ones if there's been no offer.
 spec fn is_as_offers_left<Value: Owned>(
   now: [Checkpoint<Value>],
