@@ -53,7 +53,7 @@ pub fn Batch.move_fork(edit self, path: [Version], kept: Size, added: [Version])
   }
 }
 
-// Takes out the results that were made before the fork.
+// Takes out the results that were made before the fork, which are valid again.
 pub fn Batch.take_valid(edit self, path: ProofOnly<List<Version>>) -> List<Checkpoint<Value>> {
   proved require @forks_from(path)
   claim identical(result + @results.checkpoints, old @results.checkpoints) and @leaves(path)

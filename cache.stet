@@ -1,4 +1,4 @@
-// The results that are being retained, and the budget that they have to fit in.
+// One quality's results, both retained and spare, and the budget that they have to fit in together.
 
 must only panic explicitly
 
@@ -12,6 +12,7 @@ import ./spares { Spares }
 
 pub type Cache<Value: Owned> {
   pub readonly budget: Size,
+  // The retained results, which are all valid, in order of depth.
   pub readonly checkpoints: List<Checkpoint<Value>>,
   // The room that the valid results leave, which is all that the spares get.
   room: Size,
@@ -29,7 +30,8 @@ pub fn Cache.new(budget: Size, path: ProofOnly<List<Version>>) -> Cache<Value> {
 }
 
 // Retains a result if there's room, or if it comes before those that it would replace, by its pin
-// or its worth. It has to be deeper than all the others. Call `pack` after the last offer.
+// or its worth. It has to be deeper than the other retained ones. The spares then keep the room
+// that's left. Call `pack` after the last offer.
 pub fn Cache.offer(edit self, take checkpoint: Checkpoint<Value>, priorities: Priorities) {
   spec pinned = priorities.pinned
   proved require every other in @checkpoints { other.depth < checkpoint.depth }

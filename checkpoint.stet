@@ -4,8 +4,8 @@ must only panic explicitly
 
 import ./recipe { Version }
 
-// A retained result. Its depth is the number of enabled steps that were run to make it, so it
-// doesn't depend on where the disabled steps are.
+// A result that's retained or spare. Its depth is the number of enabled steps that were run to make
+// it, so it doesn't depend on where the disabled steps are.
 pub data Checkpoint<Value: Owned> {
   depth: Size,
   size: Size,

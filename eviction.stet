@@ -1,4 +1,4 @@
-// Works out the order in which to drop results, until enough room has been freed.
+// Works out the order in which to drop valid results, until enough room has been freed.
 //
 // The next to go is the one whose loss costs least for each unit of room that it frees. Room beyond
 // the excess isn't needed, so it earns a large result no discount. A drop changes the worth of just

@@ -1,5 +1,5 @@
 // The list of steps, and the two ways to count along it. A position counts every entry, and a depth
-// counts only the enabled ones.
+// counts only the enabled ones. The path is the versions of the enabled steps, in order.
 
 must only panic explicitly
 

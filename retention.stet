@@ -1,4 +1,4 @@
-// Chooses which results to retain when they don't all fit.
+// Chooses which valid results to retain when they don't all fit. The spares have no say in that.
 //
 // After an edit, work resumes from the deepest result that the edit left valid, which saves the
 // cost of making that result. So a set of results is worth what it saves, averaged over the edits

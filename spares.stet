@@ -141,7 +141,7 @@ pub fn Spares.limit_batches(edit self) {
   }
 }
 
-// Where the other quality has spares for the same list, one copy of its steps serves both.
+// Where the other quality has a batch from the same change, one copy of the tail serves both.
 pub fn Spares.share_tails(edit self, other: Spares<Value>) {
   claim identical(self, old self)
 

@@ -1,5 +1,9 @@
-// An editable list of processing steps over an original that never changes. It retains some of the
-// intermediate results, within a memory budget, so that an edit seldom means starting over.
+// An editable list of processing steps over an original that never changes. It keeps some of the
+// intermediate results, within a memory budget, so that an edit seldom means starting over. Edits
+// can be undone and redone, and a step can be pinned to have its result kept ahead of the others.
+//
+// A result is valid while the steps that made it are the first enabled ones. A valid result that's
+// kept is retained, and one that's kept in case it becomes valid again is spare.
 
 pub module
 
@@ -22,13 +26,15 @@ import ./retention {
 }
 import ./undo_log { Direction, UndoLog }
 
+// A step, and whether it's enabled.
 pub type Entry<Step: Owned> = recipe.Entry<Step>
 
-// Each quality has its own retained results, and never starts from one of the other's.
+// Each quality has its own results, retained and spare, and never starts from one of the other's.
 pub type Quality = preview | full
 
-// The most that each quality's retained results may add up to, in any unit, such as bytes. It
-// doesn't cover the original, or the input and output of the step that's being run.
+// The most that each quality's retained and spare results may add up to, in any unit, such as
+// bytes. It doesn't cover the original, the input and output of the step that's being run, or the
+// steps that are kept for undo.
 pub data Budget { full: Size, preview: Size }
 
 // What a step made. The cost is of that step alone, in any unit, such as microseconds. The size is
@@ -42,6 +48,7 @@ pub data Retained { position: Size, size: Size }
 // none, the position is the number of entries, and the input is the final result.
 pub data ResumePoint<Value: Owned> { position: Size, input: Frozen<Value> }
 
+// The steps, their results at each quality, and the edits that can be undone or redone.
 pub type Stack<Step: Owned, Value: Owned> {
   pub readonly original: Frozen<Value>,
   pub readonly entries: List<Entry<Step>>,
@@ -206,7 +213,7 @@ pub fn Stack.resume_point(self, quality: Quality) -> ResumePoint<Value> {
   ResumePoint { position: position_at(@entries, latest.depth), input: latest.value }
 }
 
-// Lists the valid results that are being retained, in order of position.
+// Lists the retained results, in order of position. It leaves out the spares.
 pub fn Stack.retained(self, quality: Quality) -> List<Retained> {
   claim @retains_only_valid_results(quality) by { retained_results_are_valid(self, quality) }
   claim result.size == @checkpoints(quality).size
@@ -242,18 +249,20 @@ pub fn Stack.spare_size(self, quality: Quality) -> Size {
   @cache(quality).spares.size
 }
 
+// The budget that the stack started with, or was last given.
 pub fn Stack.budget(self) -> Budget { Budget { full: @full.budget, preview: @previews.budget } }
 
-// Changes the budget. If the retained results no longer fit, the least useful are dropped at once.
+// Changes the budget, which takes effect at once. If the retained results no longer fit, the least
+// useful are dropped, and the pinned ones go last. The spares keep only the room that's left.
 pub fn Stack.set_budget(edit self, budget: Budget) {
   claim @budget() == budget and identical(@entries, old @entries) and identical(@log, old @log)
 
-  // At each quality, a result is only dropped if it wouldn't fit beside those that stay.
+  // At each quality, a valid result is only dropped if it wouldn't fit beside those that stay.
   claim every quality: Quality {
     is_selection(@checkpoints(quality), (old self).checkpoints(quality), budget.room_for(quality))
   }
 
-  // So a budget that isn't smaller never costs a result.
+  // So a budget that isn't smaller never costs a valid result.
   claim every quality: Quality {
     if budget.room_for(quality) >= (old self).budget().room_for(quality) {
       identical(@checkpoints(quality), (old self).checkpoints(quality))
@@ -482,7 +491,8 @@ pub fn Stack.discard(edit self, position: Int) fails BadPosition {
   @perform(:remove(position))
 }
 
-// Takes back the latest edit, and says whether there was one.
+// Takes back the latest edit or group, and says whether there was one. Any spares that this makes
+// valid are retained again.
 pub fn Stack.undo(edit self) -> Bool {
   claim result == ((old self).undo_count() > 0) and @log.has_traveled(:back, old @log)
   claim if result { @has_carried_pins(:back, old self) }
@@ -490,7 +500,7 @@ pub fn Stack.undo(edit self) -> Bool {
   @travel(:back)
 }
 
-// Makes the latest undone edit again, and says whether there was one.
+// Makes the latest undone edit or group again, and says whether there was one.
 pub fn Stack.redo(edit self) -> Bool {
   claim result == ((old self).redo_count() > 0) and @log.has_traveled(:forward, old @log)
   claim if result { @has_carried_pins(:forward, old self) }

@@ -54,7 +54,7 @@ pub proof fn move_keeps_depth<Step: Owned>(
   }
 }
 
-pub proof fn path_names_steps<Step: Owned>(
+proof fn path_names_steps<Step: Owned>(
   entries: [Entry<Step>],
   versions: [Version],
   catalog: Catalog<Step>,

@@ -2,10 +2,7 @@
 
 part of spares
 
-pub proof fn spare_is_not_valid<Value: Owned>(
-  spares: Spares<Value>,
-  checkpoint: Checkpoint<Value>,
-) {
+proof fn spare_is_not_valid<Value: Owned>(spares: Spares<Value>, checkpoint: Checkpoint<Value>) {
   claim if spares.holds(checkpoint) {
     not checkpoint.is_on(spares.path) and checkpoint.made_by.size == checkpoint.depth
   }

@@ -2,7 +2,7 @@
 
 part of stepstack
 
-// What running some steps in order gives, with nothing retained.
+// What running some steps in order gives, with no result kept.
 pub spec fn replay<Step: Owned, Value: Owned, E>(
   original: Value,
   steps: [Step],

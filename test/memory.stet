@@ -1,7 +1,7 @@
-// The proofs are about the results that a stack lists. This script checks that it holds on to no
-// others: it makes gigabytes of them, and is stopped if it uses too much memory at once. That
-// limit is a loose one, so it also counts the values in memory during a short session, and measures
-// what spares cost outside the budget.
+// The proofs are about the results that a stack lists or counts as spare. This script checks that
+// it holds on to no others: it makes gigabytes of them, and is stopped if it uses too much memory
+// at once. That limit is a loose one, so it also counts the values in memory during a short
+// session, and measures what spares cost outside the budget.
 
 import random
 import runtime
@@ -45,7 +45,8 @@ fn check_memory(most_bytes: Int) {
 
 fn check_values_in_memory(most: Int) { check_memory((most + 1) * value_size - 1) }
 
-// Beside those that are retained, there's the original, and the input of a step that's running.
+// Beside those that are retained or spare, there's the original, and the input of a step that's
+// running.
 fn count_values_after_each_call() {
   budget = Budget { full: 2 * value_size, preview: 2 * value_size }
   var stack = Stack<Size, List<u8>>.new(List.filled(value_size, u8(0)), [1, 1], budget)
