@@ -201,7 +201,13 @@ fn measure_a_render_that_frees_its_spares(quality: Quality, is_canceled: Bool) {
     panic("the undo should bring back just the last result")
   }
 
-  _ = stack.render(quality, (_, _, _) => panic("the final result was retained"))
+  var steps_run = 0
+  _ = stack.render(quality, (size, input, asked) => {
+    steps_run += 1
+    echo(size, input, asked)
+  })
+
+  if steps_run > 0 { panic("the render didn't resume from the last result") }
 }
 
 fn main() {
