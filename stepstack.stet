@@ -143,14 +143,18 @@ pub fn Stack.render<Step: Owned, Value: Owned, E>(
   spec steps = enabled_steps(old @entries)
   spec pinned = PinnedDepths.new(old @entries, old @records.pins)
   spec was_faithful = (old self).agrees_with(run)
+  spec had_true_sizes = was_faithful and (old self).has_sizes_reported_by(run)
 
   // It gives what a run from the start would, or fails as that would, and retains nothing untrue.
   claim if was_faithful and succeeds {
-    @has_rendered(steps.size, result, pinned, old self, quality, run)
+    leads_to(@original.value, steps, quality, run, result.value)
+      and @keeps_all_that_fit(steps.size, old self, quality, run)
+      and @keeps_pins_that_fit(steps.size, pinned, old self, quality, run)
   }
 
   claim if was_faithful and fails { replay(@original.value, steps, quality, run) fails }
-  claim if was_faithful { @stays_faithful(old self, run) }
+  claim if was_faithful { @agrees_with(run) }
+  claim if had_true_sizes { @has_sizes_reported_by(run) }
   claim @changed_only_results_of(old self, quality)
 
   // Only the steps after the latest retained result are run. Each new result is offered, by the
@@ -175,8 +179,13 @@ pub fn Stack.render<Step: Owned, Value: Owned, E>(
   for position in start..@entries.size {
     invariant depth == enabled_count(@entries[..position])
     invariant @has_offered_to(depth, old self, quality)
-    invariant if was_faithful { @stays_faithful(old self, run) }
-    invariant if was_faithful { @has_rendered(depth, value, pinned, old self, quality, run) }
+    invariant if was_faithful { @agrees_with(run) }
+    invariant if had_true_sizes { @has_sizes_reported_by(run) }
+    invariant if was_faithful {
+      leads_to(@original.value, steps[..depth], quality, run, value.value)
+        and @keeps_all_that_fit(depth, old self, quality, run)
+        and @keeps_pins_that_fit(depth, pinned, old self, quality, run)
+    }
 
     if not @entries[position].is_enabled { continue }
     proof next_step_of_a_render(self, position, value.value, quality, run)
@@ -192,6 +201,8 @@ pub fn Stack.render<Step: Owned, Value: Owned, E>(
     @cache(quality)
       .offer(Checkpoint { depth, size: output.size, total_cost, value, made_by }, priorities)
   }
+
+  prove failure is not none or (depth == steps.size and identical(steps[..depth], steps))
 
   // The spares gave way step by step, so their memory is given back even if a step failed.
   @cache(quality).pack()

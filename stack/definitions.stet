@@ -115,35 +115,7 @@ spec fn Stack.changed_only_results_of(self, before: Stack<Step, Value>, quality:
   }
 }
 
-// Each result was what run would make, and each still is. The budget is kept by the recorded sizes,
-// so if those were the ones that run reports, they still are too.
-spec fn Stack.stays_faithful<Step: Owned, Value: Owned, E>(
-  self,
-  before: Stack<Step, Value>,
-  run: fn(Step, Value, Quality) -> Output<Value> fails E,
-) -> Bool {
-  @agrees_with(run) and if before.has_sizes_reported_by(run) { @has_sizes_reported_by(run) }
-}
-
-// A render has got as far as a depth. The value is what a fresh run would have made by then, and
-// nothing has been dropped that there was room for.
-spec fn Stack.has_rendered<Step: Owned, Value: Owned, E>(
-  self,
-  depth: Int,
-  value: Frozen<Value>,
-  pinned: PinnedDepths,
-  before: Stack<Step, Value>,
-  quality: Quality,
-  run: fn(Step, Value, Quality) -> Output<Value> fails E,
-) -> Bool {
-  require 0 <= depth <= enabled_count(before.entries)
-
-  leads_to(@original.value, enabled_steps(before.entries)[..depth], quality, run, value.value)
-    and @keeps_all_that_fit(depth, before, quality, run)
-    and @keeps_pins_that_fit(depth, pinned, before, quality, run)
-}
-
-// If there's room for all the results so far, none is lost.
+// A render has got as far as a depth. If there's room for all the results so far, none is lost.
 spec fn Stack.keeps_all_that_fit<Step: Owned, Value: Owned, E>(
   self,
   depth: Int,
