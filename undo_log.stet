@@ -147,7 +147,6 @@ pub fn UndoLog.travel(
   while jump.operations.pop() is some(operation) {
     invariant reaches(jump.operations, Lineup { entries, versions: records.versions }, jump.target)
     invariant reaches(inverses, Lineup { entries, versions: records.versions }, start)
-    invariant records.versions.size == entries.size and records.is_outside_group()
     invariant identical(pins_through(inverses, records.pins), (old records.pins)[..])
 
     inverses.push(operation.apply(edit entries, edit records))

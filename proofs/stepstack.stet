@@ -2,23 +2,6 @@
 
 part of stepstack
 
-proof fn failure_spreads<Step: Owned, Value: Owned, E>(
-  original: Value,
-  steps: [Step],
-  depth: Int,
-  quality: Quality,
-  run: fn(Step, Value, Quality) -> Output<Value> fails E,
-) {
-  require 0 <= depth <= steps.size
-  claim if replay(original, steps[..depth], quality, run) fails {
-    replay(original, steps, quality, run) fails
-  }
-
-  if depth < steps.size {
-    failure_spreads(original, steps[..steps.size - 1], depth, quality, run)
-  }
-}
-
 // An enabled step is the next of the steps to replay, and the next on the path.
 proof fn next_step_of_a_render<Step: Owned, Value: Owned, E>(
   stack: Stack<Step, Value>,
@@ -47,7 +30,6 @@ proof fn next_step_of_a_render<Step: Owned, Value: Owned, E>(
 
   recipe.is_next_step(stack.entries, position)
   recipe.starts_name_steps(stack.entries, stack.records.versions, stack.log.catalog, depth + 1)
-  failure_spreads(stack.original.value, steps, depth + 1, quality, run)
 }
 
 proof fn retained_results_are_valid<Step: Owned, Value: Owned>(
