@@ -55,7 +55,7 @@ pub fn Operation.apply(
     }
     :move(from, to) => {
       entries.insert(to, entries.remove(from))
-      records.insert(to, records.remove(from))
+      records.move(from, to)
       :move(to, from)
     }
   }

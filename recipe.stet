@@ -74,6 +74,7 @@ pub fn survival_by_depth<Step: Owned>(entries: [Entry<Step>], weights: [F64]) ->
   claim result.size == enabled_count(entries) + 1
 
   var survival = List<F64>(), later = weights[entries.size]
+  survival.reserve(weights.size)
   for position, entry in reverse entries {
     if entry.is_enabled { survival.push(later) }
     later += weights[position]

@@ -62,6 +62,16 @@ pub fn Records.remove(edit self, position: Size) -> StepRecord {
   }
 }
 
+// One column at a time is faster in a long stack than taking out the record and putting it back.
+pub fn Records.move(edit self, from: Size, to: Size) {
+  require from < @versions.size, to < @versions.size
+
+  @versions.insert(to, @versions.remove(from))
+  @pins.insert(to, @pins.remove(from))
+  @counts.insert(to, @counts.remove(from))
+  @group_edits.insert(to, @group_edits.remove(from))
+}
+
 // Returns the version that the step had.
 pub fn Records.replace_version(edit self, position: Size, version: Version) -> Version {
   require position < @versions.size
